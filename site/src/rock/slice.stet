@@ -1,0 +1,142 @@
+// A finished slice, and how it's grown from its number.
+import random { Rng }
+import ./front { Seed, crystallize }
+import ./grain { Grain }
+import ./grid { Cell, Point, cell_count, side }
+import ./melt { Melt, displaces_nothing, liquid }
+import ./minerals { Mineral }
+import ./suite { Suite, suite_size }
+
+pub const last_number = 9999
+
+pub type SliceNumber = Int where 1 <= it <= last_number
+
+// `nuclei` is how many crystals each mineral starts, from the first to grow to the last.
+pub table Texture | title: Str          | nuclei: [Int; suite_size] {
+  even            | "Even-grained rock" | [16, 19, 22, 24, 26, 30]
+  spotted         | "Spotted rock"      | [7, 11, 20, 32, 42, 44]
+  studded         | "Studded rock"      | [30, 30, 24, 17, 14, 16]
+}
+
+// The percentage of the melt that's solid when each mineral stops growing, give or take two.
+const solid_percents = [12, 26, 42, 60, 79]
+
+// A pocket with fewer cells than this would be too small to examine as a grain of its own.
+const smallest_pocket = 70
+
+// Grains are numbered in the order in which they began to grow.
+pub type Slice {
+  pub readonly number: SliceNumber,
+  pub readonly texture: Texture,
+  pub readonly suite: Suite,
+  pub readonly rock: Melt,
+}
+  // Every point belongs to a grain. A cell has room for only one owner, so it's never two.
+  claim every cell in 0..cell_count { 0 <= @rock.owners[cell] < @rock.grains.size }
+
+// The id of the grain at this point, or none if the point is off the slice.
+pub fn Slice.grain_at(self, point: Point) -> Size? {
+  claim (result is none) == (grid.cell_under(point) is none)
+  claim if result is some(id) { id < @rock.grains.size }
+
+  @rock.owners[try grid.cell_under(point)]
+}
+
+// The same number always gives the same slice.
+pub fn Slice.grow(number: SliceNumber) -> Slice {
+  var rng = random.new(number)
+  suite = Suite.choose(edit rng)
+  texture = Texture.all[rng.below(Texture.all.size)]
+
+  var rock = Melt()
+  for stage, mineral in suite.minerals {
+    is_last = stage == suite_size - 1
+    percent = if is_last { 100 } else { solid_percents[stage] + rng.between(-2, 2) }
+    seeds = scatter(rock, mineral, texture.nuclei[stage], is_last, edit rng)
+    crystallize(edit rock, seeds, cell_count * percent / 100)
+  }
+
+  fill_pockets(edit rock, suite.minerals[suite_size - 1], edit rng)
+  Slice { number, texture, suite, rock }
+}
+
+fn scatter(rock: Melt, mineral: Mineral, count: Int, is_ragged: Bool, edit rng: Rng) -> List<Seed> {
+  var seeds = List<Seed>()
+  for _ in 0..count {
+    nucleus = roomy_cell(rock, seeds, edit rng) else continue
+    speed = 0.6 + 0.8 * rng.float()
+    seeds.push(Seed { grain: Grain.new(mineral, nucleus, edit rng), speed, is_ragged })
+  }
+
+  seeds
+}
+
+// Tries some cells at random, and picks the clear one that's farthest from the other seeds.
+fn roomy_cell(rock: Melt, seeds: [Seed], edit rng: Rng) -> Cell? {
+  var clear = List<Cell>()
+  for _ in 0..200 {
+    cell = rng.below(cell_count)
+    if is_clearing(rock, cell) { clear.push(cell) }
+    if clear.size == 5 { break }
+  }
+
+  clear.max_by(cell => seeds.map(seed => distance_squared(cell, seed.grain.nucleus)).min() else 0)
+}
+
+fn distance_squared(a: Cell, b: Cell) -> Int {
+  (a % side - b % side).pow(2) + (a / side - b / side).pow(2)
+}
+
+// Whether there's nothing but liquid for five cells in each direction.
+fn is_clearing(rock: Melt, cell: Cell) -> Bool {
+  for down in -5..=5 {
+    for across in -5..=5 {
+      near = grid.cell_at(cell % side + across, cell / side + down) else return false
+      if not rock.is_liquid(near) { return false }
+    }
+  }
+
+  true
+}
+
+// The last mineral starts afresh in each pocket of liquid that was sealed off from its crystals.
+fn fill_pockets(edit rock: Melt, mineral: Mineral, edit rng: Rng) {
+  claim displaces_nothing(old rock, rock)
+  claim every cell in 0..cell_count { not rock.is_liquid(cell) }
+
+  for cell in 0..cell_count {
+    if not rock.is_liquid(cell) { continue }
+    pocket = pocket_from(rock, cell)
+    if pocket.size < smallest_pocket and youngest_beside(rock, pocket) is some(id) {
+      rock.freeze(cell, id)
+      for other in pocket { rock.freeze(other, id) }
+    } else {
+      seed = Seed { grain: Grain.new(mineral, cell, edit rng), speed: 1.0, is_ragged: true }
+      crystallize(edit rock, [seed], cell_count)
+    }
+  }
+}
+
+// The liquid cells that are joined to this one, as far as it takes to see that there are enough.
+fn pocket_from(rock: Melt, start: Cell) -> List<Cell> {
+  var pocket: List<Cell> = [start]
+  var next = 0
+  while next < pocket.size and pocket.size < smallest_pocket {
+    for cell in grid.neighbors(pocket[next]) {
+      if rock.is_liquid(cell) and not pocket.has(cell) { pocket.push(cell) }
+    }
+
+    next += 1
+  }
+
+  pocket
+}
+
+fn youngest_beside(rock: Melt, pocket: [Cell]) -> Size? {
+  var youngest = liquid
+  for cell in pocket {
+    for near in grid.neighbors(cell) { youngest = max(youngest, rock.owners[near]) }
+  }
+
+  Size.of(youngest)
+}
