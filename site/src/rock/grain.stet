@@ -6,9 +6,10 @@ import ./minerals { Mineral }
 import ./suite { Reading, natural_spread }
 
 // A grain's delay may differ by this many nanometers from its hue's.
-pub const delay_spread = 16
+pub const delay_spread = 9
 
 pub type Skew = Int where -natural_spread <= it <= natural_spread
+pub type ExtraDelay = Int where -delay_spread <= it <= delay_spread
 
 // `axis` is the direction of its length and of its cleavage lines. No two grains of a mineral are
 // quite alike, so `skew` adds to the darkening angle, and `extra_delay` shifts the color.
@@ -18,7 +19,7 @@ pub data Grain {
   axis: Angle,
   skew: Skew = 0,
   is_mirrored: Bool = false,
-  extra_delay: Int = 0,
+  extra_delay: ExtraDelay = 0,
 }
 
 pub fn Grain.new(mineral: Mineral, nucleus: Cell, edit rng: Rng) -> Grain {
