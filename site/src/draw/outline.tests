@@ -1,0 +1,35 @@
+import random
+import ../rock/slice { Slice }
+
+test "an island is a loop of its own, and a hole in its host" {
+  owners = List.filled_by(cell_count, cell => {
+    if 10 <= cell % side < 30 and 10 <= cell / side < 20 { 1 } else { 0 }
+  })
+
+  outlines = trace(owners, 2)
+  expect outlines[0].map(polygon => polygon.area()) == [512.0 * 512.0, -200.0]
+  expect outlines[1].map(polygon => (polygon.points.size, polygon.area())) == [(4, 200.0)]
+}
+
+test "a staircase becomes one straight edge" {
+  owners =
+    List.filled_by(cell_count, cell => if cell % side * 3 + cell / side < 300 { 1 } else { 0 })
+  expect trace(owners, 2)[1][0].points.size == 3
+}
+
+test "the outlines cover the slice, with each point in just one" {
+  slice = Slice.grow(each(1, 2, 3, 4))
+  outlines = trace(slice.rock.owners, slice.rock.grains.size)
+  areas = outlines.map(outline => outline.sum(polygon => polygon.area()))
+  expect areas.sum() == 512.0 * 512.0 and areas.all(area => area > 20.0)
+
+  var rng = random.new(1), agreements = 0
+  for _ in 0..2000 {
+    point = Point { x: 512.0 * rng.float(), y: 512.0 * rng.float() }
+    expect outlines.count(outline => polygon.contains(outline, point)) == 1
+    if polygon.contains(outlines[slice.grain_at(point) else 0], point) { agreements += 1 }
+  }
+
+  // Only a point within a cell or so of a border can be drawn on the other side of it.
+  expect agreements > 1940
+}
