@@ -23,7 +23,7 @@ table Heading | across: Int | down: Int {
 fn Heading.turned(self, rights: Int) -> Heading { Heading.all[(Int(self) + rights).floor_mod(4)] }
 
 // Each grain's loops: a clockwise one round it, and a counterclockwise one round each hole.
-pub fn trace(owners: [Int], grain_count: Size) -> List<List<Polygon>> {
+pub fn outlines_of(owners: [Int], grain_count: Size) -> List<List<Polygon>> {
   var outlines = List.filled(grain_count, List<Polygon>())
   var is_traced = List.filled(cell_count, false)
   for cell, owner in owners {

@@ -6,7 +6,7 @@ test "an island is a loop of its own, and a hole in its host" {
     if 10 <= cell % side < 30 and 10 <= cell / side < 20 { 1 } else { 0 }
   })
 
-  outlines = trace(owners, 2)
+  outlines = outlines_of(owners, 2)
   expect outlines[0].map(polygon => polygon.area()) == [512.0 * 512.0, -200.0]
   expect outlines[1].map(polygon => (polygon.points.size, polygon.area())) == [(4, 200.0)]
 }
@@ -14,12 +14,12 @@ test "an island is a loop of its own, and a hole in its host" {
 test "a staircase becomes one straight edge" {
   owners =
     List.filled_by(cell_count, cell => if cell % side * 3 + cell / side < 300 { 1 } else { 0 })
-  expect trace(owners, 2)[1][0].points.size == 3
+  expect outlines_of(owners, 2)[1][0].points.size == 3
 }
 
 test "the outlines cover the slice, with each point in just one" {
   slice = Slice.grow(each(1, 2, 3, 4))
-  outlines = trace(slice.rock.owners, slice.rock.grains.size)
+  outlines = outlines_of(slice.rock.owners, slice.rock.grains.size)
   areas = outlines.map(outline => outline.sum(polygon => polygon.area()))
   expect areas.sum() == 512.0 * 512.0 and areas.all(area => area > 20.0)
 

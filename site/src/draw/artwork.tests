@@ -1,0 +1,35 @@
+import ../rock/angle
+
+fn area(shape: [Polygon]) -> F64 { shape.sum(polygon => polygon.area()) }
+
+test "a grain's heart is inside it, both as it's drawn and as it's picked" {
+  slice = Slice.grow(each(1, 2, 3, 4))
+  for id, figure in figures_of(slice) {
+    expect polygon.contains(figure.outline, figure.heart)
+    expect slice.grain_at(figure.heart) == some(id)
+  }
+}
+
+test "just the striped minerals have twins, and even their smallest grains show them" {
+  slice = Slice.grow(each(1, 2, 3, 4))
+  for id, figure in figures_of(slice) {
+    twins = figure.patches.filter(patch => patch.part.is_twin)
+    stripes = slice.rock.grains[id].mineral.stripes
+    expect twins.size == if stripes == :plain { 0 } else { 1 }
+    if stripes is :halves | :bands {
+      expect 0.04 < area(twins[0].shape) / area(figure.outline) < 0.96
+    }
+  }
+}
+
+test "every grain has cleavage lines, which run along its axis and stay inside it" {
+  slice = Slice.grow(each(1, 2))
+  for id, figure in figures_of(slice) {
+    across = Point.toward(angle.radians(slice.rock.grains[id].axis)).sideways()
+    expect not figure.cleavage.is_empty()
+    for line in figure.cleavage {
+      expect (line.to - line.from).dot(across).abs() < 0.001
+      expect polygon.contains(figure.outline, line.at(0.5))
+    }
+  }
+}
