@@ -11,7 +11,7 @@ import ./polygon { Polygon, Segment }
 import ../rock/angle
 
 // An area that shows one color.
-pub data Patch { part: Part, shape: List<Polygon> }
+pub data Patch { part: Part, opacity: F64 = 1.0, shape: List<Polygon> }
 
 // The patches are painted in order, and the first covers the whole grain. `heart` is a point that's
 // well inside it.
@@ -64,17 +64,18 @@ fn rings(grain: Grain, outline: [Polygon], edit rng: Rng) -> List<Patch> {
 fn twins(grain: Grain, outline: [Polygon], heart: Point, edit rng: Rng) -> List<Patch> {
   along = Point.toward(angle.radians(grain.axis))
   across = along.sideways()
-  shape = match grain.mineral.stripes {
-    :plain => return []
-    :halves => polygon.strip(outline, heart, across, 0.0, F64(grid.side) * 2.0)
-    :bands => stripes(outline, heart, across, 3.0, edit rng)
+  part = Part { is_twin: true }
+  match grain.mineral.stripes {
+    :plain => []
+    :halves => [Patch { part, shape: polygon.strip(outline, heart, across, 0.0, F64.infinity()) }]
+    :bands => [Patch { part, shape: stripes(outline, heart, across, 3.6, edit rng) }]
 
-    // Where two stripes cross they cancel, since patches are filled by the even-odd rule.
-    :tartan =>
-      stripes(outline, heart, across, 2.0, edit rng) + stripes(outline, heart, along, 2.6, edit rng)
+    // The two sets lie at different depths, so each shows through the other.
+    :tartan => [
+      Patch { part, opacity: 0.6, shape: stripes(outline, heart, across, 2.8, edit rng) },
+      Patch { part, opacity: 0.6, shape: stripes(outline, heart, along, 3.2, edit rng) },
+    ]
   }
-
-  [Patch { part: Part { is_twin: true }, shape }]
 }
 
 // Stripes of uneven width, of which one always begins at the grain's heart.

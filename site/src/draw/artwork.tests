@@ -15,10 +15,13 @@ test "just the striped minerals have twins, and even their smallest grains show 
   for id, figure in figures_of(slice) {
     twins = figure.patches.filter(patch => patch.part.is_twin)
     stripes = slice.rock.grains[id].mineral.stripes
-    expect twins.size == if stripes == :plain { 0 } else { 1 }
-    if stripes is :halves | :bands {
-      expect 0.04 < area(twins[0].shape) / area(figure.outline) < 0.96
+    expect twins.size == match stripes {
+      :plain => 0
+      :halves | :bands => 1
+      :tartan => 2
     }
+
+    for twin in twins { expect 0.04 < area(twin.shape) / area(figure.outline) < 0.96 }
   }
 }
 

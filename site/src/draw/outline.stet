@@ -4,7 +4,7 @@ import ../rock/grid { Point, cell_count, side }
 import ./polygon { Polygon }
 
 // How far, in cells, an outline may stray from the steps of the grid.
-const slack = 1.05
+const slack = 1.45
 
 const off_the_slice = -1
 

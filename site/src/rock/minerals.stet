@@ -9,7 +9,7 @@ pub table Hue | title: Str | delay: Int {
   blue        | "Blue"     | 665
   coral       | "Coral"    | 975
   magenta     | "Magenta"  | 1045
-  green       | "Green"    | 1280
+  green       | "Green"    | 1262
 }
 
 // Stripes are twins: parts of one crystal that grew as mirror images of each other.

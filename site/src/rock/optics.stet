@@ -53,9 +53,7 @@ pub proof fn stripes_show(grain: Grain, is_twin: Bool, stage: Angle) {
 
 // How bright a grain looks, from `leak` to 1. The light that passes is the square of this sine, and
 // a screen's levels go roughly as the square root of light.
-pub fn glow(from_dark: Tilt) -> F64 {
-  leak + (1.0 - leak) * angle.radians(2 * from_dark).sin().pow(1.25)
-}
+pub fn glow(from_dark: Tilt) -> F64 { leak + (1.0 - leak) * angle.radians(2 * from_dark).sin() }
 
 // With one filter out, no test works. Grains differ only by a shade of gray.
 fn gray(grain: Grain, part: Part) -> Rgb {

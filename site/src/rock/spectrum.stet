@@ -35,16 +35,17 @@ fn mix(delay: F64) -> Rgb {
     white += seen
   }
 
+  // The lamp is a little warm, as a real one is.
   Rgb {
-    red: encode(passed.red / white.red),
+    red: encode(1.06 * passed.red / white.red),
     green: encode(passed.green / white.green),
-    blue: encode(passed.blue / white.blue),
+    blue: encode(0.86 * passed.blue / white.blue),
   }
 }
 
 // A screen's levels aren't linear. A little stray light keeps the purest colors from looking harsh.
 fn encode(share: F64) -> Int {
-  channel(255.0 * (0.012 + 0.95 * max(share, 0.0)).pow(1.0 / 2.2))
+  channel(255.0 * (0.035 + 0.9 * max(share, 0.0)).pow(1.0 / 2.2))
 }
 
 // The CIE 1931 observer, as fitted by Wyman, Sloan and Shirley (2013), in linear sRGB.

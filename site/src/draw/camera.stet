@@ -1,0 +1,63 @@
+// Which part of the slice is under the lens. As in a real microscope, the stage turns about the
+// crosshairs, wherever the slice has been pushed.
+import ../rock/angle { Angle }
+import ../rock/grid { Point, side }
+
+pub const least_reach = 28.0
+
+// This is enough to take in the corners of the slice.
+pub const most_reach = 376.0
+
+// `center` is under the crosshairs, and `reach` is how many cells there are from it to the edge of
+// the view. A place in the view is given from its middle, in units of its radius.
+pub type Camera { pub readonly center: Point, pub readonly reach: F64, pub readonly stage: Angle }
+  // The slice can't be lost: the crosshairs are always on it, whatever numbers a gesture sends.
+  claim 0.0 <= @center.x <= F64(side) and 0.0 <= @center.y <= F64(side)
+  claim least_reach <= @reach <= most_reach
+
+const middle = Point { x: F64(side) / 2.0, y: F64(side) / 2.0 }
+
+pub fn Camera.new(center: Point = middle, reach: F64 = 240.0, stage: Angle = 0) -> Camera {
+  Camera {
+    center: Point { x: within(center.x, 0.0, F64(side)), y: within(center.y, 0.0, F64(side)) },
+    reach: within(reach, least_reach, most_reach),
+    stage,
+  }
+}
+
+// Unlike `clamp`, this never gives NaN.
+fn within(value: F64, low: F64, high: F64) -> F64 {
+  if value >= high { high } else if value >= low { value } else { low }
+}
+
+pub fn Camera.point_at(self, place: Point) -> Point {
+  @center + place.turned(-angle.radians(@stage)) * @reach
+}
+
+pub fn Camera.place_of(self, point: Point) -> Point {
+  (point - @center).turned(angle.radians(@stage)) / @reach
+}
+
+pub fn Camera.turn(edit self, hundredths: Int) { @stage = angle.wrap(@stage + hundredths) }
+
+// Magnifies by `scale`, and moves the slice so that what was at one place is now at another.
+pub fn Camera.drag(edit self, from: Point, to: Point, scale: F64) {
+  held = @point_at(from)
+  zoomed = Camera(center: @center, reach: @reach / scale, stage: @stage)
+  center = @center + held - zoomed.point_at(to)
+  self = Camera(center: center, reach: zoomed.reach, stage: @stage)
+}
+
+test "a quarter turn clockwise brings the slice's top to the right" {
+  camera = Camera(reach: 100.0, stage: angle.quarter_turn)
+  expect (camera.point_at(Point { x: 1.0 }) - Point { x: 256.0, y: 156.0 }).length() < 0.001
+  expect (camera.place_of(Point { x: 256.0, y: 156.0 }) - Point { x: 1.0 }).length() < 0.001
+}
+
+test "what's held stays under the hand, even when the zoom reaches its limit" (stage: Angle) {
+  var camera = Camera(reach: 100.0, stage: stage)
+  (from, to) = (Point { x: 0.5, y: -0.2 }, Point { x: -0.1, y: 0.3 })
+  held = camera.point_at(from)
+  camera.drag(from, to, each(0.5, 1.0, 2.0, 50.0))
+  expect (camera.point_at(to) - held).length() < 0.001
+}

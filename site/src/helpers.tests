@@ -1,0 +1,59 @@
+// Steps that the page tests share. Each test grows its own copy of the slice, to know the answers.
+import test_tabs { BrowserTab, TestColor, css, open_blank_tab, wait }
+import ./bench { first_slice }
+import ./draw/artwork
+import ./rock/angle { degree }
+import ./rock/grid { Point }
+import ./rock/minerals { Mineral }
+import ./rock/slice { Slice }
+
+pub const eyepiece = css("#eyepiece")
+
+pub data Specimen { slice: Slice, hearts: List<Point> }
+
+pub fn Specimen.new(number: Int = first_slice) -> Specimen {
+  slice = Slice.grow(number)
+  Specimen { slice, hearts: artwork.figures_of(slice).map(figure => figure.heart) }
+}
+
+// The grains of a mineral that are in the first view, clear of its edge and its crosshairs.
+pub fn Specimen.in_view(self, mineral: Mineral) -> List<Int> {
+  List.filled_by(@hearts.size, id => id).filter(id => {
+    offset = @hearts[id] - Point { x: 256.0, y: 256.0 }
+    @slice.rock.grains[id].mineral == mineral
+      and offset.length() < 190.0
+      and min(offset.x.abs(), offset.y.abs()) > 6.0
+  })
+}
+
+// Opens the page for someone who has asked for no motion, so that it holds still.
+pub fn open_bench(address: Str = "/") -> BrowserTab {
+  tab = open_blank_tab()
+  tab.set_reduced_motion(true)
+  tab.resize(1280, 800)
+  tab.visit(address)
+  wait(50ms)
+  tab
+}
+
+// Where a point of the slice is drawn, in pixels from the canvas's corner, if the slice hasn't been
+// moved or zoomed. The view then has a radius of 240 cells.
+pub fn pixel_of(tab: BrowserTab, point: Point, degrees: Int = 0) -> Point {
+  half = tab.bounding_box(eyepiece).width / 2.0
+  offset = (point - Point { x: 256.0, y: 256.0 }).turned(angle.radians(degrees * degree))
+  Point { x: half, y: half } + offset * (half * 326.0 / 360.0 / 240.0)
+}
+
+pub fn color_of(tab: BrowserTab, point: Point, degrees: Int = 0) -> TestColor {
+  pixel = pixel_of(tab, point, degrees: degrees)
+  tab.color_at(eyepiece, pixel.x, pixel.y)
+}
+
+pub fn brightness(color: TestColor) -> Int { max(color.r, max(color.g, color.b)) }
+
+pub fn turn_to(tab: BrowserTab, degrees: Int) {
+  tab.type("Stage angle", "{degrees}")
+  wait(50ms)
+}
+
+pub fn text_of(tab: BrowserTab, selector: Str) -> Text { tab.texts(css(selector)).join(" | ") }
