@@ -32,7 +32,11 @@ body { background: #0d0c0b }
   border-radius: 50%;
   box-shadow: 0 1rem 3rem #000a;
   touch-action: none;
+  cursor: crosshair;
 }
+
+#eyepiece.over-rim { cursor: grab }
+#eyepiece.over-rim:active { cursor: grabbing }
 
 .controls {
   grid-row: 3;
@@ -44,6 +48,7 @@ body { background: #0d0c0b }
 }
 
 .turning { display: flex; align-items: center; gap: 0.5rem; flex: 0 1 19rem }
+.tools { display: flex; gap: 0.15rem }
 .turning input { flex: 1; min-width: 0 }
 .degrees { width: 2.4rem; font-variant-numeric: tabular-nums; color: var(--brass) }
 

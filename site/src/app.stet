@@ -1,3 +1,4 @@
+import widgets/tooltips
 import ./microscope { Microscope }
 
 view Page() {
@@ -8,5 +9,6 @@ view Page() {
       </header>
       <Microscope/>
     </main>
+    <tooltips.Tooltips/>
   </div>
 }

@@ -1,16 +1,78 @@
 // The slice that's on the bench, and how the microscope is set.
 import ./draw/camera { Camera }
 import ./draw/plate { Plate }
+import ./motion { Tween }
+import ./rock/angle { degree }
+import ./rock/grid { Point }
 import ./rock/optics { Filters }
 import ./rock/slice { Slice }
 
 pub const first_slice = 26
 
+const spin_per_second = 9 * degree
+
 pub var slice = Slice.grow(first_slice)
 pub var plate = Plate(@slice)
 pub var camera = Camera()
 pub var filters = Filters.crossed
+pub var is_spinning = motion.is_welcome()
+
+// How far the second filter has slid across the view, from 0 to 1. The page opens with it on its
+// way in, so that the first thing anyone sees is gray rock catching fire.
+pub var filter_cover = 0.3
+
+task slide_filter {
+  restart on @filters
+
+  (from, to) = (@filter_cover, if @filters == :crossed { 1.0 } else { 0.0 })
+  var tween = Tween(0.8)
+  while await tween.next() is some(progress) {
+    @filter_cover = from * (1.0 - progress) + to * progress
+  }
+}
+
+task spin {
+  run while @is_spinning
+
+  var last_frame: F64? = none
+  loop {
+    seconds = await motion.next_step(edit last_frame)
+    rotate((seconds * F64(spin_per_second)).round().to_int_clamped())
+  }
+}
 
 pub fn set_filters(filters: Filters) { @filters = filters }
 
-pub fn turn(hundredths: Int) { @camera.turn(hundredths) }
+pub fn set_spinning(is_spinning: Bool) { @is_spinning = is_spinning }
+
+// A hand on the microscope stops whatever it was doing by itself.
+pub fn hold_still() {
+  @is_spinning = false
+  glide.stop()
+}
+
+pub fn turn(hundredths: Int) {
+  hold_still()
+  rotate(hundredths)
+}
+
+fn rotate(hundredths: Int) { @camera.turn(hundredths) }
+
+pub fn drag(from: Point, to: Point, scale: F64) {
+  glide.stop()
+  @camera.drag(from, to, scale)
+}
+
+pub action glide(center: Point, reach: F64) {
+  restart if running
+
+  start = @camera
+  var tween = Tween(0.4)
+  while await tween.next() is some(progress) {
+    @camera = Camera(
+      center: start.center + (center - start.center) * progress,
+      reach: start.reach + (reach - start.reach) * progress,
+      stage: @camera.stage,
+    )
+  }
+}

@@ -1,50 +1,117 @@
 // The microscope: its round view, and the controls under it.
 import browser
+import icons { Icon }
 import ./bench
+import ./draw/camera { least_reach, most_reach }
 import ./draw/eyepiece { rim_radius, view_radius }
-import ./draw/plate
 import ./draw/sheet
+import ./hands
 import ./rock/angle { degree }
+import ./rock/optics { Filters }
+
+var canvas_width = 0
 
 task repaint {
-  restart on bench.camera, bench.filters
+  restart on @canvas_width, bench.camera, bench.filter_cover
 
   await next_draw()
-  canvas = document.element("canvas#eyepiece")
-  pen = sheet.fresh(canvas, 2.0 * rim_radius) else return
+  pen = sheet.fresh(document.element("canvas#eyepiece"), 2.0 * rim_radius) else return
   pen.translate(rim_radius, rim_radius)
   pen.save()
   pen.clip(sheet.circle(view_radius))
-  plate.aim(pen, bench.camera, view_radius)
-  bench.plate.paint(pen, bench.camera, bench.filters)
+  eyepiece.paint_rock(pen, bench.plate, bench.camera, bench.filter_cover)
   pen.restore()
   eyepiece.paint_lens(pen)
   eyepiece.paint_rim(pen, bench.camera.stage)
 }
 
 pub view Microscope() {
-  live degrees = angle.whole_degrees(bench.camera.stage)
-
-  <div class="eyepiece"><canvas id="eyepiece" role="img" aria-label="The slice"></canvas></div>
+  <div class="eyepiece">
+    <canvas
+      id="eyepiece"
+      role="application"
+      tabindex="0"
+      aria-label="The slice. The arrow keys move it."
+      class.over-rim={hands.is_over_rim}
+      on.mount={ResizeObserver(_ => @canvas_width = element.client_width).observe(element)}
+      on.pointerdown={hands.press(event)}
+      on.pointermove={hands.move(event)}
+      on.pointerup={hands.lift(event)}
+      on.pointercancel={hands.cancel(event)}
+      on.wheel={hands.roll(event)}
+      on.keydown={hands.press_key(event)}
+    ></canvas>
+  </div>
   <div class="controls">
     <div class="segmented" role="group" aria-label="Light">
-      <button aria-pressed={bench.filters == :plain} on.click={bench.set_filters(:plain)}>
-        "Plain light"
-      </button>
-      <button aria-pressed={bench.filters == :crossed} on.click={bench.set_filters(:crossed)}>
-        "Crossed filters"
-      </button>
+      <FilterButton filters={:plain} label="Plain light"/>
+      <FilterButton filters={:crossed} label="Crossed filters"/>
     </div>
-    <div class="turning">
-      <input
-        type="range"
-        aria-label="Stage angle"
-        min="0"
-        max="359"
-        value={@degrees}
-        on.input={bench.turn(value * degree - bench.camera.stage)}
-      />
-      <span class="degrees">"{@degrees}°"</span>
-    </div>
+    <Turning/>
+    <Zooming/>
+  </div>
+}
+
+view FilterButton(filters: Filters, label: Str) {
+  <button aria-pressed={bench.filters == filters} on.click={bench.set_filters(filters)}>
+    {label}
+  </button>
+}
+
+view Turning() {
+  live degrees = angle.whole_degrees(bench.camera.stage)
+  live label = if bench.is_spinning { "Stop turning" } else { "Keep turning" }
+
+  <div class="turning">
+    <button
+      class="ghost icon"
+      aria-label={@label}
+      data-tip={@label}
+      on.click={bench.set_spinning(not bench.is_spinning)}
+    >
+      <Icon name={if bench.is_spinning { icons.pause } else { icons.play }}/>
+    </button>
+    <input
+      type="range"
+      aria-label="Stage angle"
+      min="0"
+      max="359"
+      value={@degrees}
+      on.input={bench.turn(value * degree - bench.camera.stage)}
+    />
+    <span class="degrees">"{@degrees}°"</span>
+  </div>
+}
+
+view Zooming() {
+  fn zoom(scale: F64) { bench.glide(bench.camera.center, bench.camera.reach / scale) }
+
+  <div class="tools">
+    <button
+      class="ghost icon"
+      aria-label="Zoom out"
+      data-tip="Zoom out"
+      disabled={bench.camera.reach == most_reach}
+      on.click={zoom(0.625)}
+    >
+      <Icon name={icons.zoom_out}/>
+    </button>
+    <button
+      class="ghost icon"
+      aria-label="Zoom in"
+      data-tip="Zoom in"
+      disabled={bench.camera.reach == least_reach}
+      on.click={zoom(1.6)}
+    >
+      <Icon name={icons.zoom_in}/>
+    </button>
+    <button
+      class="ghost icon"
+      aria-label="Show the whole slice"
+      data-tip="Show the whole slice"
+      on.click={bench.glide(camera.middle, most_reach)}
+    >
+      <Icon name={icons.scan}/>
+    </button>
   </div>
 }

@@ -1,5 +1,8 @@
-import test_tabs { BrowserTab, TestColor, wait }
-import ./helpers { Specimen, brightness, color_of, eyepiece, open_bench, text_of, turn_to }
+import test_tabs { BrowserTab, TestColor, open_blank_tab, open_tab, wait }
+import ./helpers {
+  Specimen, brightness, color_of, eyepiece, open_bench, pixel_of, text_of, turn_to,
+}
+import ./rock/grid { Point }
 
 with test_tabs
 
@@ -49,4 +52,80 @@ test "a grain is gray in plain light, and goes from its color to black between c
   wait(50ms)
   gray = color_of(tab, heart, degrees: dark + 45)
   expect gray.r > 120 and (gray.r - gray.b).abs() < 16
+}
+
+fn drag(tab: BrowserTab, from: Point, to: Point) {
+  tab.point_at(eyepiece, from.x, from.y)
+  tab.pointer_down()
+  tab.point_at(eyepiece, to.x, to.y)
+  tab.pointer_up()
+  wait(50ms)
+}
+
+// A place on the rim, at so many degrees clockwise from the top.
+fn on_rim(tab: BrowserTab, degrees: F64) -> Point {
+  half = tab.bounding_box(eyepiece).width / 2.0
+  Point { x: half, y: half } + Point.toward((degrees - 90.0).to_radians()) * (0.95 * half)
+}
+
+test "dragging the rim turns the stage, either way and through zero" {
+  tab = open_bench()
+  drag(tab, on_rim(tab, 80.0), on_rim(tab, 110.0))
+  expect text_of(tab, ".degrees") == "30°"
+  drag(tab, on_rim(tab, 20.0), on_rim(tab, -30.0))
+  expect text_of(tab, ".degrees") == "340°"
+}
+
+test "dragging inside the view carries the slice along, even on a turned stage" {
+  tab = open_bench()
+  turn_to(tab, 70)
+
+  // These places keep clear of the crosshairs, which stay where they are.
+  before = List.filled_by(6, i => tab.color_at(eyepiece, F64(175 + 40 * i), 300.0))
+  drag(tab, Point { x: 300.0, y: 300.0 }, Point { x: 340.0, y: 420.0 })
+  for i, color in before {
+    expect difference(color, tab.color_at(eyepiece, F64(215 + 40 * i), 420.0)) <= 12
+  }
+
+  expect text_of(tab, ".degrees") == "70°"
+}
+
+test "a touch that's interrupted lets go of the rim" {
+  tab = open_blank_tab()
+  tab.add_touch_screen()
+  tab.set_reduced_motion(true)
+  tab.visit("/")
+  (from, to) = (on_rim(tab, 90.0), on_rim(tab, 100.0))
+  tab.finger_down(eyepiece, from.x, from.y)
+  tab.finger_move(eyepiece, to.x, to.y)
+  tab.cancel_touch()
+  expect text_of(tab, ".degrees") == "10°"
+
+  tab.finger_down(eyepiece, from.x, from.y, finger: 2)
+  tab.finger_move(eyepiece, to.x, to.y, finger: 2)
+  expect text_of(tab, ".degrees") == "20°"
+}
+
+test "the buttons and the wheel zoom as far as the limits" {
+  tab = open_bench()
+  tab.click("Show the whole slice")
+  wait(50ms)
+  expect tab.is_disabled("Zoom out")
+  expect brightness(tab.color_at(eyepiece, 340.0, 80.0)) < 20
+
+  for _ in 0..6 { tab.click("Zoom in") }
+  expect tab.is_disabled("Zoom in") and tab.is_enabled("Zoom out")
+  tab.scroll_by(eyepiece, 0.0, 200.0)
+  expect tab.is_enabled("Zoom in")
+}
+
+test "the stage turns by itself until it's touched" {
+  tab = open_tab("/")
+  tab.set_frame_rate(10)
+  wait(2s)
+  tab.click(eyepiece)
+  stopped_at = text_of(tab, ".degrees")
+  expect stopped_at is "17°" | "18°"
+  wait(1s)
+  expect text_of(tab, ".degrees") == stopped_at and tab.is_visible("Keep turning")
 }

@@ -15,7 +15,7 @@ pub type Camera { pub readonly center: Point, pub readonly reach: F64, pub reado
   claim 0.0 <= @center.x <= F64(side) and 0.0 <= @center.y <= F64(side)
   claim least_reach <= @reach <= most_reach
 
-const middle = Point { x: F64(side) / 2.0, y: F64(side) / 2.0 }
+pub const middle = Point { x: F64(side) / 2.0, y: F64(side) / 2.0 }
 
 pub fn Camera.new(center: Point = middle, reach: F64 = 240.0, stage: Angle = 0) -> Camera {
   Camera {

@@ -3,12 +3,40 @@
 import browser
 import ../rock/angle { Angle, degree }
 import ../rock/grid { Point }
+import ../rock/optics { Filters }
+import ./camera { Camera }
+import ./plate { Plate, aim }
 import ./sheet { circle, stroke }
 
 pub const rim_radius = 360.0
 pub const view_radius = 326.0
 
 const brass = "#d9b774"
+
+// The second filter slides in from the left, and `cover` is how much of the view it has crossed.
+pub fn paint_rock(pen: CanvasRenderingContext2D, plate: Plate, camera: Camera, cover: F64) {
+  edge = view_radius * (2.0 * cover - 1.0)
+  if cover > 0.0 { paint_band(pen, plate, camera, :crossed, -view_radius, edge) }
+  if cover < 1.0 { paint_band(pen, plate, camera, :plain, edge, view_radius) }
+  if 0.0 < cover < 1.0 {
+    stroke(pen, Path2D("M {edge} {-view_radius} V {view_radius}"), 5.0, "#17140f")
+  }
+}
+
+fn paint_band(
+  pen: CanvasRenderingContext2D,
+  plate: Plate,
+  camera: Camera,
+  filters: Filters,
+  left: F64,
+  right: F64,
+) {
+  pen.save()
+  pen.clip(Path2D("M {left} {-view_radius} H {right} V {view_radius} H {left} Z"))
+  aim(pen, camera, view_radius)
+  plate.paint(pen, camera, filters)
+  pen.restore()
+}
 
 // Darkens the edge of the view, as a lens does, and draws the crosshairs.
 pub fn paint_lens(pen: CanvasRenderingContext2D) {
