@@ -52,6 +52,15 @@ body { background: #0d0c0b }
 .turning input { flex: 1; min-width: 0 }
 .degrees { width: 2.4rem; font-variant-numeric: tabular-nums; color: var(--brass) }
 
+.panel {
+  display: flex;
+  flex-direction: column;
+  gap: 0.75rem;
+  min-height: 0;
+  padding: 0.75rem 1.1rem 1rem;
+  border-left: 1px solid var(--border);
+}
+
 /* With room to spare, the heading moves into the corners that the round view leaves empty. */
 @media (min-width: 75rem) and (min-aspect-ratio: 3 / 2) {
   .scope > header { position: absolute; inset: 1rem 1.25rem auto; pointer-events: none }

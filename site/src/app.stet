@@ -1,5 +1,6 @@
 import widgets/tooltips
 import ./microscope { Microscope }
+import ./notebook { Notebook }
 
 view Page() {
   <div class="bench dark">
@@ -9,6 +10,7 @@ view Page() {
       </header>
       <Microscope/>
     </main>
+    <aside class="panel"><Notebook/></aside>
     <tooltips.Tooltips/>
   </div>
 }

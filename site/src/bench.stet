@@ -2,10 +2,11 @@
 import ./draw/camera { Camera }
 import ./draw/plate { Plate }
 import ./motion { Tween }
-import ./rock/angle { degree }
+import ./rock/angle { Angle, degree, quarter_turn }
 import ./rock/grid { Point }
 import ./rock/optics { Filters }
 import ./rock/slice { Slice }
+import ./study/observation { Observation }
 
 pub const first_slice = 26
 
@@ -16,6 +17,11 @@ pub var plate = Plate(@slice)
 pub var camera = Camera()
 pub var filters = Filters.crossed
 pub var is_spinning = motion.is_welcome()
+
+// The id of the grain that's being examined, and what has been seen of each grain while it was.
+pub var chosen: Size? = none
+var observations = Map<Size, Observation>()
+pub live observation = observation_of_chosen() else Observation()
 
 // How far the second filter has slid across the view, from 0 to 1. The page opens with it on its
 // way in, so that the first thing anyone sees is gray rock catching fire.
@@ -41,13 +47,36 @@ task spin {
   }
 }
 
-pub fn set_filters(filters: Filters) { @filters = filters }
+fn observation_of_chosen() -> Observation? { @observations.get(try @chosen) }
 
-pub fn set_spinning(is_spinning: Bool) { @is_spinning = is_spinning }
+// Records what the chosen grain has shown since the stage was at this angle.
+fn observe(since: Angle) {
+  if @filters == :crossed and @chosen is some(id) {
+    @observations.get_or_insert(id, Observation()).watch(since, @camera.stage)
+  }
+}
+
+pub fn choose(id: Size?) {
+  @chosen = id
+  observe(@camera.stage)
+}
+
+// A place is measured from the middle of the view, in units of its radius.
+pub fn choose_at(place: Point) { choose(@plate.piece_at(@camera.point_at(place))) }
+
+pub fn set_filters(filters: Filters) {
+  @filters = filters
+  observe(@camera.stage)
+}
+
+pub fn set_spinning(is_spinning: Bool) {
+  turn_a_quarter.stop()
+  @is_spinning = is_spinning
+}
 
 // A hand on the microscope stops whatever it was doing by itself.
 pub fn hold_still() {
-  @is_spinning = false
+  set_spinning(false)
   glide.stop()
 }
 
@@ -56,7 +85,24 @@ pub fn turn(hundredths: Int) {
   rotate(hundredths)
 }
 
-fn rotate(hundredths: Int) { @camera.turn(hundredths) }
+fn rotate(hundredths: Int) {
+  before = @camera.stage
+  @camera.turn(hundredths)
+  observe(before)
+}
+
+pub action turn_a_quarter() {
+  queue if running
+
+  @is_spinning = false
+  var turned = 0
+  var tween = Tween(2.0)
+  while await tween.next() is some(progress) {
+    step = (progress * F64(quarter_turn)).round().to_int_clamped() - turned
+    rotate(step)
+    turned += step
+  }
+}
 
 pub fn drag(from: Point, to: Point, scale: F64) {
   glide.stop()

@@ -36,7 +36,7 @@ pub fn move(event: PointerEvent) {
 
 pub fn lift(event: PointerEvent) {
   let_go_of_rim(event)
-  @pointers.lift(event)
+  if @pointers.lift(event) { bench.choose_at(place_of(event)) }
 }
 
 pub fn cancel(event: PointerEvent) {
@@ -50,6 +50,7 @@ pub fn roll(event: PointerEvent) {
 }
 
 pub fn press_key(event: KeyEvent) {
+  if event.key == "Enter" { return bench.choose_at(Point {}) }
   width = 2.0 * rim_radius
   motion = gestures.key(event, width, width) else return
   event.prevent_default()

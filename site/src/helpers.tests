@@ -57,3 +57,10 @@ pub fn turn_to(tab: BrowserTab, degrees: Int) {
 }
 
 pub fn text_of(tab: BrowserTab, selector: Str) -> Text { tab.texts(css(selector)).join(" | ") }
+
+pub fn click_grain(tab: BrowserTab, specimen: Specimen, id: Int, degrees: Int = 0) {
+  pixel = pixel_of(tab, specimen.hearts[id], degrees: degrees)
+  tab.point_at(eyepiece, pixel.x, pixel.y)
+  tab.pointer_down()
+  tab.pointer_up()
+}

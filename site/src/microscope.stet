@@ -4,6 +4,7 @@ import icons { Icon }
 import ./bench
 import ./draw/camera { least_reach, most_reach }
 import ./draw/eyepiece { rim_radius, view_radius }
+import ./draw/marks
 import ./draw/sheet
 import ./hands
 import ./rock/angle { degree }
@@ -12,7 +13,7 @@ import ./rock/optics { Filters }
 var canvas_width = 0
 
 task repaint {
-  restart on @canvas_width, bench.camera, bench.filter_cover
+  restart on @canvas_width, bench.camera, bench.filter_cover, bench.chosen
 
   await next_draw()
   pen = sheet.fresh(document.element("canvas#eyepiece"), 2.0 * rim_radius) else return
@@ -20,6 +21,10 @@ task repaint {
   pen.save()
   pen.clip(sheet.circle(view_radius))
   eyepiece.paint_rock(pen, bench.plate, bench.camera, bench.filter_cover)
+  if bench.chosen is some(id) {
+    marks.paint_selection(pen, bench.plate.pieces[id], bench.camera)
+  }
+
   pen.restore()
   eyepiece.paint_lens(pen)
   eyepiece.paint_rim(pen, bench.camera.stage)
@@ -31,7 +36,7 @@ pub view Microscope() {
       id="eyepiece"
       role="application"
       tabindex="0"
-      aria-label="The slice. The arrow keys move it."
+      aria-label="The slice. The arrow keys move it, and Enter chooses the grain under the crosshairs."
       class.over-rim={hands.is_over_rim}
       on.mount={ResizeObserver(_ => @canvas_width = element.client_width).observe(element)}
       on.pointerdown={hands.press(event)}

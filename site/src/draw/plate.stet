@@ -14,7 +14,14 @@ import ./wear
 data Layer { part: Part, opacity: F64, path: Path2D }
 
 // The whole grain is within `radius` of its heart.
-pub data Piece { grain: Grain, heart: Point, radius: F64, outline: Path2D, layers: List<Layer> }
+pub data Piece {
+  grain: Grain,
+  heart: Point,
+  radius: F64,
+  shape: List<Polygon>,
+  outline: Path2D,
+  layers: List<Layer>,
+}
 
 pub type Plate {
   pub readonly pieces: List<Piece>,
@@ -44,6 +51,7 @@ fn piece_of(grain: Grain, figure: Figure) -> Piece {
     grain,
     heart: figure.heart,
     radius: corners.map(corner => (corner - figure.heart).length()).max() else 0.0,
+    shape: figure.outline,
     outline: path_of(figure.outline),
     layers: figure.patches.map(patch => Layer {
       part: patch.part,
@@ -62,6 +70,11 @@ fn path_of(shape: [Polygon]) -> Path2D {
   }
 
   path
+}
+
+// The id of the grain that's drawn at this point.
+pub fn Plate.piece_at(self, point: Point) -> Size? {
+  @pieces.find_where(piece => polygon.contains(piece.shape, point))
 }
 
 // Sets a pen whose origin is the middle of a view of this radius to draw in the slice's cells.

@@ -1,0 +1,57 @@
+// What's drawn over the rock in the eyepiece. The pen's origin is the middle of the view.
+import browser
+import ../rock/angle { quarter_turn }
+import ../rock/grid { Point }
+import ../rock/optics
+import ./camera { Camera }
+import ./eyepiece { view_radius }
+import ./plate { Piece, aim }
+import ./sheet { stroke }
+
+const arm_length = 74.0
+
+pub fn paint_selection(pen: CanvasRenderingContext2D, piece: Piece, camera: Camera) {
+  pen.save()
+  aim(pen, camera, view_radius)
+  pen.line_join = :round
+  stroke(pen, piece.outline, 5.5 * camera.reach / view_radius, "rgb(0 0 0 / 0.75)")
+  stroke(pen, piece.outline, 2.5 * camera.reach / view_radius, "#fff")
+  pen.restore()
+
+  heart = camera.place_of(piece.heart) * view_radius
+  pen.save()
+  pen.translate(heart.x, heart.y)
+  paint_protractor(pen, piece, camera)
+  pen.restore()
+}
+
+// One arm follows the cleavage lines, and the other is parallel to the nearer crosshair.
+fn paint_protractor(pen: CanvasRenderingContext2D, piece: Piece, camera: Camera) {
+  // Of the two ends of the lines, this is the one that points toward the top of the view.
+  cleavage = (camera.stage + piece.grain.axis) % (2 * quarter_turn) + 2 * quarter_turn
+  crosshair = (cleavage + quarter_turn / 2) / quarter_turn * quarter_turn
+  (from, to) = (angle.radians(cleavage), angle.radians(crosshair))
+
+  arms = Path2D()
+  arms.move_to(from.cos() * arm_length, from.sin() * arm_length)
+  arms.line_to(0, 0)
+  arms.line_to(to.cos() * arm_length, to.sin() * arm_length)
+  arms.arc(0, 0, arm_length * 0.8, to, from, counterclockwise: from < to)
+  pen.line_join = :round
+  stroke(pen, arms, 3.4, "rgb(0 0 0 / 0.6)")
+  stroke(pen, arms, 1.3, "#fff3d6")
+
+  tilt = angle.whole_degrees(optics.cleavage_tilt(piece.grain, camera.stage))
+  paint_tag(pen, "{tilt}°", Point.toward((from + to) / 2.0) * (arm_length + 14.0), "#fff3d6")
+}
+
+fn paint_tag(pen: CanvasRenderingContext2D, text: Str, at: Point, color: Str) {
+  plaque = Path2D()
+  plaque.round_rect(at.x - 14.0, at.y - 9.0, 28, 18, 9)
+  pen.fill_style = "rgb(13 12 11 / 0.82)"
+  pen.fill(plaque)
+  pen.font = "600 11.5px {sheet.sans}"
+  pen.text_align = :center
+  pen.fill_style = color
+  pen.fill_text(text, at.x, at.y + 4.0)
+}

@@ -1,0 +1,67 @@
+import test_tabs { css, wait }
+import ./helpers { Specimen, click_grain, eyepiece, open_bench, text_of, turn_to }
+
+with test_tabs
+
+const unknown = "Turn until it's dark"
+
+test "the notebook records each finding only when the stage has shown it" {
+  specimen = Specimen()
+  id = specimen.in_view(:tarnite)[0]
+  grain = specimen.slice.rock.grains[id]
+  dark = (50 - grain.axis - grain.lean()).floor_mod(9000) / 100
+
+  tab = open_bench()
+  expect tab.is_visible("Click any grain")
+  turn_to(tab, dark + 10)
+  click_grain(tab, specimen, id, degrees: dark + 10)
+  expect text_of(tab, ".findings dd") == "Turn until it's bright | {unknown} | {unknown}"
+  turn_to(tab, dark + 40)
+  expect text_of(tab, ".findings dd") == "Blue | {unknown} | {unknown}"
+  turn_to(tab, dark + 95)
+  expect text_of(tab, ".findings dd") == "Blue | No stripes | {(3050 + grain.skew) / 100}°"
+}
+
+test "a quarter turn reads a striped grain, and its findings are kept while another is chosen" {
+  specimen = Specimen()
+  id = specimen.in_view(:ashlarine)[0]
+  findings = "Silver | Fine stripes | {(2250 + specimen.slice.rock.grains[id].skew) / 100}°"
+
+  tab = open_bench()
+  click_grain(tab, specimen, id)
+  tab.click("Give it a quarter turn")
+  expect text_of(tab, ".degrees") == "90°" and text_of(tab, ".findings dd") == findings
+  click_grain(tab, specimen, specimen.in_view(:tarnite)[0], degrees: 90)
+  expect tab.texts(css(".findings dd"))[2] == unknown
+  click_grain(tab, specimen, id, degrees: 90)
+  expect text_of(tab, ".findings dd") == findings
+}
+
+test "turning in plain light shows nothing" {
+  specimen = Specimen()
+  tab = open_bench()
+  tab.click("Plain light")
+  click_grain(tab, specimen, specimen.in_view(:tarnite)[0])
+  turn_to(tab, 120)
+  expect text_of(tab, ".findings dd") == "Turn until it's bright | {unknown} | {unknown}"
+  tab.click("Cross the filters to test it")
+  expect tab.attribute("Crossed filters", "aria-pressed") == some("true")
+}
+
+test "a drag chooses nothing, Enter chooses what's under the crosshairs, and bare glass clears it" {
+  tab = open_bench()
+  tab.point_at(eyepiece, 300.0, 300.0)
+  tab.pointer_down()
+  tab.point_at(eyepiece, 330.0, 300.0)
+  tab.pointer_up()
+  expect tab.is_visible("Click any grain")
+  tab.press_in(eyepiece, "enter")
+  expect not tab.is_visible("Click any grain")
+
+  tab.click("Show the whole slice")
+  wait(50ms)
+  tab.point_at(eyepiece, 340.0, 80.0)
+  tab.pointer_down()
+  tab.pointer_up()
+  expect tab.is_visible("Click any grain")
+}
