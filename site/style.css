@@ -61,6 +61,11 @@ body { background: #0d0c0b }
   border-left: 1px solid var(--border);
 }
 
+.buttons { display: flex; gap: 0.5rem }
+.buttons > * { flex: 1 }
+.right { color: #9bd6a8 }
+.wrong { color: #ffb199 }
+
 /* With room to spare, the heading moves into the corners that the round view leaves empty. */
 @media (min-width: 75rem) and (min-aspect-ratio: 3 / 2) {
   .scope > header { position: absolute; inset: 1rem 1.25rem auto; pointer-events: none }

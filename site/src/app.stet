@@ -1,4 +1,7 @@
+import widgets/toasts
 import widgets/tooltips
+import ./checking { Checking }
+import ./guide { Guide }
 import ./microscope { Microscope }
 import ./notebook { Notebook }
 
@@ -10,7 +13,8 @@ view Page() {
       </header>
       <Microscope/>
     </main>
-    <aside class="panel"><Notebook/></aside>
+    <aside class="panel"><Notebook/><Guide/><Checking/></aside>
+    <toasts.ToastList/>
     <tooltips.Tooltips/>
   </div>
 }

@@ -122,3 +122,12 @@ pub action glide(center: Point, reach: F64) {
     )
   }
 }
+
+// Chooses a grain, and brings it into view if it isn't already.
+pub fn visit(id: Size) {
+  choose(id)
+  piece = @plate.pieces[id]
+  if @camera.place_of(piece.heart).length() > 0.7 {
+    glide(piece.heart, max(@camera.reach, piece.radius))
+  }
+}

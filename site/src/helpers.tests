@@ -64,3 +64,8 @@ pub fn click_grain(tab: BrowserTab, specimen: Specimen, id: Int, degrees: Int = 
   tab.pointer_down()
   tab.pointer_up()
 }
+
+pub fn label(tab: BrowserTab, specimen: Specimen, id: Int, mineral: Mineral) {
+  click_grain(tab, specimen, id)
+  tab.click(mineral.title)
+}

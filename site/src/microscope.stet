@@ -9,11 +9,20 @@ import ./draw/sheet
 import ./hands
 import ./rock/angle { degree }
 import ./rock/optics { Filters }
+import ./survey
 
 var canvas_width = 0
+var shows_labels = true
+
+pub fn toggle_labels() { @shows_labels = not @shows_labels }
 
 task repaint {
-  restart on @canvas_width, bench.camera, bench.filter_cover, bench.chosen
+  restart on @canvas_width,
+    bench.camera,
+    bench.filter_cover,
+    bench.chosen,
+    survey.labels,
+    @shows_labels
 
   await next_draw()
   pen = sheet.fresh(document.element("canvas#eyepiece"), 2.0 * rim_radius) else return
@@ -23,6 +32,10 @@ task repaint {
   eyepiece.paint_rock(pen, bench.plate, bench.camera, bench.filter_cover)
   if bench.chosen is some(id) {
     marks.paint_selection(pen, bench.plate.pieces[id], bench.camera)
+  }
+
+  if @shows_labels {
+    marks.paint_labels(pen, bench.plate, survey.labels, bench.camera)
   }
 
   pen.restore()
@@ -53,7 +66,7 @@ pub view Microscope() {
       <FilterButton filters={:crossed} label="Crossed filters"/>
     </div>
     <Turning/>
-    <Zooming/>
+    <Tools/>
   </div>
 }
 
@@ -88,7 +101,7 @@ view Turning() {
   </div>
 }
 
-view Zooming() {
+view Tools() {
   fn zoom(scale: F64) { bench.glide(bench.camera.center, bench.camera.reach / scale) }
 
   <div class="tools">
@@ -117,6 +130,15 @@ view Zooming() {
       on.click={bench.glide(camera.middle, most_reach)}
     >
       <Icon name={icons.scan}/>
+    </button>
+    <button
+      class="ghost icon"
+      aria-label="Show my labels"
+      data-tip="Show my labels"
+      aria-pressed={@shows_labels}
+      on.click={toggle_labels()}
+    >
+      <Icon name={icons.tag}/>
     </button>
   </div>
 }

@@ -107,7 +107,7 @@ fn petals(grain: Grain, is_twin: Bool, observation: Observation) -> Text {
     if observation.seen[degrees % 360] {
       point = curve_point(grain, is_twin, degrees % 360 * degree)
       path.add(" L {point.x.to_fixed(1)} {point.y.to_fixed(1)}")
-    } else if not path.ends_with(" 0 0") {
+    } else if degrees > 0 and observation.seen[degrees - 1] {
       path.add(" L 0 0")
     }
   }

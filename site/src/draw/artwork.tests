@@ -2,11 +2,11 @@ import ../rock/angle
 
 fn area(shape: [Polygon]) -> F64 { shape.sum(polygon => polygon.area()) }
 
-test "a grain's heart is inside it, both as it's drawn and as it's picked" {
+test "a grain's heart is inside its outline, and on one of its cells" {
   slice = Slice.grow(each(1, 2, 3, 4))
   for id, figure in figures_of(slice) {
     expect polygon.contains(figure.outline, figure.heart)
-    expect slice.grain_at(figure.heart) == some(id)
+    expect slice.rock.owners[grid.cell_under(figure.heart) else 0] == id
   }
 }
 

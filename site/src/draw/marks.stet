@@ -3,12 +3,22 @@ import browser
 import ../rock/angle { quarter_turn }
 import ../rock/grid { Point }
 import ../rock/optics
+import ../study/labels { Labels }
 import ./camera { Camera }
 import ./eyepiece { view_radius }
-import ./plate { Piece, aim }
+import ./plate { Piece, Plate, aim }
 import ./sheet { stroke }
 
 const arm_length = 74.0
+
+pub fn paint_labels(pen: CanvasRenderingContext2D, plate: Plate, labels: Labels, camera: Camera) {
+  for id, mineral in labels {
+    place = camera.place_of(plate.pieces[id].heart)
+    if place.length() < 1.1 {
+      paint_tag(pen, mineral.symbol, place * view_radius, mineral.ink)
+    }
+  }
+}
 
 pub fn paint_selection(pen: CanvasRenderingContext2D, piece: Piece, camera: Camera) {
   pen.save()
@@ -47,11 +57,11 @@ fn paint_protractor(pen: CanvasRenderingContext2D, piece: Piece, camera: Camera)
 
 fn paint_tag(pen: CanvasRenderingContext2D, text: Str, at: Point, color: Str) {
   plaque = Path2D()
-  plaque.round_rect(at.x - 14.0, at.y - 9.0, 28, 18, 9)
+  plaque.round_rect(at.x - 12.5, at.y - 8.0, 25, 16, 8)
   pen.fill_style = "rgb(13 12 11 / 0.82)"
   pen.fill(plaque)
-  pen.font = "600 11.5px {sheet.sans}"
+  pen.font = "600 10.5px {sheet.sans}"
   pen.text_align = :center
   pen.fill_style = color
-  pen.fill_text(text, at.x, at.y + 4.0)
+  pen.fill_text(text, at.x, at.y + 3.7)
 }

@@ -27,7 +27,9 @@ test "the outlines cover the slice, with each point in just one" {
   for _ in 0..2000 {
     point = Point { x: 512.0 * rng.float(), y: 512.0 * rng.float() }
     expect outlines.count(outline => polygon.contains(outline, point)) == 1
-    if polygon.contains(outlines[slice.grain_at(point) else 0], point) { agreements += 1 }
+    if polygon.contains(outlines[slice.rock.owners[grid.cell_under(point) else 0]], point) {
+      agreements += 1
+    }
   }
 
   // Only a point within a cell or so of a border can be drawn on the other side of it.

@@ -21,6 +21,10 @@ type Front { crystals: List<Crystal> = [], due: List<List<Advance>> = [], tick: 
 // Grows the seeds until `goal` cells of the melt are solid, or they have nowhere left to go.
 pub fn crystallize(edit melt: Melt, seeds: [Seed], goal: Int) {
   claim displaces_nothing(old melt, melt)
+  claim every id in old melt.grains.size..melt.grains.size {
+    seeds.any(seed => seed.grain == melt.grains[id])
+  }
+
   claim if seeds.first() is some(first) { not melt.is_liquid(first.grain.nucleus) }
 
   var front = Front {}

@@ -1,4 +1,5 @@
 // The catalog of invented minerals.
+import json { Json }
 
 // A crystal splits light into two rays, and delays one of them. That delay, in nanometers, decides
 // the color that it shows between crossed filters.
@@ -17,7 +18,7 @@ pub table Stripes | title: Str {
   plain           | "No stripes"
   halves          | "Two halves"
   bands           | "Fine stripes"
-  tartan          | "Tartan"
+  tartan          | "Tartan stripes"
 }
 
 // The shape that a crystal takes when nothing is in its way.
@@ -48,4 +49,10 @@ pub table Mineral | title: Str | symbol: Str | hue: Hue | stripes: Stripes | dar
   fernspar   | "Fernspar"   | "Fn" | :green   | :plain  | 3  | :prism   | "#9bd6a8"
   sedgeite   | "Sedgeite"   | "Sg" | :green   | :plain  | 0  | :lath    | "#82ca94"
   tealine    | "Tealine"    | "Tl" | :green   | :halves | 24 | :hexagon | "#3f9d78"
+}
+
+pub Mineral is Json
+
+pub fn Mineral.description(self) -> Text {
+  "{@hue.title} · {@stripes.title.lower_ascii()} · dark near {@dark_at}°"
 }

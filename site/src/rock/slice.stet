@@ -33,13 +33,16 @@ pub type Slice {
 }
   // Every point belongs to a grain. A cell has room for only one owner, so it's never two.
   claim every cell in 0..cell_count { 0 <= @rock.owners[cell] < @rock.grains.size }
+  // Every grain is of a mineral that the tests can tell from all the others here.
+  claim every grain in @rock.grains { @suite.minerals.has(grain.mineral) }
 
-// The id of the grain at this point, or none if the point is off the slice.
-pub fn Slice.grain_at(self, point: Point) -> Size? {
-  claim (result is none) == (grid.cell_under(point) is none)
-  claim if result is some(id) { id < @rock.grains.size }
+// How many cells each grain has.
+pub fn Slice.areas(self) -> List<Int> {
+  claim result.size == @rock.grains.size and result.sum() == cell_count
 
-  @rock.owners[try grid.cell_under(point)]
+  var areas = List.filled(@rock.grains.size, 0)
+  for owner in @rock.owners { areas[owner] += 1 }
+  areas
 }
 
 // The same number always gives the same slice.
@@ -50,6 +53,8 @@ pub fn Slice.grow(number: SliceNumber) -> Slice {
 
   var rock = Melt()
   for stage, mineral in suite.minerals {
+    invariant every grain in rock.grains { suite.minerals.has(grain.mineral) }
+
     is_last = stage == suite_size - 1
     percent = if is_last { 100 } else { solid_percents[stage] + rng.between(-2, 2) }
     seeds = scatter(rock, mineral, texture.nuclei[stage], is_last, edit rng)
@@ -61,6 +66,8 @@ pub fn Slice.grow(number: SliceNumber) -> Slice {
 }
 
 fn scatter(rock: Melt, mineral: Mineral, count: Int, is_ragged: Bool, edit rng: Rng) -> List<Seed> {
+  claim every seed in result { seed.grain.mineral == mineral }
+
   var seeds = List<Seed>()
   for _ in 0..count {
     nucleus = roomy_cell(rock, seeds, edit rng) else continue
@@ -103,6 +110,7 @@ fn is_clearing(rock: Melt, cell: Cell) -> Bool {
 fn fill_pockets(edit rock: Melt, mineral: Mineral, edit rng: Rng) {
   claim displaces_nothing(old rock, rock)
   claim every cell in 0..cell_count { not rock.is_liquid(cell) }
+  claim every id in old rock.grains.size..rock.grains.size { rock.grains[id].mineral == mineral }
 
   for cell in 0..cell_count {
     if not rock.is_liquid(cell) { continue }

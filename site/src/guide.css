@@ -1,0 +1,33 @@
+.guide { display: grid; gap: 0.15rem }
+
+h2 {
+  margin: 0 0 0.15rem;
+  font: 600 0.75rem var(--font-sans);
+  letter-spacing: 0.08em;
+  text-transform: uppercase;
+  color: var(--muted-foreground);
+}
+
+.species {
+  display: flex;
+  align-items: center;
+  gap: 0.7rem;
+  width: 100%;
+  padding: 0.25rem 0.55rem 0.25rem 0.35rem;
+  border: 1px solid transparent;
+  border-radius: var(--radius);
+  text-align: start;
+}
+
+.species:hover { background: #ffffff0d }
+.species[aria-pressed="true"] { border-color: var(--brass); background: #d9b7741f }
+
+.words { flex: 1; display: grid; line-height: 1.25 }
+.words strong { font: 500 1.05rem var(--font-heading) }
+.words small { color: var(--muted-foreground) }
+
+.tally { font-size: 0.8rem; font-weight: 600; font-variant-numeric: tabular-nums; white-space: nowrap }
+.tally.unused { visibility: hidden }
+
+.swatch { flex: none; width: 2.1rem; height: 2.1rem; border-radius: 0.4rem }
+.swatch path { fill: #000; fill-opacity: 0.68 }

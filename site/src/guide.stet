@@ -1,0 +1,60 @@
+// The field guide, from which grains are labeled.
+import widgets/toasts
+import ./bench
+import ./rock/minerals { Mineral }
+import ./rock/spectrum
+import ./survey
+
+pub fn label_chosen(mineral: Mineral) {
+  id = bench.chosen else return toasts.show("Click a grain first, and then its name.")
+  survey.toggle_label(id, mineral)
+}
+
+pub view Guide() {
+  <section class="guide" aria-label="Field guide">
+    <h2>
+      if bench.chosen is none { "The minerals in this slice" } else { "Which mineral is it?" }
+    </h2>
+    for mineral in bench.slice.suite.by_name() key mineral { <Species mineral={mineral}/> }
+  </section>
+}
+
+view Species(mineral: Mineral) {
+  live count = survey.labels.count((_, label) => label == mineral)
+
+  <button
+    class="plain species"
+    aria-label={mineral.title}
+    aria-describedby="about-{mineral.name}"
+    aria-pressed={survey.chosen_label == some(mineral)}
+    on.click={label_chosen(mineral)}
+  >
+    <Swatch mineral={mineral}/>
+    <span class="words">
+      <strong>{mineral.title}</strong>
+      <small id="about-{mineral.name}">{mineral.description()}</small>
+    </span>
+    <span class="tally" class.unused={@count == 0} style.color={mineral.ink}>
+      "{mineral.symbol} {@count}"
+    </span>
+  </button>
+}
+
+// A mineral at its brightest.
+pub view Swatch(mineral: Mineral) {
+  live color = spectrum.color_of(mineral.hue.delay)
+
+  <svg class="swatch" viewBox="0 0 30 30" aria-hidden="true">
+    <rect width="30" height="30" fill="rgb({@color.red} {@color.green} {@color.blue})"/>
+    match mineral.stripes {
+      :plain => {}
+      :halves => <path d="M 15 0 H 30 V 30 H 15 Z"/>
+      :bands => <Bands/>
+      :tartan => <g opacity="0.65"><Bands/><g transform="rotate(90 15 15)"><Bands/></g></g>
+    }
+  </svg>
+}
+
+view Bands() {
+  <path d="M 3 0 h 3 v 30 h -3 Z M 10 0 h 1.5 v 30 h -1.5 Z M 15 0 h 4 v 30 h -4 Z M 24 0 h 2 v 30 h -2 Z"/>
+}

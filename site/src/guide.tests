@@ -1,0 +1,75 @@
+import test_tabs { css, open_tab, wait }
+import ./helpers { Specimen, click_grain, label, open_bench, text_of }
+
+with test_tabs
+
+test "the guide describes the slice's minerals, by name and not in the order that they grew" {
+  tab = open_bench()
+  expect text_of(tab, ".species strong")
+    == "Ashlarine | Fernspar | Honeyspar | Orielite | Tarnite | Vesperine"
+  expect tab.texts(css(".species small"))[0] == "Silver · fine stripes · dark near 22°"
+  tab.click("Tarnite")
+  expect tab.is_visible("Click a grain first, and then its name.")
+  expect text_of(tab, ".labeled") == "0 of 146 grains labeled"
+    and tab.is_disabled("Check my labels")
+}
+
+test "a label can be changed or taken off, and outlasts a reload" {
+  specimen = Specimen()
+  blue = specimen.in_view(:tarnite)
+  tab = open_bench()
+  label(tab, specimen, blue[0], :fernspar)
+  tab.click("Tarnite")
+  label(tab, specimen, blue[1], :tarnite)
+  label(tab, specimen, blue[2], :orielite)
+  expect text_of(tab, ".tally") == "Or 1 | Tr 2"
+  tab.click("Orielite")
+
+  tab.reload()
+  expect text_of(tab, ".tally") == "Tr 2" and text_of(tab, ".labeled") == "2 of 146 grains labeled"
+  click_grain(tab, specimen, blue[0])
+  expect text_of(tab, ".species[aria-pressed=true] strong") == "Tarnite"
+}
+
+test "a check goes to the wrong label and says why, until it's mended" {
+  specimen = Specimen()
+  gold = specimen.in_view(:orielite)[0]
+  degrees = (3550 + specimen.slice.rock.grains[gold].skew) / 100
+  tab = open_bench()
+  label(tab, specimen, gold, :honeyspar)
+  label(tab, specimen, specimen.in_view(:tarnite)[0], :tarnite)
+  tab.click("Check my labels")
+  expect text_of(tab, ".verdict p")
+    == "1 label is wrong. This grain goes dark at {degrees}°, but Honeyspar does at about 0°."
+
+  tab.click("Tarnite")
+  expect tab.count(css(".verdict p")) == 0
+  tab.click("Check my labels")
+  expect text_of(tab, ".verdict p") == "1 label is wrong. This grain is gold, but Tarnite is blue."
+  tab.click("Orielite")
+  tab.click("Check my labels")
+  expect text_of(tab, ".verdict p").starts_with("All 2 labels are right. Name 3 grains")
+}
+
+test "three right labels of each mineral lead to a finished map" {
+  set_time_limit(2m)
+  specimen = Specimen()
+  tab = open_bench()
+  for mineral in specimen.slice.suite.minerals {
+    for id in specimen.in_view(mineral)[..3] { label(tab, specimen, id, mineral) }
+  }
+
+  tab.click("Check my labels")
+  tab.click("Label 128 more like them")
+  expect text_of(tab, ".verdict p") == "Every grain has its right name. Your map is finished."
+  expect text_of(tab, ".labeled") == "146 of 146 grains labeled" and tab.is_disabled("Next grain")
+}
+
+test "two tabs that label the same slice keep each other's work" {
+  specimen = Specimen()
+  (first, second) = (open_bench(), open_bench())
+  label(first, specimen, specimen.in_view(:tarnite)[0], :tarnite)
+  label(second, specimen, specimen.in_view(:fernspar)[0], :fernspar)
+  wait(50ms)
+  expect text_of(first, ".tally") == "Fn 1 | Tr 1" and text_of(second, ".tally") == "Fn 1 | Tr 1"
+}

@@ -1,0 +1,38 @@
+// The person's own work on each slice, which the browser keeps.
+import json { Json }
+import storage
+import ./bench
+import ./rock/minerals { Mineral }
+import ./study/labels { Labels, usable }
+
+data Survey { labels: Labels = Map() }
+Survey is Json
+
+data Surveys { by_slice: Map<Int, Survey> = Map() }
+Surveys is Json
+
+live saved = storage.slot("surveys", Surveys {})
+live survey = @saved.value.by_slice.get(bench.slice.number) else Survey {}
+
+pub live labels = usable(bench.slice, @survey.labels)
+pub live chosen_label = label_of_chosen()
+
+fn label_of_chosen() -> Mineral? { @labels.get(try bench.chosen) }
+
+fn change(make_change: pure fn(edit Survey)) {
+  number = bench.slice.number
+  @saved.change(it => make_change(edit it.by_slice.get_or_insert(number, Survey {})))
+}
+
+// Naming a grain by the label that it already has takes the label off.
+pub fn toggle_label(id: Size, mineral: Mineral) {
+  if @labels.get(id) == some(mineral) {
+    change(it => _ = it.labels.swap_remove(id))
+  } else {
+    change(it => it.labels[id] = mineral)
+  }
+}
+
+pub fn add_labels(more: Labels) {
+  change(it => for id, mineral in more { it.labels[id] = mineral })
+}
