@@ -52,13 +52,19 @@ body { background: #0d0c0b }
 .turning input { flex: 1; min-width: 0 }
 .degrees { width: 2.4rem; font-variant-numeric: tabular-nums; color: var(--brass) }
 
-.panel {
+.panel { display: flex; flex-direction: column; min-height: 0; border-left: 1px solid var(--border) }
+
+.panel-bar { display: flex; align-items: center; gap: 0.75rem; padding: 0.5rem 1.1rem 0 }
+.panel-bar [role="tablist"] { flex: 1; margin: 0 }
+
+.panel-body {
+  flex: 1;
   display: flex;
   flex-direction: column;
   gap: 0.75rem;
-  min-height: 0;
-  padding: 0.75rem 1.1rem 1rem;
-  border-left: 1px solid var(--border);
+  margin: 0;
+  padding: 0.75rem 1.1rem 0.9rem;
+  overflow-y: auto;
 }
 
 .buttons { display: flex; gap: 0.5rem }

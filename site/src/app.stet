@@ -1,9 +1,8 @@
+import widgets/dialog
 import widgets/toasts
 import widgets/tooltips
-import ./checking { Checking }
-import ./guide { Guide }
 import ./microscope { Microscope }
-import ./notebook { Notebook }
+import ./panel { Panel }
 
 view Page() {
   <div class="bench dark">
@@ -13,7 +12,8 @@ view Page() {
       </header>
       <Microscope/>
     </main>
-    <aside class="panel"><Notebook/><Guide/><Checking/></aside>
+    <Panel/>
+    <dialog.ConfirmDialog/>
     <toasts.ToastList/>
     <tooltips.Tooltips/>
   </div>

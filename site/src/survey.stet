@@ -36,3 +36,5 @@ pub fn toggle_label(id: Size, mineral: Mineral) {
 pub fn add_labels(more: Labels) {
   change(it => for id, mineral in more { it.labels[id] = mineral })
 }
+
+pub fn clear_labels() { change(it => it.labels = Map()) }

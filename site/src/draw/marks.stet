@@ -58,7 +58,7 @@ fn paint_protractor(pen: CanvasRenderingContext2D, piece: Piece, camera: Camera)
 fn paint_tag(pen: CanvasRenderingContext2D, text: Str, at: Point, color: Str) {
   plaque = Path2D()
   plaque.round_rect(at.x - 12.5, at.y - 8.0, 25, 16, 8)
-  pen.fill_style = "rgb(13 12 11 / 0.82)"
+  pen.fill_style = "rgb(13 12 11 / 0.9)"
   pen.fill(plaque)
   pen.font = "600 10.5px {sheet.sans}"
   pen.text_align = :center

@@ -90,7 +90,8 @@ pub fn heart_of(shape: [Polygon]) -> Point {
   middles.max_by(middle => clearance(shape, middle)) else panic("a grain has some area")
 }
 
-fn clearance(shape: [Polygon], point: Point) -> F64 {
+// The distance from a point to the nearest edge.
+pub fn clearance(shape: [Polygon], point: Point) -> F64 {
   var nearest = F64.infinity()
   for polygon in shape {
     for i, from in polygon.points {

@@ -1,0 +1,32 @@
+// The map that someone's labels make. The pen draws in the slice's cells.
+import browser
+import ../rock/grid { side }
+import ../study/labels { Labels }
+import ./plate { Plate }
+import ./polygon
+import ./sheet
+
+pub const unlabeled_ink: Literal = "#34312c"
+
+// Symbols are written in type of this size, on each grain that has room for one.
+pub fn paint(pen: CanvasRenderingContext2D, plate: Plate, labels: Labels, type_size: F64) {
+  pen.fill_style = unlabeled_ink
+  pen.fill_rect(0, 0, side, side)
+  for id, mineral in labels {
+    pen.fill_style = mineral.ink
+    pen.fill(plate.pieces[id].outline, :evenodd)
+  }
+
+  pen.line_join = :round
+  sheet.stroke(pen, plate.borders, type_size / 11.0, "#14120f")
+
+  pen.font = "600 {type_size}px {sheet.sans}"
+  pen.text_align = :center
+  pen.fill_style = "#14120f"
+  for id, mineral in labels {
+    piece = plate.pieces[id]
+    if polygon.clearance(piece.shape, piece.heart) > 0.72 * type_size {
+      pen.fill_text(mineral.symbol, piece.heart.x, piece.heart.y + 0.36 * type_size)
+    }
+  }
+}

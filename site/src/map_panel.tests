@@ -1,0 +1,68 @@
+import test_tabs { BrowserTab, TestColor, css, wait }
+import ./helpers { Specimen, label, open_bench, text_of }
+
+with test_tabs
+
+// Where a grain is on the map, a little to one side of its symbol.
+fn spot(tab: BrowserTab, specimen: Specimen, id: Int) -> Point {
+  (specimen.hearts[id] + Point { y: 8.0 }) * (tab.bounding_box(css("#map")).width / 512.0)
+}
+
+fn ink_of(tab: BrowserTab, specimen: Specimen, id: Int) -> (Int, Int, Int) {
+  at = spot(tab, specimen, id)
+  color = tab.color_at(css("#map"), at.x, at.y)
+  (color.r, color.g, color.b)
+}
+
+fn percent_of(specimen: Specimen, ids: [Int]) -> Text {
+  cells = specimen.slice.rock.owners.count(owner => ids.has(owner))
+  (F64(cells) / 2621.44).to_fixed(1)
+}
+
+test "the map and its table follow the labels, even a wrong one" {
+  specimen = Specimen()
+  (blue, gold) = (specimen.in_view(:tarnite), specimen.in_view(:honeyspar))
+  tab = open_bench()
+  label(tab, specimen, blue[0], :tarnite)
+  label(tab, specimen, gold[0], :tarnite)
+  label(tab, specimen, gold[1], :honeyspar)
+  tab.click("Map")
+  wait(50ms)
+
+  expect ink_of(tab, specimen, gold[0]) == (0x74, 0xb4, 0xe8)
+  expect ink_of(tab, specimen, gold[1]) == (0xf5, 0xdc, 0x78)
+  expect ink_of(tab, specimen, gold[2]) == (0x34, 0x31, 0x2c)
+
+  rest = List.filled_by(146, id => id).filter(id => not [blue[0], gold[0], gold[1]].has(id))
+  cells = tab.texts(css(".shares tbody :is(td, th)"))
+  expect cells[..3] == ["Ashlarine", "0", "0.0%"]
+  expect cells[6..9] == ["Honeyspar", "1", "{percent_of(specimen, [gold[1]])}%"]
+  expect cells[12..15] == ["Tarnite", "2", "{percent_of(specimen, [blue[0], gold[0]])}%"]
+  expect cells[18..] == ["Unlabeled", "143", "{percent_of(specimen, rest)}%"]
+}
+
+test "a click on the map chooses that grain" {
+  specimen = Specimen()
+  tab = open_bench()
+  tab.click("Map")
+  at = spot(tab, specimen, specimen.in_view(:honeyspar)[0])
+  tab.point_at(css("#map"), at.x, at.y)
+  tab.pointer_down()
+  tab.pointer_up()
+  tab.click("Identify")
+  tab.click("Give it a quarter turn")
+  expect text_of(tab, ".findings dd").starts_with("Gold | No stripes")
+}
+
+test "labels are cleared only after a yes" {
+  specimen = Specimen()
+  tab = open_bench()
+  label(tab, specimen, specimen.in_view(:tarnite)[0], :tarnite)
+  tab.click("Map")
+  tab.click("Clear my labels")
+  tab.click("Cancel")
+  expect tab.is_visible(css(".shares"))
+  tab.click("Clear my labels")
+  tab.click("Clear")
+  expect not tab.is_visible(css(".shares"))
+}

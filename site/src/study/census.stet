@@ -1,0 +1,43 @@
+// How much of a slice has been given each name.
+import ../rock/grid { cell_count }
+import ../rock/minerals { Mineral }
+import ../rock/slice { Slice }
+import ./labels { Labels }
+
+// The grains that have one label, or that have none.
+pub data Share { label: Mineral?, grains: Int, cells: Int }
+
+pub fn Share.title(self) -> Text {
+  if @label is some(mineral) { mineral.title } else { "Unlabeled" }
+}
+
+pub fn Share.percent(self) -> Text { "{(100.0 * F64(@cells) / F64(cell_count)).to_fixed(1)}%" }
+
+// A share for each of the slice's minerals by name, and then one for any unlabeled grains. These go
+// by the labels, whether or not they're right.
+pub fn shares(slice: Slice, labels: Labels) -> List<Share> {
+  areas = slice.areas()
+  named = slice.suite.by_name().map(mineral => share_of(mineral, areas, labels))
+  rest = share_of(none, areas, labels)
+  if rest.grains == 0 { named } else { named + [rest] }
+}
+
+fn share_of(label: Mineral?, areas: [Int], labels: Labels) -> Share {
+  var share = Share { label, grains: 0, cells: 0 }
+  for id, area in areas {
+    if labels.get(id) == label {
+      share.grains += 1
+      share.cells += area
+    }
+  }
+
+  share
+}
+
+test "every grain and every cell is counted once, whatever the labels" (choices: List<u8>) {
+  slice = Slice.grow(26)
+  var labels = Labels()
+  for i, choice in choices { labels[(i * 7) % 146] = slice.suite.minerals[choice % 6] }
+  found = shares(slice, labels)
+  expect found.sum(share => share.cells) == cell_count and found.sum(share => share.grains) == 146
+}
