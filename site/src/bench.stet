@@ -23,6 +23,9 @@ pub var chosen: Size? = none
 var observations = Map<Size, Observation>()
 pub live observation = observation_of_chosen() else Observation()
 
+// A neighbor of the chosen grain, which is outlined to show how the two meet.
+pub var compared: Size? = none
+
 // How far the second filter has slid across the view, from 0 to 1. The page opens with it on its
 // way in, so that the first thing anyone sees is gray rock catching fire.
 pub var filter_cover = 0.3
@@ -58,6 +61,7 @@ fn observe(since: Angle) {
 
 pub fn choose(id: Size?) {
   @chosen = id
+  @compared = none
   observe(@camera.stage)
 }
 
@@ -130,4 +134,11 @@ pub fn visit(id: Size) {
   if @camera.place_of(piece.heart).length() > 0.7 {
     glide(piece.heart, max(@camera.reach, piece.radius))
   }
+}
+
+// Chooses a grain, and closes in on it and a neighbor.
+pub fn compare(id: Size, neighbor: Size) {
+  choose(id)
+  @compared = neighbor
+  glide(@plate.pieces[id].heart, max(3.0 * @plate.pieces[id].radius, 90.0))
 }

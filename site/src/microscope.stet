@@ -17,12 +17,8 @@ var shows_labels = true
 pub fn toggle_labels() { @shows_labels = not @shows_labels }
 
 task repaint {
-  restart on @canvas_width,
-    bench.camera,
-    bench.filter_cover,
-    bench.chosen,
-    survey.labels,
-    @shows_labels
+  restart on @canvas_width, bench.slice.number, bench.camera, bench.filter_cover, bench.chosen,
+    bench.compared, survey.labels, @shows_labels
 
   await next_draw()
   pen = sheet.fresh(document.element("canvas#eyepiece"), 2.0 * rim_radius) else return
@@ -30,17 +26,23 @@ task repaint {
   pen.save()
   pen.clip(sheet.circle(view_radius))
   eyepiece.paint_rock(pen, bench.plate, bench.camera, bench.filter_cover)
-  if bench.chosen is some(id) {
-    marks.paint_selection(pen, bench.plate.pieces[id], bench.camera)
-  }
-
-  if @shows_labels {
-    marks.paint_labels(pen, bench.plate, survey.labels, bench.camera)
-  }
-
+  paint_marks(pen)
   pen.restore()
   eyepiece.paint_lens(pen)
   eyepiece.paint_rim(pen, bench.camera.stage)
+}
+
+fn paint_marks(pen: CanvasRenderingContext2D) {
+  if bench.compared is some(id) {
+    marks.paint_outline(pen, bench.plate.pieces[id], bench.camera, is_dashed: true)
+  }
+
+  if bench.chosen is some(id) {
+    marks.paint_outline(pen, bench.plate.pieces[id], bench.camera)
+    if bench.compared is none { marks.paint_protractor(pen, bench.plate.pieces[id], bench.camera) }
+  }
+
+  if @shows_labels { marks.paint_labels(pen, bench.plate, survey.labels, bench.camera) }
 }
 
 pub view Microscope() {

@@ -2,12 +2,14 @@
 import widgets/tabs
 import ./checking { Checking }
 import ./guide { Guide }
+import ./history { History }
 import ./map_panel { MapPanel }
 import ./notebook { Notebook }
 
 pub table Tab | title: Str {
   identify | "Identify"
   map | "Map"
+  history | "History"
 }
 
 pub var tab = Tab.identify
@@ -27,6 +29,7 @@ pub view Panel() {
           <Checking/>
         }
         :map => <MapPanel/>
+        :history => <History/>
       }
     </tabs.Panel>
   </aside>

@@ -4,8 +4,9 @@ import storage
 import ./bench
 import ./rock/minerals { Mineral }
 import ./study/labels { Labels, usable }
+import ./study/order { is_order_of }
 
-data Survey { labels: Labels = Map() }
+data Survey { labels: Labels = Map(), order: List<Mineral> = [] }
 Survey is Json
 
 data Surveys { by_slice: Map<Int, Survey> = Map() }
@@ -16,6 +17,9 @@ live survey = @saved.value.by_slice.get(bench.slice.number) else Survey {}
 
 pub live labels = usable(bench.slice, @survey.labels)
 pub live chosen_label = label_of_chosen()
+
+// The order in which the person thinks that the minerals grew, once they've said.
+pub live order = if is_order_of(@survey.order, bench.slice.suite) { some(@survey.order) } else { none }
 
 fn label_of_chosen() -> Mineral? { @labels.get(try bench.chosen) }
 
@@ -38,3 +42,5 @@ pub fn add_labels(more: Labels) {
 }
 
 pub fn clear_labels() { change(it => it.labels = Map()) }
+
+pub fn set_order(minerals: [Mineral]) { change(it => it.order = minerals) }

@@ -20,28 +20,27 @@ pub fn paint_labels(pen: CanvasRenderingContext2D, plate: Plate, labels: Labels,
   }
 }
 
-pub fn paint_selection(pen: CanvasRenderingContext2D, piece: Piece, camera: Camera) {
+pub fn paint_outline(pen: CanvasRenderingContext2D, piece: Piece, camera: Camera, is_dashed: Bool = false) {
+  pixel = camera.reach / view_radius
   pen.save()
   aim(pen, camera, view_radius)
   pen.line_join = :round
-  stroke(pen, piece.outline, 5.5 * camera.reach / view_radius, "rgb(0 0 0 / 0.75)")
-  stroke(pen, piece.outline, 2.5 * camera.reach / view_radius, "#fff")
-  pen.restore()
-
-  heart = camera.place_of(piece.heart) * view_radius
-  pen.save()
-  pen.translate(heart.x, heart.y)
-  paint_protractor(pen, piece, camera)
+  stroke(pen, piece.outline, 5.5 * pixel, "rgb(0 0 0 / 0.75)")
+  if is_dashed { pen.set_line_dash([7.0 * pixel, 6.0 * pixel]) }
+  stroke(pen, piece.outline, 2.5 * pixel, "#fff")
   pen.restore()
 }
 
 // One arm follows the cleavage lines, and the other is parallel to the nearer crosshair.
-fn paint_protractor(pen: CanvasRenderingContext2D, piece: Piece, camera: Camera) {
+pub fn paint_protractor(pen: CanvasRenderingContext2D, piece: Piece, camera: Camera) {
   // Of the two ends of the lines, this is the one that points toward the top of the view.
   cleavage = (camera.stage + piece.grain.axis) % (2 * quarter_turn) + 2 * quarter_turn
   crosshair = (cleavage + quarter_turn / 2) / quarter_turn * quarter_turn
   (from, to) = (angle.radians(cleavage), angle.radians(crosshair))
 
+  heart = camera.place_of(piece.heart) * view_radius
+  pen.save()
+  pen.translate(heart.x, heart.y)
   arms = Path2D()
   arms.move_to(from.cos() * arm_length, from.sin() * arm_length)
   arms.line_to(0, 0)
@@ -53,6 +52,7 @@ fn paint_protractor(pen: CanvasRenderingContext2D, piece: Piece, camera: Camera)
 
   tilt = angle.whole_degrees(optics.cleavage_tilt(piece.grain, camera.stage))
   paint_tag(pen, "{tilt}°", Point.toward((from + to) / 2.0) * (arm_length + 14.0), "#fff3d6")
+  pen.restore()
 }
 
 fn paint_tag(pen: CanvasRenderingContext2D, text: Str, at: Point, color: Str) {

@@ -1,0 +1,34 @@
+import test_tabs { BrowserTab, css, wait }
+import ./helpers { open_bench, text_of }
+
+with test_tabs
+
+// Moves a row up by the keys.
+fn raise(tab: BrowserTab, mineral: Str, places: Int) {
+  tab.press_in("Move {mineral}", "space")
+  for _ in 0..places { tab.press("up") }
+  tab.press("space")
+}
+
+test "a wrong order is answered with evidence, and the right one is accepted and kept" {
+  tab = open_bench()
+  tab.click("History")
+  expect text_of(tab, ".entry small") == "As | Fn | Hs | Or | Tr | Vs"
+  tab.click("Check my order")
+  expect text_of(tab, ".ruling").starts_with("Not yet: Tarnite came before Ashlarine. See how")
+
+  raise(tab, "Tarnite", 4)
+  expect tab.count(css(".ruling p")) == 0
+  raise(tab, "Fernspar", 1)
+  tab.click("Check my order")
+  expect text_of(tab, ".ruling") == "That's the order in which they grew."
+
+  // The evidence was a grain of Tarnite, which is still chosen.
+  tab.click("Identify")
+  tab.click("Give it a quarter turn")
+  expect text_of(tab, ".findings dd").starts_with("Blue")
+
+  tab.reload()
+  tab.click("History")
+  expect text_of(tab, ".entry small") == "Tr | Fn | As | Hs | Or | Vs"
+}
