@@ -2,6 +2,7 @@
 import extra/sortable { Sortable }
 import ./bench
 import ./guide { Swatch }
+import ./replay
 import ./rock/minerals { Mineral }
 import ./study/order { Swap, best_evidence, first_swap }
 import ./survey
@@ -19,6 +20,7 @@ pub view History() {
   var checked: List<Mineral>? = none
 
   fn check() {
+    replay.finish()
     @checked = @guess
     survey.set_order(@guess)
     swap = first_swap(@guess, bench.slice.suite) else return
@@ -59,7 +61,7 @@ view Ruling(swap: Swap?) {
   if swap is some(Swap { earlier, later }) {
     <p class="wrong">
       "Not yet: {earlier.title} came before {later.title}."
-      if bench.compared is not none {
+      if bench.compared is not none and replay.solid is none {
         " See how the outlined grain keeps its flat faces, and the dashed one fits around it."
       }
     </p>

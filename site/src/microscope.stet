@@ -4,9 +4,12 @@ import icons { Icon }
 import ./bench
 import ./draw/camera { least_reach, most_reach }
 import ./draw/eyepiece { rim_radius, view_radius }
+import ./draw/magma { Magma }
 import ./draw/marks
+import ./draw/plate
 import ./draw/sheet
 import ./hands
+import ./replay
 import ./rock/angle { degree }
 import ./rock/optics { Filters }
 import ./survey
@@ -14,11 +17,14 @@ import ./survey
 var canvas_width = 0
 var shows_labels = true
 
+// This is made for the first replay, so that it doesn't hold up the page.
+var magma: Magma? = none
+
 pub fn toggle_labels() { @shows_labels = not @shows_labels }
 
 task repaint {
   restart on @canvas_width, bench.slice.number, bench.camera, bench.filter_cover, bench.chosen,
-    bench.compared, survey.labels, @shows_labels
+    bench.compared, survey.labels, @shows_labels, replay.solid
 
   await next_draw()
   pen = sheet.fresh(document.element("canvas#eyepiece"), 2.0 * rim_radius) else return
@@ -26,10 +32,16 @@ task repaint {
   pen.save()
   pen.clip(sheet.circle(view_radius))
   eyepiece.paint_rock(pen, bench.plate, bench.camera, bench.filter_cover)
-  paint_marks(pen)
+  if replay.solid is some(solid) { paint_melt(pen, solid) } else { paint_marks(pen) }
   pen.restore()
   eyepiece.paint_lens(pen)
   eyepiece.paint_rim(pen, bench.camera.stage)
+}
+
+fn paint_melt(pen: CanvasRenderingContext2D, solid: Int) {
+  if @magma is none { @magma = Magma() }
+  plate.aim(pen, bench.camera, view_radius)
+  if @magma is some(magma) { magma.paint(pen, bench.slice.rock.ranks, solid) }
 }
 
 fn paint_marks(pen: CanvasRenderingContext2D) {

@@ -5,6 +5,7 @@ import ./guide { Guide }
 import ./history { History }
 import ./map_panel { MapPanel }
 import ./notebook { Notebook }
+import ./replay { Replay }
 
 pub table Tab | title: Str {
   identify | "Identify"
@@ -14,10 +15,16 @@ pub table Tab | title: Str {
 
 pub var tab = Tab.identify
 
+// Only History has the replay's controls, so it mustn't leave the rock molten.
+pub fn open(tab: Tab) {
+  if tab != :history { replay.finish() }
+  @tab = tab
+}
+
 pub view Panel() {
   <aside class="panel">
     <div class="panel-bar">
-      <tabs.Tabs id="work" aria-label="Your work" items={Tab.all} selected={@tab} on.select={@tab = value}>
+      <tabs.Tabs id="work" aria-label="Your work" items={Tab.all} selected={@tab} on.select={open(value)}>
         view label(it) { {it.title} }
       </tabs.Tabs>
     </div>
@@ -29,7 +36,10 @@ pub view Panel() {
           <Checking/>
         }
         :map => <MapPanel/>
-        :history => <History/>
+        :history => {
+          <History/>
+          <Replay/>
+        }
       }
     </tabs.Panel>
   </aside>

@@ -45,6 +45,12 @@ pub fn Slice.areas(self) -> List<Int> {
   areas
 }
 
+// The mineral that was growing when this many cells had frozen.
+pub fn Slice.growing_at(self, solid: Int) -> Mineral {
+  latest = @rock.grains.last_where(grain => @rock.ranks[grain.nucleus] <= solid)
+  latest?.mineral else @suite.minerals[0]
+}
+
 // The same number always gives the same slice.
 pub fn Slice.grow(number: SliceNumber) -> Slice {
   var rng = random.new(number)

@@ -1,0 +1,72 @@
+// Watching the slice grow again, from melt to stone.
+import icons { Icon }
+import ./bench
+import ./draw/camera
+import ./motion
+import ./rock/grid { cell_count }
+
+const seconds_to_grow = 16.0
+
+// How much of the melt is solid in the eyepiece, from 0 to 100.
+var percent = 100.0
+var is_playing = false
+
+// How many cells have frozen, or none if the eyepiece shows the finished rock.
+pub live solid = if @percent < 100.0 {
+  some((@percent / 100.0 * F64(cell_count)).to_int_clamped(0, cell_count))
+} else {
+  none
+}
+
+task play {
+  run while @is_playing
+
+  var last_frame: F64? = none
+  while @percent < 100.0 {
+    seconds = await motion.next_step(edit last_frame)
+    @percent = min(@percent + 100.0 * seconds / seconds_to_grow, 100.0)
+  }
+
+  @is_playing = false
+}
+
+fn toggle() {
+  if @percent == 100.0 {
+    @percent = 0.0
+    bench.glide(camera.middle, F64(grid.side) / 2.0)
+  }
+
+  @is_playing = not @is_playing
+}
+
+fn scrub(to: F64) {
+  @is_playing = false
+  @percent = to
+}
+
+pub fn finish() { scrub(100.0) }
+
+pub view Replay() {
+  <section class="replay" aria-label="Replay">
+    <p class="caption">
+      if @solid is some(count) {
+        "{bench.slice.growing_at(count).title} is growing. The melt is {@percent.floor().to_fixed(0)}% solid."
+      } else {
+        "Ready for the answer? Turn back time."
+      }
+    </p>
+    <input
+      type="range"
+      aria-label="Time"
+      min="0"
+      max="100"
+      step="0.1"
+      value={@percent}
+      on.input={scrub(value)}
+    />
+    <button on.click={toggle()}>
+      <Icon name={if @is_playing { icons.pause } else { icons.flame }}/>
+      if @is_playing { "Pause" } else if @solid is none { "Watch it grow" } else { "Go on" }
+    </button>
+  </section>
+}
