@@ -67,6 +67,8 @@ body { background: #0d0c0b }
   overflow-y: auto;
 }
 
+.panel h2, dialog h2 { font-family: var(--font-heading) }
+
 .buttons { display: flex; gap: 0.5rem }
 .buttons > * { flex: 1 }
 .right { color: #9bd6a8 }

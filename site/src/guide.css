@@ -1,6 +1,6 @@
 .guide { display: grid; gap: 0.15rem }
 
-h2 {
+.guide h2 {
   margin: 0 0 0.15rem;
   font: 600 0.75rem var(--font-sans);
   letter-spacing: 0.08em;

@@ -1,10 +1,13 @@
 // The panel beside the microscope, which has a tab for each part of the work.
+import icons { Icon }
 import widgets/tabs
+import ./bench
 import ./checking { Checking }
 import ./guide { Guide }
 import ./history { History }
 import ./map_panel { MapPanel }
 import ./notebook { Notebook }
+import ./poster_dialog { PosterDialog }
 import ./replay { Replay }
 
 pub table Tab | title: Str {
@@ -13,7 +16,13 @@ pub table Tab | title: Str {
   history | "History"
 }
 
-pub var tab = Tab.identify
+var tab = Tab.identify
+var shows_poster = false
+
+pub fn show_poster() {
+  bench.hold_still()
+  @shows_poster = true
+}
 
 // Only History has the replay's controls, so it mustn't leave the rock molten.
 pub fn open(tab: Tab) {
@@ -27,6 +36,7 @@ pub view Panel() {
       <tabs.Tabs id="work" aria-label="Your work" items={Tab.all} selected={@tab} on.select={open(value)}>
         view label(it) { {it.title} }
       </tabs.Tabs>
+      <button class="primary small" on.click={show_poster()}><Icon name={icons.image}/>"Poster"</button>
     </div>
     <tabs.Panel id="work" class="panel-body">
       match @tab {
@@ -43,4 +53,5 @@ pub view Panel() {
       }
     </tabs.Panel>
   </aside>
+  if @shows_poster { <PosterDialog on.close={@shows_poster = false}/> }
 }

@@ -6,15 +6,17 @@ import ./rock/minerals { Mineral }
 import ./study/labels { Labels, usable }
 import ./study/order { is_order_of }
 
-data Survey { labels: Labels = Map(), order: List<Mineral> = [] }
+data Survey { labels: Labels = Map(), order: List<Mineral> = [], title: Text = "" }
 Survey is Json
 
-data Surveys { by_slice: Map<Int, Survey> = Map() }
+data Surveys { by_slice: Map<Int, Survey> = Map(), author: Text = "" }
 Surveys is Json
 
 live saved = storage.slot("surveys", Surveys {})
 live survey = @saved.value.by_slice.get(bench.slice.number) else Survey {}
 
+pub live author = @saved.value.author
+pub live title = @survey.title
 pub live labels = usable(bench.slice, @survey.labels)
 pub live chosen_label = label_of_chosen()
 
@@ -44,3 +46,7 @@ pub fn add_labels(more: Labels) {
 pub fn clear_labels() { change(it => it.labels = Map()) }
 
 pub fn set_order(minerals: [Mineral]) { change(it => it.order = minerals) }
+
+pub fn set_title(title: Str) { change(it => it.title = title) }
+
+pub fn set_author(author: Str) { @saved.change(it => it.author = author) }

@@ -1,0 +1,115 @@
+// The poster: the view down the microscope, above the mineral map and its key.
+import browser
+import ../rock/grid { side }
+import ../study/census { Share }
+import ../study/labels { Labels }
+import ./camera { Camera }
+import ./eyepiece { rim_radius, view_radius }
+import ./mineral_map
+import ./plate { Plate }
+import ./sheet { circle, sans, serif, stroke }
+
+// The poster is laid out at this size, which has the proportions of A-series paper.
+pub const width = 1000
+pub const height = 1414
+
+const margin = 70.0
+const map_top = 954.0
+const map_size = 360.0
+const cream = "#f6ecd6"
+const brass = "#d9b774"
+const faded = "#a89f8e"
+
+// If `is_in_order`, the shares are in the order of growth, and are numbered.
+pub data Poster { title: Text, subtitle: Text, credit: Text, shares: List<Share>, is_in_order: Bool }
+
+pub fn Poster.key_heading(self) -> Str { if @is_in_order { "In order of growth" } else { "Minerals" } }
+
+// The words of the key, each with its share of the area.
+pub fn Poster.key_lines(self) -> List<(Text, Text)> {
+  List.filled_by(@shares.size, i => {
+    number = if @is_in_order and @shares[i].label is not none { "{i + 1}. " } else { "" }
+    ("{number}{@shares[i].title()}", @shares[i].percent())
+  })
+}
+
+pub fn Poster.paint(self, pen: CanvasRenderingContext2D, plate: Plate, camera: Camera, labels: Labels) {
+  paint_ground(pen)
+  pen.text_align = :center
+  write(pen, @title, 500.0, 118.0, "58px {serif}", cream)
+  write(pen, @subtitle, 500.0, 158.0, "italic 20px {serif}", brass)
+  write(pen, @credit, 500.0, 1356.0, "italic 16px {serif}", faded)
+  write(pen, "In plain light", 866.0, 916.0, "italic 14px {serif}", faded)
+  paint_views(pen, plate, camera)
+
+  pen.save()
+  pen.translate(margin, map_top)
+  pen.scale(map_size / F64(side), map_size / F64(side))
+  mineral_map.paint(pen, plate, labels, 10.5)
+  pen.restore()
+  @paint_key(pen)
+}
+
+fn paint_ground(pen: CanvasRenderingContext2D) {
+  glow = pen.create_radial_gradient(500, 550, 300, 500, 550, 760)
+  glow.add_color_stop(0, "#262119")
+  glow.add_color_stop(1, "#0f0e0c")
+  pen.fill_style = glow
+  pen.fill_rect(0, 0, width, height)
+  stroke(pen, Path2D("M 28 28 H {width - 28} V {height - 28} H 28 Z"), 1.0, "#6b5c3c")
+}
+
+// The same view twice: large between crossed filters, and small in plain light.
+fn paint_views(pen: CanvasRenderingContext2D, plate: Plate, camera: Camera) {
+  pen.save()
+  pen.translate(500, 554)
+  paint_disc(pen, plate, camera, 1.0)
+  eyepiece.paint_rim(pen, camera.stage)
+  pen.restore()
+
+  pen.save()
+  pen.translate(866, 830)
+  pen.scale(0.2, 0.2)
+  paint_disc(pen, plate, camera, 0.0)
+  stroke(pen, circle(view_radius), 7.0, brass)
+  pen.restore()
+}
+
+fn paint_disc(pen: CanvasRenderingContext2D, plate: Plate, camera: Camera, filter_cover: F64) {
+  pen.save()
+  pen.clip(circle(view_radius))
+  eyepiece.paint_rock(pen, plate, camera, filter_cover)
+  pen.restore()
+}
+
+fn Poster.paint_key(self, pen: CanvasRenderingContext2D) {
+  (left, right) = (margin + map_size + 44.0, F64(width) - margin)
+  pen.text_align = :left
+  write(pen, @key_heading(), left, map_top + 15.0, "italic 20px {serif}", brass)
+
+  spacing = (map_size - 26.0) / F64(@shares.size)
+  for i, (name, percent) in @key_lines() {
+    (share, y) = (@shares[i], map_top + 26.0 + spacing * (F64(i) + 0.55))
+    pen.fill_style = share.label?.ink else mineral_map.unlabeled_ink
+    pen.fill_rect(left, y - 17.0, 40, 34)
+    pen.text_align = :center
+    write(pen, share.label?.symbol else "", left + 20.0, y + 5.0, "600 14px {sans}", "#14120f")
+    pen.text_align = :left
+    write(pen, name, left + 56.0, y - 1.0, "21px {serif}", cream)
+    write(pen, details(share), left + 56.0, y + 16.0, "12px {sans}", faded)
+    pen.text_align = :right
+    write(pen, percent, right, y + 4.0, "21px {serif}", cream)
+  }
+}
+
+fn details(share: Share) -> Text {
+  grains = share.grains.with_noun("grain", "grains")
+  if share.label is some(mineral) { "{mineral.description()} · {grains}" } else { grains }
+}
+
+// Words that are too long for the poster are squeezed to fit.
+fn write(pen: CanvasRenderingContext2D, text: Str, x: F64, y: F64, font: Str, color: Str) {
+  pen.font = font
+  pen.fill_style = color
+  pen.fill_text(text, x, y, max_width: F64(width) - 2.0 * margin)
+}

@@ -1,0 +1,104 @@
+// Previewing, signing and downloading the poster.
+import browser
+import icons { Icon }
+import widgets/dialog
+import widgets/toasts
+import ./bench
+import ./draw/poster { Poster }
+import ./draw/sheet
+import ./study/census { Share }
+import ./survey
+
+const default_title = "A Slice of Stone"
+
+// A download has this many pixels for each unit of the layout, which is enough to print at A3.
+const print_scale = 3
+
+fn compose() -> Poster {
+  slice = bench.slice
+  labeled = "{survey.labels.size} of {slice.rock.grains.size} grains labeled"
+  Poster {
+    title: if survey.title.is_blank() { default_title } else { survey.title.trim() },
+    subtitle: "{slice.texture.title}, slice no. {slice.number}, between crossed filters",
+    credit: if survey.author.is_blank() { labeled } else { "{labeled} by {survey.author.trim()}" },
+    shares: census.shares(slice, survey.labels).sorted_by(place_in_key),
+    is_in_order: survey.order is not none,
+  }
+}
+
+// Without an order these all tie, and the shares stay in order of name.
+fn place_in_key(share: Share) -> Int {
+  order = survey.order else return 0
+  order.find(share.label else return order.size) else order.size
+}
+
+fn paint(pen: CanvasRenderingContext2D, content: Poster) {
+  scale = F64(pen.canvas.width) / F64(poster.width)
+  pen.reset()
+  pen.scale(scale, scale)
+  content.paint(pen, bench.plate, bench.camera, survey.labels)
+}
+
+fn download(content: Poster) {
+  name = "slice-of-stone-{bench.slice.number}.jpg"
+  pen = sheet.blank(print_scale * poster.width, print_scale * poster.height)
+  paint(pen, content)
+  picture = await pen.canvas.blob("image/jpeg")
+    else return toasts.show("This browser couldn't make the picture.", kind: :error)
+
+  Files.download(File([picture], name, type: "image/jpeg"))
+}
+
+pub view PosterDialog(on.close) {
+  live content = compose()
+  live key = @content.key_lines().map(((name, percent)) => "{name} {percent}").join(", ")
+
+  task repaint {
+    restart on @content
+
+    await next_draw()
+    paint(document.element("canvas#poster").get_context("2d") else return, @content)
+  }
+
+  <dialog.Dialog class="poster-dialog" aria-label="Your poster" on.close={on.close()}>
+    <div class="spread">
+      <canvas
+        id="poster"
+        width={poster.width}
+        height={poster.height}
+        role="img"
+        aria-label="{@content.title}. {@content.credit}. {@content.key_heading()}: {@key}"
+      ></canvas>
+      <form on.submit={await download(@content)}>
+        <h2>"Your poster"</h2>
+        <p class="muted">
+          "It has the view that you left in the eyepiece, and the map that your labels make."
+          if survey.labels.is_empty() { " Label some grains to color that in." }
+          if survey.order is none { " Put the minerals in order under History to number them." }
+        </p>
+        <label>
+          "Title"
+          <input
+            maxlength="40"
+            placeholder={default_title}
+            value={survey.title}
+            on.input={survey.set_title(value)}
+          />
+        </label>
+        <label>
+          "Your name"
+          <input
+            maxlength="40"
+            autocomplete="name"
+            value={survey.author}
+            on.input={survey.set_author(value)}
+          />
+        </label>
+        <div class="buttons">
+          <button type="button" on.click={on.close()}>"Close"</button>
+          <button class="primary"><Icon name={icons.download}/>"Download"</button>
+        </div>
+      </form>
+    </div>
+  </dialog.Dialog>
+}
