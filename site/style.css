@@ -24,6 +24,8 @@ body { background: #0d0c0b }
 .scope > header { display: flex; justify-content: space-between; align-items: start; gap: 0.75rem }
 .scope h1 { margin: 0; font-size: 1.6rem; font-weight: 500; line-height: 1.15; color: #f6ecd6 }
 
+.specimen { font-size: 0.85rem }
+
 .eyepiece { grid-row: 2; container-type: size; display: grid; place-items: center }
 
 #eyepiece {
@@ -68,6 +70,7 @@ body { background: #0d0c0b }
 }
 
 .panel h2, dialog h2 { font-family: var(--font-heading) }
+dialog h2 { font-size: 1.4rem; font-weight: 500; color: var(--brass) }
 
 .buttons { display: flex; gap: 0.5rem }
 .buttons > * { flex: 1 }

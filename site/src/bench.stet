@@ -1,18 +1,19 @@
 // The slice that's on the bench, and how the microscope is set.
+import router
 import ./draw/camera { Camera }
 import ./draw/plate { Plate }
 import ./motion { Tween }
 import ./rock/angle { Angle, degree, quarter_turn }
 import ./rock/grid { Point }
 import ./rock/optics { Filters }
-import ./rock/slice { Slice }
+import ./rock/slice { Slice, SliceNumber }
 import ./study/observation { Observation }
 
 pub const first_slice = 26
 
 const spin_per_second = 9 * degree
 
-pub var slice = Slice.grow(first_slice)
+pub var slice = Slice.grow(number_in_address())
 pub var plate = Plate(@slice)
 pub var camera = Camera()
 pub var filters = Filters.crossed
@@ -30,8 +31,27 @@ pub var compared: Size? = none
 // way in, so that the first thing anyone sees is gray rock catching fire.
 pub var filter_cover = 0.3
 
+fn number_in_address() -> SliceNumber {
+  SliceNumber.of(router.query("slice")?.to_int() else 0) else first_slice
+}
+
+task follow_address {
+  restart on number_in_address()
+
+  if number_in_address() == @slice.number { return }
+  hold_still()
+  choose(none)
+  @observations = Map()
+  @slice = Slice.grow(number_in_address())
+  @plate = Plate(@slice)
+  @camera = Camera()
+  @filters = :crossed
+  @filter_cover = 0.0
+  @is_spinning = motion.is_welcome()
+}
+
 task slide_filter {
-  restart on @filters
+  restart on @filters, @slice.number
 
   (from, to) = (@filter_cover, if @filters == :crossed { 1.0 } else { 0.0 })
   var tween = Tween(0.8)

@@ -19,6 +19,13 @@ pub table Tab | title: Str {
 var tab = Tab.identify
 var shows_poster = false
 
+task begin_each_slice {
+  restart on bench.slice.number
+
+  open(:identify)
+  @shows_poster = false
+}
+
 pub fn show_poster() {
   bench.hold_still()
   @shows_poster = true

@@ -3,6 +3,7 @@ import json { Json }
 import storage
 import ./bench
 import ./rock/minerals { Mineral }
+import ./rock/slice { SliceNumber }
 import ./study/labels { Labels, usable }
 import ./study/order { is_order_of }
 
@@ -22,6 +23,14 @@ pub live chosen_label = label_of_chosen()
 
 // The order in which the person thinks that the minerals grew, once they've said.
 pub live order = if is_order_of(@survey.order, bench.slice.suite) { some(@survey.order) } else { none }
+
+// Each slice that has labels, with how many.
+pub live begun = @saved.value.by_slice.keys().sorted().filter_map(number => label_count(number))
+
+fn label_count(number: Int) -> (SliceNumber, Int)? {
+  count = (try @saved.value.by_slice.get(number)).labels.size
+  if count > 0 { (try SliceNumber.of(number), count) } else { none }
+}
 
 fn label_of_chosen() -> Mineral? { @labels.get(try bench.chosen) }
 

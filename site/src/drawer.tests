@@ -1,0 +1,68 @@
+import test_tabs { css, wait }
+import ./helpers { Specimen, color_of, label, open_bench, text_of }
+
+with test_tabs
+
+test "each slice keeps its own labels, and Back returns to the last one" {
+  specimen = Specimen()
+  tab = open_bench()
+  label(tab, specimen, specimen.in_view(:tarnite)[0], :tarnite)
+  tab.click("New slice")
+  wait(50ms)
+  expect tab.address().starts_with("/?slice=") and not tab.is_visible("No. 26 · Studded rock")
+  expect tab.is_visible("Click any grain") and text_of(tab, ".labeled").starts_with("0 of")
+
+  tab.back()
+  wait(50ms)
+  expect tab.is_visible("No. 26 · Studded rock")
+  expect text_of(tab, ".labeled") == "1 of 146 grains labeled"
+}
+
+test "a slice is opened by its number, and looks the same from a link" {
+  specimen = Specimen(number: 7)
+  tab = open_bench()
+  tab.click("No. 26 · Studded rock")
+  tab.type("Slice number", "10000")
+  expect tab.is_disabled("Open")
+  tab.type("Slice number", "7")
+  tab.click("Open")
+  wait(50ms)
+  expect text_of(tab, ".labeled") == "0 of {specimen.hearts.size} grains labeled"
+
+  tab.click("No. 7 · Even-grained rock")
+  tab.click("Copy a link to no. 7")
+  expect (tab.copied() else "").ends_with("/?slice=7")
+  tab.click("Close")
+  friend = open_bench(address: "/?slice=7")
+  for id in specimen.in_view(:tealine) {
+    expect color_of(friend, specimen.hearts[id]) == color_of(tab, specimen.hearts[id])
+  }
+}
+
+test "the drawer lists the slices that have labels" {
+  specimen = Specimen(number: 7)
+  tab = open_bench(address: "/?slice=7")
+  label(tab, specimen, specimen.in_view(:tealine)[0], :tealine)
+  tab.visit("/")
+  tab.click("No. 26 · Studded rock")
+  tab.click("No. 7 · 1 label")
+  wait(50ms)
+  expect tab.texts(css(".tally")) == ["Tl 1"]
+}
+
+test "an address with no such slice opens the first one" {
+  tab = open_bench(address: "/?slice={each("0", "granite")}")
+  expect tab.is_visible("No. 26 · Studded rock")
+}
+
+test "a new slice ends the replay and forgets the last verdict" {
+  tab = open_bench()
+  tab.click("History")
+  tab.click("Check my order")
+  tab.type("Time", "40")
+  tab.click("New slice")
+  wait(50ms)
+  expect tab.is_visible("Click any grain")
+  tab.click("History")
+  expect tab.is_visible("Watch it grow") and tab.count(css(".ruling p")) == 0
+}
