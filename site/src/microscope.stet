@@ -11,6 +11,7 @@ import ./draw/sheet
 import ./hands
 import ./replay
 import ./rock/angle { degree }
+import ./rock/grid
 import ./rock/optics { Filters }
 import ./survey
 
@@ -141,7 +142,7 @@ view Tools() {
       class="ghost icon"
       aria-label="Show the whole slice"
       data-tip="Show the whole slice"
-      on.click={bench.glide(camera.middle, most_reach)}
+      on.click={bench.glide(grid.middle, most_reach)}
     >
       <Icon name={icons.scan}/>
     </button>

@@ -1,7 +1,6 @@
 // Watching the slice grow again, from melt to stone.
 import icons { Icon }
 import ./bench
-import ./draw/camera
 import ./motion
 import ./rock/grid { cell_count }
 
@@ -33,7 +32,7 @@ task play {
 fn toggle() {
   if @percent == 100.0 {
     @percent = 0.0
-    bench.glide(camera.middle, F64(grid.side) / 2.0)
+    bench.glide(grid.middle, F64(grid.side) / 2.0)
   }
 
   @is_playing = not @is_playing

@@ -1,7 +1,7 @@
 // Which part of the slice is under the lens. As in a real microscope, the stage turns about the
 // crosshairs, wherever the slice has been pushed.
 import ../rock/angle { Angle }
-import ../rock/grid { Point, side }
+import ../rock/grid { Point, middle, side }
 
 pub const least_reach = 28.0
 
@@ -14,8 +14,6 @@ pub type Camera { pub readonly center: Point, pub readonly reach: F64, pub reado
   // The slice can't be lost: the crosshairs are always on it, whatever numbers a gesture sends.
   claim 0.0 <= @center.x <= F64(side) and 0.0 <= @center.y <= F64(side)
   claim least_reach <= @reach <= most_reach
-
-pub const middle = Point { x: F64(side) / 2.0, y: F64(side) / 2.0 }
 
 pub fn Camera.new(center: Point = middle, reach: F64 = 240.0, stage: Angle = 0) -> Camera {
   Camera {

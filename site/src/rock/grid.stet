@@ -9,6 +9,8 @@ pub type Cell = Int where 0 <= it < cell_count
 pub data Point { x: F64 = 0.0, y: F64 = 0.0 }
 pub Point is vector
 
+pub const middle = Point { x: F64(side) / 2.0, y: F64(side) / 2.0 }
+
 pub fn Point.toward(radians: F64) -> Point { Point { x: radians.cos(), y: radians.sin() } }
 pub fn Point.dot(self, other: Point) -> F64 { @x * other.x + @y * other.y }
 pub fn Point.length(self) -> F64 { @dot(self).sqrt() }

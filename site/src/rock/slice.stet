@@ -24,6 +24,10 @@ const solid_percents = [12, 26, 42, 60, 79]
 // A pocket with fewer cells than this would be too small to examine as a grain of its own.
 const smallest_pocket = 70
 
+// A slice is kept only if it meets these limits, which are in cells.
+const smallest_grain = 30
+const shortest_border = 20
+
 // Grains are numbered in the order in which they began to grow.
 pub type Slice {
   pub readonly number: SliceNumber,
@@ -57,6 +61,35 @@ pub fn Slice.grow(number: SliceNumber) -> Slice {
   suite = Suite.choose(edit rng)
   texture = Texture.all[rng.below(Texture.all.size)]
 
+  // Now and then a rock can't be read, and is melted down for another try.
+  loop {
+    slice = Slice { number, texture, suite, rock: cool(suite, texture, edit rng) }
+    if slice.is_legible() { return slice }
+  }
+}
+
+// Whether every grain can be examined, and every two minerals meet somewhere to show their order.
+fn Slice.is_legible(self) -> Bool {
+  stages =
+    @rock.grains.map(grain => @suite.minerals.find(grain.mineral) else panic("a stray mineral"))
+  var borders = List.filled(suite_size * suite_size, 0)
+  for cell, owner in @rock.owners {
+    for near in grid.neighbors(cell) {
+      if @rock.owners[near] > owner {
+        borders[stages[owner] * suite_size + stages[@rock.owners[near]]] += 1
+      }
+    }
+  }
+
+  @areas().all(area => area >= smallest_grain) and every later in 0..suite_size {
+    every earlier in 0..later { borders[earlier * suite_size + later] >= shortest_border }
+  }
+}
+
+fn cool(suite: Suite, texture: Texture, edit rng: Rng) -> Melt {
+  claim every cell in 0..cell_count { not result.is_liquid(cell) }
+  claim every grain in result.grains { suite.minerals.has(grain.mineral) }
+
   var rock = Melt()
   for stage, mineral in suite.minerals {
     invariant every grain in rock.grains { suite.minerals.has(grain.mineral) }
@@ -68,7 +101,7 @@ pub fn Slice.grow(number: SliceNumber) -> Slice {
   }
 
   fill_pockets(edit rock, suite.minerals[suite_size - 1], edit rng)
-  Slice { number, texture, suite, rock }
+  rock
 }
 
 fn scatter(rock: Melt, mineral: Mineral, count: Int, is_ragged: Bool, edit rng: Rng) -> List<Seed> {

@@ -19,7 +19,7 @@ fn joined_cells(slice: Slice, id: Int, edit seen: List<Bool>) -> Int {
 }
 
 test "every grain is in one piece, and large enough to examine" {
-  number = each(1, 2, 3, 9999)
+  number = each(1, 2, 3, 2967, 3847, 9999)
   slice = Slice.grow(number)
   var seen = List.filled(cell_count, false)
   areas = List.filled_by(slice.rock.grains.size, id => joined_cells(slice, id, edit seen))

@@ -1,5 +1,5 @@
 // Working out the order in which the minerals grew.
-import ../rock/grid { cell_count }
+import ../rock/grid { Cell, cell_count }
 import ../rock/minerals { Mineral }
 import ../rock/slice { Slice }
 import ../rock/suite { Suite }
@@ -25,7 +25,7 @@ pub fn first_swap(guess: [Mineral], suite: Suite) -> Swap? {
   none
 }
 
-// The grains of the two minerals that share the longest border, the earlier one first.
+// The grains of the two minerals that share the clearest border, the earlier one first.
 pub fn best_evidence(slice: Slice, swap: Swap) -> (Size, Size)? {
   (owners, grains) = (slice.rock.owners, slice.rock.grains)
   var borders = Map<(Size, Size), Int>()
@@ -33,10 +33,16 @@ pub fn best_evidence(slice: Slice, swap: Swap) -> (Size, Size)? {
     if grains[owners[cell]].mineral != swap.earlier { continue }
     for near in grid.neighbors(cell) {
       if grains[owners[near]].mineral == swap.later {
-        borders.get_or_insert((owners[cell], owners[near]), 0) += 1
+        borders.get_or_insert((owners[cell], owners[near]), 0) += weight(cell)
       }
     }
   }
 
   borders.keys().max_by(pair => borders.get(pair) else 0)
+}
+
+// A border near the slice's edge counts for less, since its grains may be cut short.
+fn weight(cell: Cell) -> Int {
+  offset = grid.middle_of(cell) - grid.middle
+  if max(offset.x.abs(), offset.y.abs()) < 190.0 { 3 } else { 1 }
 }

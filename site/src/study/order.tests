@@ -17,7 +17,7 @@ test "a wrong guess is shown two minerals that it really has the wrong way round
 }
 
 test "every two minerals touch somewhere, so the whole order can be read from the slice" {
-  slice = Slice.grow(each(1..=6))
+  slice = Slice.grow(each(1, 2, 3, 385, 999, 1022))
   for i, earlier in slice.suite.minerals {
     for later in slice.suite.minerals[i + 1..] {
       (first, second) = best_evidence(slice, Swap { earlier, later }) else panic("they don't touch")
