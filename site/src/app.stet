@@ -4,12 +4,14 @@ import widgets/toasts
 import widgets/tooltips
 import ./bench
 import ./drawer { Drawer }
+import ./help { Help }
+import ./keys
 import ./microscope { Microscope }
 import ./panel { Panel }
 
 view Page() {
   <title>"A Slice of Stone, no. {bench.slice.number}"</title>
-  <div class="bench dark">
+  <div class="bench dark" on.keydown={keys.press(event)}>
     <main class="scope">
       <Heading/>
       <Microscope/>
@@ -23,6 +25,7 @@ view Page() {
 
 view Heading() {
   var shows_drawer = false
+  var shows_help = false
 
   <header>
     <div>
@@ -32,8 +35,19 @@ view Heading() {
       </button>
     </div>
     <div class="tools">
-      <button class="small" on.click={drawer.open_any()}><Icon name={icons.gem}/>"New slice"</button>
+      <button class="small" on.click={drawer.open_any()}>
+        <Icon name={icons.gem}/>"New slice"
+      </button>
+      <button
+        class="ghost icon small"
+        aria-label="How it works"
+        data-tip="How it works"
+        on.click={@shows_help = true}
+      >
+        <Icon name={icons.circle_question_mark}/>
+      </button>
     </div>
   </header>
+  if @shows_help { <Help on.close={@shows_help = false}/> }
   if @shows_drawer { <Drawer on.close={@shows_drawer = false}/> }
 }

@@ -116,7 +116,7 @@ fn rotate(hundredths: Int) {
 }
 
 pub action turn_a_quarter() {
-  queue if running
+  skip if running
 
   @is_spinning = false
   var turned = 0

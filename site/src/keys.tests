@@ -1,0 +1,46 @@
+import test_tabs { css, wait }
+import ./helpers { Specimen, open_bench, text_of }
+
+with test_tabs
+
+test "a grain can be found, tested and labeled by the keys alone" {
+  slice = Specimen().slice
+  areas = slice.areas()
+  largest = slice.rock.grains[areas.find(areas.max() else 0) else 0].mineral
+  place = slice.suite.by_name().find(largest) else 0
+
+  tab = open_bench()
+  for key in ["n", "q", "d", "d", "a"] { tab.press(key) }
+  expect text_of(tab, ".degrees") == "91°"
+  expect tab.texts(css(".findings dd"))[..2] == [largest.hue.title, largest.stripes.title]
+  tab.press("{place + 1}")
+  expect text_of(tab, ".tally") == "{largest.symbol} 1"
+  tab.press("escape")
+  expect tab.is_visible("Click any grain")
+  tab.press("f")
+  expect tab.attribute("Plain light", "aria-pressed") == some("true")
+}
+
+test "typing a title doesn't work the microscope" {
+  tab = open_bench()
+  tab.press("n")
+  tab.click("Poster")
+  for key in ["q", "1"] { tab.press_in("Title", key) }
+  tab.click("Close")
+  expect text_of(tab, ".degrees") == "0°" and text_of(tab, ".labeled").starts_with("0 of")
+}
+
+test "the help lists a key for each of this slice's minerals" {
+  tab = open_bench()
+  tab.click("How it works")
+  expect tab.is_visible("Label it Ashlarine") and tab.is_visible("Label it Vesperine")
+}
+
+test "holding a number key labels the grain once" {
+  tab = open_bench()
+  tab.press("n")
+  tab.key_down("1")
+  tab.key_repeat("1")
+  tab.key_up("1")
+  expect text_of(tab, ".tally") == "As 1"
+}
