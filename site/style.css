@@ -83,9 +83,28 @@ dialog h2 { font-size: 1.4rem; font-weight: 500; color: var(--brass) }
   .scope > header > * { pointer-events: auto }
 }
 
+/* On a phone the view stays in sight, and everything else scrolls under it. */
 @media (max-width: 54rem) {
-  .bench { display: block; height: auto }
-  .scope { padding: 0.75rem }
+  :root { --eyepiece-size: min(100vw - 0.5rem, 48dvh); scroll-padding-top: var(--eyepiece-size) }
+
+  .bench { display: block; height: auto; background: #0d0c0b }
+  .scope { display: contents }
+  .scope > header { padding: 0.75rem 0.9rem 0 }
   .scope h1 { font-size: 1.3rem }
-  .eyepiece { height: min(100vw - 1.5rem, 72dvh) }
+
+  .eyepiece {
+    position: sticky;
+    top: 0;
+    z-index: 2;
+    height: var(--eyepiece-size);
+    padding: 0.3rem;
+    background: #0d0c0b;
+  }
+
+  #eyepiece { box-shadow: none }
+  .controls { gap: 0.25rem 0.5rem; justify-content: space-between; padding: 0.4rem 0.75rem }
+  .controls .segmented button { padding-inline: 0.5rem }
+  .turning { order: 1; flex: 1 1 18rem }
+  .panel { border-left: 0 }
+  .panel-body { overflow-y: visible }
 }

@@ -21,3 +21,11 @@ test "random use breaks nothing" {
   tab.set_frame_rate(4)
   tab.run_random_steps(60)
 }
+
+test "on a phone the view stays in sight while the replay is started" {
+  tab = open_bench()
+  tab.resize(360, 740)
+  tab.click("History")
+  tab.click("Watch it grow")
+  expect tab.bounding_box(css("#eyepiece")).y >= 0.0
+}

@@ -151,9 +151,9 @@ pub action glide(center: Point, reach: F64) {
 pub fn visit(id: Size) {
   choose(id)
   piece = @plate.pieces[id]
-  if @camera.place_of(piece.heart).length() > 0.7 {
-    glide(piece.heart, max(@camera.reach, piece.radius))
-  }
+  if @camera.place_of(piece.heart).length() < 0.75 { return }
+  target = @camera.framing(piece.heart, piece.radius)
+  glide(target.center, target.reach)
 }
 
 // Chooses a grain, and closes in on it and a neighbor.

@@ -24,8 +24,15 @@ var magma: Magma? = none
 pub fn toggle_labels() { @shows_labels = not @shows_labels }
 
 task repaint {
-  restart on @canvas_width, bench.slice.number, bench.camera, bench.filter_cover, bench.chosen,
-    bench.compared, survey.labels, @shows_labels, replay.solid
+  restart on @canvas_width,
+    bench.slice.number,
+    bench.camera,
+    bench.filter_cover,
+    bench.chosen,
+    bench.compared,
+    survey.labels,
+    @shows_labels,
+    replay.solid
 
   await next_draw()
   pen = sheet.fresh(document.element("canvas#eyepiece"), 2.0 * rim_radius) else return
@@ -52,10 +59,14 @@ fn paint_marks(pen: CanvasRenderingContext2D) {
 
   if bench.chosen is some(id) {
     marks.paint_outline(pen, bench.plate.pieces[id], bench.camera)
-    if bench.compared is none { marks.paint_protractor(pen, bench.plate.pieces[id], bench.camera) }
+    if bench.compared is none {
+      marks.paint_protractor(pen, bench.plate.pieces[id], bench.camera)
+    }
   }
 
-  if @shows_labels { marks.paint_labels(pen, bench.plate, survey.labels, bench.camera) }
+  if @shows_labels {
+    marks.paint_labels(pen, bench.plate, survey.labels, bench.camera)
+  }
 }
 
 pub view Microscope() {

@@ -16,7 +16,7 @@ pub view Notebook() {
       <div class="invitation">
         <h2>"Click any grain"</h2>
         <p>
-          "Then drag the brass rim to turn the stage. A grain's color, its stripes and the angle at "
+          "Then drag the numbered rim to turn the stage. A grain's color, its stripes and the angle at "
           "which it goes dark will tell you its name."
         </p>
       </div>
@@ -26,6 +26,7 @@ pub view Notebook() {
 
 view Entry(grain: Grain, observation: Observation) {
   live reading = grain.reading()
+  live lean = angle.whole_degrees(optics.cleavage_tilt(grain, bench.camera.stage))
   live has_color = observation.has_seen_color(grain)
   live has_dark = observation.has_seen_dark(grain)
 
@@ -51,6 +52,7 @@ view Entry(grain: Grain, observation: Observation) {
         hint="Turn until it's dark"
       />
     </dl>
+    <p class="lean">"Its lines now lean {@lean}° from a crosshair."</p>
     if bench.filters == :plain {
       <button class="small" on.click={bench.set_filters(:crossed)}>
         "Cross the filters to test it"

@@ -11,9 +11,9 @@ import ./poster_dialog { PosterDialog }
 import ./replay { Replay }
 
 pub table Tab | title: Str {
-  identify | "Identify"
-  map | "Map"
-  history | "History"
+  identify    | "Identify"
+  map         | "Map"
+  history     | "History"
 }
 
 var tab = Tab.identify
@@ -40,10 +40,18 @@ pub fn open(tab: Tab) {
 pub view Panel() {
   <aside class="panel">
     <div class="panel-bar">
-      <tabs.Tabs id="work" aria-label="Your work" items={Tab.all} selected={@tab} on.select={open(value)}>
+      <tabs.Tabs
+        id="work"
+        aria-label="Your work"
+        items={Tab.all}
+        selected={@tab}
+        on.select={open(value)}
+      >
         view label(it) { {it.title} }
       </tabs.Tabs>
-      <button class="primary small" on.click={show_poster()}><Icon name={icons.image}/>"Poster"</button>
+      <button class="primary small" on.click={show_poster()}>
+        <Icon name={icons.image}/>"Poster"
+      </button>
     </div>
     <tabs.Panel id="work" class="panel-body">
       match @tab {

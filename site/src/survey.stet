@@ -22,7 +22,11 @@ pub live labels = usable(bench.slice, @survey.labels)
 pub live chosen_label = label_of_chosen()
 
 // The order in which the person thinks that the minerals grew, once they've said.
-pub live order = if is_order_of(@survey.order, bench.slice.suite) { some(@survey.order) } else { none }
+pub live order = if is_order_of(@survey.order, bench.slice.suite) {
+  some(@survey.order)
+} else {
+  none
+}
 
 // Each slice that has labels, with how many.
 pub live begun = @saved.value.by_slice.keys().sorted().filter_map(number => label_count(number))

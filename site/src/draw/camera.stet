@@ -46,6 +46,19 @@ pub fn Camera.drag(edit self, from: Point, to: Point, scale: F64) {
   self = Camera(center: center, reach: zoomed.reach, stage: @stage)
 }
 
+// A camera that closes in on a grain with this heart and radius. Near the slice's edge it keeps it
+// off center, so that the view is mostly rock and not bare glass.
+pub fn Camera.framing(self, point: Point, radius: F64) -> Camera {
+  reach = max(min(@reach, 150.0), 1.6 * radius)
+  margin = min(0.5 * reach, middle.x)
+  center = Point {
+    x: within(point.x, margin, F64(side) - margin),
+    y: within(point.y, margin, F64(side) - margin),
+  }
+
+  Camera(center: center, reach: reach, stage: @stage)
+}
+
 test "a quarter turn clockwise brings the slice's top to the right" {
   camera = Camera(reach: 100.0, stage: angle.quarter_turn)
   expect (camera.point_at(Point { x: 1.0 }) - Point { x: 256.0, y: 156.0 }).length() < 0.001
@@ -58,4 +71,10 @@ test "what's held stays under the hand, even when the zoom reaches its limit" (s
   held = camera.point_at(from)
   camera.drag(from, to, each(0.5, 1.0, 2.0, 50.0))
   expect (camera.point_at(to) - held).length() < 0.001
+}
+
+test "a grain in the very corner is brought into view" {
+  corner = Point { x: 511.0, y: 1.0 }
+  camera = Camera().framing(corner, each(4.0, 60.0, 200.0))
+  expect 0.5 < camera.place_of(corner).length() < 0.75
 }

@@ -20,7 +20,12 @@ pub fn paint_labels(pen: CanvasRenderingContext2D, plate: Plate, labels: Labels,
   }
 }
 
-pub fn paint_outline(pen: CanvasRenderingContext2D, piece: Piece, camera: Camera, is_dashed: Bool = false) {
+pub fn paint_outline(
+  pen: CanvasRenderingContext2D,
+  piece: Piece,
+  camera: Camera,
+  is_dashed: Bool = false,
+) {
   pixel = camera.reach / view_radius
   pen.save()
   aim(pen, camera, view_radius)

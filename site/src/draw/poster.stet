@@ -21,9 +21,17 @@ const brass = "#d9b774"
 const faded = "#a89f8e"
 
 // If `is_in_order`, the shares are in the order of growth, and are numbered.
-pub data Poster { title: Text, subtitle: Text, credit: Text, shares: List<Share>, is_in_order: Bool }
+pub data Poster {
+  title: Text,
+  subtitle: Text,
+  credit: Text,
+  shares: List<Share>,
+  is_in_order: Bool,
+}
 
-pub fn Poster.key_heading(self) -> Str { if @is_in_order { "In order of growth" } else { "Minerals" } }
+pub fn Poster.key_heading(self) -> Str {
+  if @is_in_order { "In order of growth" } else { "Minerals" }
+}
 
 // The words of the key, each with its share of the area.
 pub fn Poster.key_lines(self) -> List<(Text, Text)> {
@@ -33,7 +41,13 @@ pub fn Poster.key_lines(self) -> List<(Text, Text)> {
   })
 }
 
-pub fn Poster.paint(self, pen: CanvasRenderingContext2D, plate: Plate, camera: Camera, labels: Labels) {
+pub fn Poster.paint(
+  self,
+  pen: CanvasRenderingContext2D,
+  plate: Plate,
+  camera: Camera,
+  labels: Labels,
+) {
   paint_ground(pen)
   pen.text_align = :center
   write(pen, @title, 500.0, 118.0, "58px {serif}", cream)
