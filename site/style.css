@@ -49,7 +49,7 @@ body { background: #0d0c0b }
   gap: 0.5rem 1.25rem;
 }
 
-.turning { display: flex; align-items: center; gap: 0.5rem; flex: 0 1 19rem }
+.turning { display: flex; align-items: center; gap: 0.5rem; flex: 1 1 9rem; max-width: 19rem }
 .tools { display: flex; gap: 0.15rem }
 .turning input { flex: 1; min-width: 0 }
 .degrees { width: 2.4rem; font-variant-numeric: tabular-nums; color: var(--brass) }
@@ -71,6 +71,8 @@ body { background: #0d0c0b }
 
 .panel h2, dialog h2 { font-family: var(--font-heading) }
 dialog h2 { font-size: 1.4rem; font-weight: 500; color: var(--brass) }
+
+dialog header { display: flex; justify-content: space-between; align-items: center }
 
 .buttons { display: flex; gap: 0.5rem }
 .buttons > * { flex: 1 }
@@ -104,7 +106,7 @@ dialog h2 { font-size: 1.4rem; font-weight: 500; color: var(--brass) }
   #eyepiece { box-shadow: none }
   .controls { gap: 0.25rem 0.5rem; justify-content: space-between; padding: 0.4rem 0.75rem }
   .controls .segmented button { padding-inline: 0.5rem }
-  .turning { order: 1; flex: 1 1 18rem }
+  .turning { order: 1; flex: 1 1 18rem; max-width: none }
   .panel { border-left: 0 }
   .panel-body { overflow-y: visible }
 }

@@ -34,11 +34,14 @@ pub view Drawer(on.close) {
 
   <dialog.Dialog aria-label="Slices" on.close={on.close()}>
     <div class="stack">
-      <h2>"Slices"</h2>
+      <header>
+        <h2>"Slices"</h2>
+        <button class="small" on.click={on.close()}>"Close"</button>
+      </header>
       <form on.submit={take_out(@wanted else return)}>
         <label>
           "Slice number"
-          <input aria-label="Slice number" inputmode="numeric" value={edit @wanted}/>
+          <input autofocus aria-label="Slice number" inputmode="numeric" value={edit @wanted}/>
           <small>"Each number from 1 to {last_number} grows a different rock."</small>
         </label>
         <div class="buttons">
@@ -48,15 +51,16 @@ pub view Drawer(on.close) {
           <button class="primary" disabled={@wanted is none}>"Open"</button>
         </div>
       </form>
-      if not survey.begun.is_empty() { <h3>"Slices that you've worked on"</h3> }
-      <div class="row">
-        for (number, count) in survey.begun key number {
-          <button class="small" on.click={take_out(number)}>
-            "No. {number} · {count.with_noun("label", "labels")}"
-          </button>
-        }
-      </div>
-      <button class="ghost" on.click={on.close()}>"Close"</button>
+      if not survey.begun.is_empty() {
+        <h3>"Slices that you've worked on"</h3>
+        <div class="row">
+          for (number, count) in survey.begun key number {
+            <button class="small" on.click={take_out(number)}>
+              "No. {number} · {count.with_noun("label", "labels")}"
+            </button>
+          }
+        </div>
+      }
     </div>
   </dialog.Dialog>
 }

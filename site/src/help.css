@@ -1,5 +1,5 @@
 .help { width: 50rem; max-width: calc(100vw - 1.5rem) }
-header { display: flex; justify-content: space-between; align-items: center; margin-bottom: 1rem }
+header { margin-bottom: 1rem }
 h2, p { margin: 0 }
 strong { color: var(--brass) }
 .columns { --column-width: 18rem; --gap: 1rem 2rem }

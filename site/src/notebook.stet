@@ -52,7 +52,7 @@ view Entry(grain: Grain, observation: Observation) {
         hint="Turn until it's dark"
       />
     </dl>
-    <p class="lean">"Its lines now lean {@lean}° from a crosshair."</p>
+    <p class="lean">"Right now its lines lean {@lean}°."</p>
     if bench.filters == :plain {
       <button class="small" on.click={bench.set_filters(:crossed)}>
         "Cross the filters to test it"

@@ -20,8 +20,7 @@ test "the notebook records each finding only when the stage has shown it" {
   expect text_of(tab, ".findings dd") == "Blue | {unknown} | {unknown}"
   turn_to(tab, dark + 95)
   lean = (grain.axis + 100 * (dark + 95)) % 9000
-  expect text_of(tab, ".lean")
-    == "Its lines now lean {(min(lean, 9000 - lean) + 50) / 100}° from a crosshair."
+  expect text_of(tab, ".lean") == "Right now its lines lean {(min(lean, 9000 - lean) + 50) / 100}°."
   expect text_of(tab, ".findings dd") == "Blue | No stripes | {(3050 + grain.skew) / 100}°"
 }
 

@@ -36,7 +36,7 @@ fn paint(pen: CanvasRenderingContext2D, content: Poster) {
   scale = F64(pen.canvas.width) / F64(poster.width)
   pen.reset()
   pen.scale(scale, scale)
-  content.paint(pen, bench.plate, bench.camera, survey.labels)
+  content.paint(pen, bench.plate, bench.camera.filled(), survey.labels)
 }
 
 fn download(content: Poster) {
@@ -72,7 +72,7 @@ pub view PosterDialog(on.close) {
       <form on.submit={await download(@content)}>
         <h2>"Your poster"</h2>
         <p class="muted">
-          "It has the view that you left in the eyepiece, and the map that your labels make."
+          "It has the rock that you were looking at, and the map that your labels make."
           if survey.labels.is_empty() { " Label some grains to color that in." }
           if survey.order is none { " Put the minerals in order under History to number them." }
         </p>

@@ -50,13 +50,19 @@ pub fn Camera.drag(edit self, from: Point, to: Point, scale: F64) {
 // off center, so that the view is mostly rock and not bare glass.
 pub fn Camera.framing(self, point: Point, radius: F64) -> Camera {
   reach = max(min(@reach, 150.0), 1.6 * radius)
-  margin = min(0.5 * reach, middle.x)
-  center = Point {
-    x: within(point.x, margin, F64(side) - margin),
-    y: within(point.y, margin, F64(side) - margin),
-  }
+  Camera(center: inset(point, 0.5 * reach), reach: reach, stage: @stage)
+}
 
-  Camera(center: center, reach: reach, stage: @stage)
+// The nearest view that has no bare glass in it.
+pub fn Camera.filled(self) -> Camera {
+  reach = min(@reach, middle.x)
+  Camera(center: inset(@center, reach), reach: reach, stage: @stage)
+}
+
+// The nearest point that's at least this far from every edge, or else the middle.
+fn inset(point: Point, margin: F64) -> Point {
+  low = min(margin, middle.x)
+  Point { x: within(point.x, low, F64(side) - low), y: within(point.y, low, F64(side) - low) }
 }
 
 test "a quarter turn clockwise brings the slice's top to the right" {
@@ -78,3 +84,8 @@ test "a grain in the very corner is brought into view" {
   camera = Camera().framing(corner, each(4.0, 60.0, 200.0))
   expect 0.5 < camera.place_of(corner).length() < 0.75
 }
+
+expect Camera(center: Point { x: 500.0, y: 200.0 }, reach: 90.0).filled().center
+  == Point { x: 422.0, y: 200.0 }
+
+expect Camera(center: Point {}, reach: most_reach).filled() == Camera(reach: 256.0)
