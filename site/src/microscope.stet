@@ -38,11 +38,11 @@ task repaint {
   pen = sheet.fresh(document.element("canvas#eyepiece"), 2.0 * rim_radius) else return
   pen.translate(rim_radius, rim_radius)
   pen.save()
-  pen.clip(sheet.circle(view_radius))
   eyepiece.paint_rock(pen, bench.plate, bench.camera, bench.filter_cover)
   if replay.solid is some(solid) { paint_melt(pen, solid) } else { paint_marks(pen) }
   pen.restore()
   eyepiece.paint_lens(pen)
+  eyepiece.paint_surround(pen)
   eyepiece.paint_rim(pen, bench.camera.stage)
 }
 

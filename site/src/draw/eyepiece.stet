@@ -53,6 +53,14 @@ pub fn paint_lens(pen: CanvasRenderingContext2D) {
   stroke(pen, hairs, 0.7, "rgb(255 255 255 / 0.6)")
 }
 
+// Covers the rock that lies outside the round view. Clipping it would take nearly twice as long.
+pub fn paint_surround(pen: CanvasRenderingContext2D) {
+  outside = circle(view_radius + 2.0)
+  outside.rect(-rim_radius, -rim_radius, 2.0 * rim_radius, 2.0 * rim_radius)
+  pen.fill_style = "#14120f"
+  pen.fill(outside, :evenodd)
+}
+
 pub fn paint_rim(pen: CanvasRenderingContext2D, stage: Angle) {
   metal = pen.create_linear_gradient(-rim_radius, -rim_radius, rim_radius, rim_radius)
   metal.add_color_stop(0.15, "#37332d")
