@@ -1,5 +1,6 @@
-import test_tabs { css, open_tab, wait }
-import ./helpers { Specimen, click_grain, label, open_bench, text_of }
+import test_tabs { css, wait }
+import ./helpers { Specimen, brightness, click_grain, color_of, label, open_bench, text_of }
+import ./rock/grid { Point }
 
 with test_tabs
 
@@ -72,4 +73,21 @@ test "two tabs that label the same slice keep each other's work" {
   label(second, specimen, specimen.in_view(:fernspar)[0], :fernspar)
   wait(50ms)
   expect text_of(first, ".tally") == "Fn 1 | Tr 1" and text_of(second, ".tally") == "Fn 1 | Tr 1"
+}
+
+test "a label is written on its grain, unless labels are hidden" {
+  specimen = Specimen()
+  id = specimen.in_view(:honeyspar)[0]
+  tab = open_bench()
+  tab.click("Plain light")
+  label(tab, specimen, id, :honeyspar)
+  tab.press("escape")
+  wait(50ms)
+
+  // This is on the dark tag, just beside its letters.
+  beside = specimen.hearts[id] + Point { x: 7.6 }
+  expect brightness(color_of(tab, beside)) < 70
+  tab.click("Show my labels")
+  wait(50ms)
+  expect brightness(color_of(tab, beside)) > 120
 }

@@ -129,3 +129,16 @@ test "the stage turns by itself until it's touched" {
   wait(1s)
   expect text_of(tab, ".degrees") == stopped_at and tab.is_visible("Keep turning")
 }
+
+test "spreading two fingers zooms in, and chooses no grain" {
+  tab = open_blank_tab()
+  tab.add_touch_screen()
+  tab.set_reduced_motion(true)
+  tab.visit("/")
+  tab.finger_down(eyepiece, 300.0, 300.0)
+  tab.finger_down(eyepiece, 320.0, 300.0, finger: 2)
+  tab.finger_move(eyepiece, 520.0, 300.0, finger: 2)
+  tab.finger_up(finger: 2)
+  tab.finger_up()
+  expect tab.is_disabled("Zoom in") and tab.is_visible("Click any grain")
+}

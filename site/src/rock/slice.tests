@@ -65,3 +65,22 @@ test "a later crystal grows all the way round an earlier one" {
   expect rock.owners.count(owner => owner == 0) == early_area
   expect rock.owners.count(owner => owner == 1) == cell_count - early_area
 }
+
+// How much of its ideal shape the average grain of one stage fills, where 1 is about all of it.
+fn neatness(slice: Slice, stage: Int) -> F64 {
+  shapes = slice.rock.grains.map(grain => Shape.of(grain))
+  var sizes = List.filled(shapes.size, 0.0)
+  for cell, id in slice.rock.owners {
+    sizes[id] = max(sizes[id], shapes[id].size_at(grid.middle_of(cell)))
+  }
+
+  areas = slice.areas()
+  ids = List.filled_by(shapes.size, id => id).filter(id => stage_of(slice, id) == stage)
+  ids.sum(id => F64(areas[id]) / (3.14 * sizes[id] * sizes[id])) / F64(ids.size)
+}
+
+test "early crystals take neat shapes, and later ones make do with the gaps" {
+  slice = Slice.grow(each(1, 2, 7, 26))
+  expect neatness(slice, 0) > 0.75 and neatness(slice, 5) < 0.4
+  expect neatness(slice, 0) > neatness(slice, 3) > neatness(slice, 5)
+}
