@@ -1,5 +1,5 @@
 import test_tabs { css, wait }
-import ./helpers { Specimen, color_of, label, open_bench, text_of }
+import ./helpers { Specimen, click_grain, color_of, label, open_bench, text_of }
 
 with test_tabs
 
@@ -65,4 +65,19 @@ test "a new slice ends the replay and forgets the last verdict" {
   expect tab.is_visible("Click any grain")
   tab.click("History")
   expect tab.is_visible("Watch it grow") and tab.count(css(".ruling p")) == 0
+}
+
+test "what was seen of one slice's grains isn't credited to the next one's" {
+  (first, second) = (Specimen(), Specimen(number: 7))
+  id = first.in_view(:tarnite).first_where(id => second.in_view(:tealine).has(id))
+    else panic("no grain with the same id is in view in both")
+
+  tab = open_bench()
+  click_grain(tab, first, id)
+  tab.click("Give it a quarter turn")
+  tab.click("No. 26 · Studded rock")
+  tab.type("Slice number", "7")
+  tab.click("Open")
+  click_grain(tab, second, id)
+  expect text_of(tab, ".findings dd").contains("Turn until")
 }

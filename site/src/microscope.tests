@@ -2,6 +2,7 @@ import test_tabs { BrowserTab, TestColor, open_blank_tab, open_tab, wait }
 import ./helpers {
   Specimen, brightness, color_of, eyepiece, open_bench, pixel_of, text_of, turn_to,
 }
+import ./rock/angle
 import ./rock/grid { Point }
 
 with test_tabs
@@ -141,4 +142,20 @@ test "spreading two fingers zooms in, and chooses no grain" {
   tab.finger_up(finger: 2)
   tab.finger_up()
   expect tab.is_disabled("Zoom in") and tab.is_visible("Click any grain")
+}
+
+test "a striped grain shows dark and lit stripes side by side" {
+  specimen = Specimen()
+  id = specimen.in_view(:ashlarine)[0]
+  grain = specimen.slice.rock.grains[id]
+  dark = (-(grain.axis + grain.lean())).floor_mod(9000) / 100
+  across = Point.toward(angle.radians(grain.axis)).sideways()
+
+  tab = open_bench()
+  turn_to(tab, dark)
+  levels = List.filled_by(13, i => {
+    brightness(color_of(tab, specimen.hearts[id] + across * F64(i - 6), degrees: dark))
+  })
+
+  expect levels.any(level => level < 45) and levels.any(level => level > 170)
 }

@@ -1,5 +1,8 @@
 import test_tabs { css, wait }
-import ./helpers { Specimen, click_grain, eyepiece, open_bench, text_of, turn_to }
+import ./helpers {
+  Specimen, brightness, click_grain, color_of, eyepiece, open_bench, text_of, turn_to,
+}
+import ./rock/grid { Point }
 
 with test_tabs
 
@@ -66,4 +69,42 @@ test "a drag chooses nothing, Enter chooses what's under the crosshairs, and bar
   tab.pointer_down()
   tab.pointer_up()
   expect tab.is_visible("Click any grain")
+}
+
+test "the light curve pinches in where the grain is dark, and swells halfway between" {
+  specimen = Specimen()
+  id = specimen.in_view(:tarnite)[0]
+  grain = specimen.slice.rock.grains[id]
+  dark = (50 - grain.axis - grain.lean()).floor_mod(9000) / 100
+
+  tab = open_bench()
+  click_grain(tab, specimen, id)
+  for _ in 0..4 { tab.click("Give it a quarter turn") }
+  points = (tab.attribute(css(".petals"), "d") else "").split_text(" L ").list()[1..]
+  radii = points.map(point => {
+    [x, y] = point.words().list().filter_map(word => word.to_float()) else panic("not a point")
+    x.hypot(y)
+  })
+
+  for quarter in 0..4 {
+    expect radii[(dark + 90 * quarter) % 360] < 4.0
+      and radii[(dark + 90 * quarter + 45) % 360] > 45.0
+  }
+}
+
+test "the protractor's tag sits between the grain's lines and the nearer crosshair" {
+  specimen = Specimen()
+  id = specimen.in_view(:ashlarine)[0]
+
+  // This turns the lines to lean 20 degrees clockwise from upright.
+  stage = (29_000 - specimen.slice.rock.grains[id].axis).floor_mod(36_000) / 100
+  tab = open_bench()
+  tab.click("Plain light")
+  click_grain(tab, specimen, id)
+  turn_to(tab, stage)
+
+  // The tag is 88 units from the heart, and this spot is on it just beside its digits.
+  on_screen = Point.toward((-80.0).to_radians()) * 88.0 + Point { x: -10.5 }
+  on_slice = on_screen.turned(F64(-stage).to_radians()) * (240.0 / 326.0)
+  expect brightness(color_of(tab, specimen.hearts[id] + on_slice, degrees: stage)) < 80
 }
