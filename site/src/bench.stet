@@ -133,6 +133,15 @@ pub fn drag(from: Point, to: Point, scale: F64) {
   @camera.drag(from, to, scale)
 }
 
+// Zooms about the chosen grain if that's in view, so that it stays there.
+pub fn zoom(scale: F64) {
+  place = if @chosen is some(id) { @camera.place_of(@plate.pieces[id].heart) } else { Point {} }
+  pivot = if place.length() < 1.0 { place } else { Point {} }
+  var target = copy @camera
+  target.drag(pivot, pivot, scale)
+  glide(target.center, target.reach)
+}
+
 pub action glide(center: Point, reach: F64) {
   restart if running
 

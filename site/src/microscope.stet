@@ -128,15 +128,13 @@ view Turning() {
 }
 
 view Tools() {
-  fn zoom(scale: F64) { bench.glide(bench.camera.center, bench.camera.reach / scale) }
-
   <div class="tools">
     <button
       class="ghost icon"
       aria-label="Zoom out"
       data-tip="Zoom out"
       disabled={bench.camera.reach == most_reach}
-      on.click={zoom(0.625)}
+      on.click={bench.zoom(0.625)}
     >
       <Icon name={icons.zoom_out}/>
     </button>
@@ -145,7 +143,7 @@ view Tools() {
       aria-label="Zoom in"
       data-tip="Zoom in"
       disabled={bench.camera.reach == least_reach}
-      on.click={zoom(1.6)}
+      on.click={bench.zoom(1.6)}
     >
       <Icon name={icons.zoom_in}/>
     </button>

@@ -108,3 +108,15 @@ test "the protractor's tag sits between the grain's lines and the nearer crossha
   on_slice = on_screen.turned(F64(-stage).to_radians()) * (240.0 / 326.0)
   expect brightness(color_of(tab, specimen.hearts[id] + on_slice, degrees: stage)) < 80
 }
+
+test "the chosen grain stays where it is while the buttons zoom in" {
+  specimen = Specimen()
+  id = specimen.in_view(:tarnite)[0]
+  tab = open_bench()
+  click_grain(tab, specimen, id)
+  tab.click("Tarnite")
+  for _ in 0..3 { tab.click("Zoom in") }
+  tab.press("escape")
+  click_grain(tab, specimen, id)
+  expect text_of(tab, ".species[aria-pressed=true] strong") == "Tarnite"
+}
