@@ -1,10 +1,17 @@
 // Grows every slice that the page can open, and prints any flaw in how one would be drawn or read.
+// It also checks that none has changed, since saved labels and shared links rely on that.
 import parallel
 import ../site/src/draw/artwork { Figure }
 import ../site/src/draw/polygon { Polygon }
+import ../site/src/rock/fingerprint
 import ../site/src/rock/grid { cell_count }
 import ../site/src/rock/slice { Slice, SliceNumber, last_number }
 import ../site/src/study/order { Swap, best_evidence }
+
+// The fingerprint of all the slices' fingerprints. See rock/fingerprint.tests before changing it.
+const published = "a2b0b6dfe7965c37"
+
+data Report { fingerprint: Text, flaw: Text? }
 
 fn area(shape: [Polygon]) -> F64 { shape.sum(polygon => polygon.area()) }
 
@@ -16,8 +23,8 @@ fn is_well_drawn(figure: Figure) -> Bool {
     })
 }
 
-fn flaw(number: SliceNumber) -> Text? {
-  slice = Slice.grow(number)
+fn flaw(slice: Slice) -> Text? {
+  number = slice.number
   figures = artwork.figures_of(slice)
   if not figures.all(is_well_drawn) { return "{number} has a grain that's badly drawn" }
   if figures.sum(figure => area(figure.outline)) != F64(cell_count) {
@@ -39,11 +46,19 @@ fn flaw(number: SliceNumber) -> Text? {
   none
 }
 
+fn report_on(number: SliceNumber) -> Report {
+  slice = Slice.grow(number)
+  Report { fingerprint: fingerprint.of_slice(slice), flaw: flaw(slice) }
+}
+
 fn main() -> u8 {
-  flaws = parallel
-    .map(List.filled_by(last_number, i => i + 1), number => flaw(number))
-    .filter_map(it => it)
+  reports = parallel.map(List.filled_by(last_number, i => i + 1), number => report_on(number))
+  flaws = reports.filter_map(report => report.flaw)
   for found in flaws { Console.print("Slice {found}.") }
   Console.print("{last_number} slices were grown, and {flaws.size} had a flaw.")
-  if flaws.is_empty() { 0 } else { 1 }
+
+  is_unchanged =
+    fingerprint.of_bytes(reports.map(report => report.fingerprint).join("")) == published
+  Console.print(if is_unchanged { "All are as published." } else { "Some have changed." })
+  if flaws.is_empty() and is_unchanged { 0 } else { 1 }
 }

@@ -13,6 +13,7 @@ Survey is Json
 data Surveys { by_slice: Map<Int, Survey> = Map(), author: Text = "" }
 Surveys is Json
 
+// Labels refer to grains by id, so this key stands for the slices in rock/fingerprint.tests.
 live saved = storage.slot("surveys", Surveys {})
 live survey = @saved.value.by_slice.get(bench.slice.number) else Survey {}
 
