@@ -118,6 +118,6 @@ fn petals(grain: Grain, is_twin: Bool, observation: Observation) -> Text {
 }
 
 fn curve_point(grain: Grain, is_twin: Bool, stage: angle.Angle) -> Point {
-  brightness = optics.glow(optics.from_dark(grain, is_twin, stage))
+  brightness = F64(optics.glow(optics.from_dark(grain, is_twin, stage))) / 1000.0
   Point.toward(angle.radians(stage - angle.quarter_turn)) * brightness * curve_radius
 }

@@ -6,11 +6,13 @@ pub data Rgb { red: Int, green: Int, blue: Int }
 
 pub fn Rgb.css(self) -> Text { "rgb({@red} {@green} {@blue})" }
 
-pub fn Rgb.scaled(self, factor: F64) -> Rgb {
+pub fn Rgb.brightness(self) -> Int { max(@red, max(@green, @blue)) }
+
+pub fn Rgb.scaled(self, thousandths: Int) -> Rgb {
   Rgb {
-    red: channel(F64(@red) * factor),
-    green: channel(F64(@green) * factor),
-    blue: channel(F64(@blue) * factor),
+    red: (@red * thousandths + 500) / 1000,
+    green: (@green * thousandths + 500) / 1000,
+    blue: (@blue * thousandths + 500) / 1000,
   }
 }
 
