@@ -16,12 +16,33 @@ pub type Melt {
   claim every cell in 0..cell_count { liquid <= @owners[cell] < @grains.size }
   claim every method { displaces_nothing(old self, self) }
 
-// Every earlier grain is just as it was, and still has every cell that it had.
+  // The solid cells are ranked 0, 1, 2 and so on, with no gaps and no ties.
+  claim @solid_count == @owners.count(owner => owner != liquid)
+  claim every cell in 0..cell_count { @owners[cell] == liquid or 0 <= @ranks[cell] < @solid_count }
+  claim every a in 0..cell_count {
+    every b in 0..a {
+      @owners[a] == liquid or @owners[b] == liquid or @ranks[a] != @ranks[b]
+    }
+  }
+
+  // A grain starts at its nucleus, and the grains are numbered in the order in which they start.
+  claim every id, grain in @grains { @owners[grain.nucleus] == id }
+  claim every cell in 0..cell_count {
+    @owners[cell] == liquid or @ranks[@grains[@owners[cell]].nucleus] <= @ranks[cell]
+  }
+  claim every later in 0..@grains.size {
+    every earlier in 0..later {
+      @ranks[@grains[earlier].nucleus] < @ranks[@grains[later].nucleus]
+    }
+  }
+
+// Every earlier grain is just as it was, and still has every cell that it had, with the same rank.
 pub spec fn displaces_nothing(before: Melt, after: Melt) -> Bool {
   after.grains.size >= before.grains.size
     and (every id in 0..before.grains.size { after.grains[id] == before.grains[id] })
     and every cell in 0..cell_count {
-      before.owners[cell] == liquid or after.owners[cell] == before.owners[cell]
+      before.owners[cell] == liquid
+        or (after.owners[cell] == before.owners[cell] and after.ranks[cell] == before.ranks[cell])
     }
 }
 
@@ -42,8 +63,11 @@ pub fn Melt.nucleate(edit self, grain: Grain) -> Size {
   claim @grains == old @grains + [grain] and result == old @grains.size
   claim @owners[grain.nucleus] == result
 
+  // This can't call `freeze`, which expects every grain to have its nucleus already.
+  @owners[grain.nucleus] = @grains.size
+  @ranks[grain.nucleus] = @solid_count
+  @solid_count += 1
   @grains.push(grain)
-  @freeze(grain.nucleus, @grains.size - 1)
   @grains.size - 1
 }
 
@@ -52,6 +76,9 @@ pub fn Melt.freeze(edit self, cell: Cell, id: Size) -> ignorable Bool {
   require id < @grains.size
   claim result == old @is_liquid(cell) and @grains == old @grains
   claim if result { @owners[cell] == id } else { identical(self, old self) }
+  claim if result {
+    @ranks[cell] == old @solid_count and @solid_count == old @solid_count + 1
+  }
 
   if not @is_liquid(cell) { return false }
   @owners[cell] = id

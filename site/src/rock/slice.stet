@@ -39,6 +39,23 @@ pub type Slice {
   claim every cell in 0..cell_count { 0 <= @rock.owners[cell] < @rock.grains.size }
   // Every grain is of a mineral that the tests can tell from all the others here.
   claim every grain in @rock.grains { @suite.minerals.has(grain.mineral) }
+  // The suite's order is the true one: no grain began after a grain of a later mineral.
+  claim are_in_order(@rock.grains, @suite)
+
+// Whether the grains' minerals follow the suite's order.
+pub spec fn are_in_order(grains: [Grain], suite: Suite) -> Bool {
+  every later in 0..grains.size {
+    every earlier in 0..later {
+      suite.place(grains[earlier].mineral) <= suite.place(grains[later].mineral)
+    }
+  }
+}
+
+// The replay draws from the ranks. It shows one more cell at each step, and ends with them all.
+pub proof fn ranks_number_the_cells(slice: Slice, a: Cell, b: Cell) {
+  claim 0 <= slice.rock.ranks[a] < cell_count
+  claim (slice.rock.ranks[a] == slice.rock.ranks[b]) == (a == b)
+}
 
 // How many cells each grain has.
 pub fn Slice.areas(self) -> List<Int> {
@@ -51,6 +68,15 @@ pub fn Slice.areas(self) -> List<Int> {
 
 // The mineral that was growing when this many cells had frozen.
 pub fn Slice.growing_at(self, solid: Int) -> Mineral {
+  // Its grains have begun, unless it's the first, and those of every later mineral haven't.
+  claim result == @suite.minerals[0] or any grain in @rock.grains {
+    grain.mineral == result and @rock.ranks[grain.nucleus] <= solid
+  }
+
+  claim every grain in @rock.grains {
+    @rock.ranks[grain.nucleus] > solid or @suite.place(grain.mineral) <= @suite.place(result)
+  }
+
   latest = @rock.grains.last_where(grain => @rock.ranks[grain.nucleus] <= solid)
   latest?.mineral else @suite.minerals[0]
 }
@@ -89,10 +115,13 @@ fn Slice.is_legible(self) -> Bool {
 fn cool(suite: Suite, texture: Texture, edit rng: Rng) -> Melt {
   claim every cell in 0..cell_count { not result.is_liquid(cell) }
   claim every grain in result.grains { suite.minerals.has(grain.mineral) }
+  claim are_in_order(result.grains, suite)
 
   var rock = Melt()
   for stage, mineral in suite.minerals {
     invariant every grain in rock.grains { suite.minerals.has(grain.mineral) }
+    invariant every grain in rock.grains { suite.place(grain.mineral) < stage }
+    invariant are_in_order(rock.grains, suite)
 
     is_last = stage == suite_size - 1
     percent = if is_last { 100 } else { solid_percents[stage] + rng.between(-2, 2) }

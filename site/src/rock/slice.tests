@@ -35,6 +35,25 @@ test "the minerals grow in the suite's order, with several grains each" {
   for stage in 0..6 { expect stages.count(other => other == stage) >= 7 }
 }
 
+test "each mineral stops growing before the next begins, apart from the last few pockets" {
+  slice = Slice.grow(each(1, 2, 7))
+  stages = List.filled_by(slice.rock.grains.size, id => stage_of(slice, id))
+  starts = List.filled_by(6, stage => {
+    slice.rock.ranks[slice.rock.grains[stages.find(stage) else panic("no such grain")].nucleus]
+  })
+
+  for cell, rank in slice.rock.ranks {
+    stage = stages[slice.rock.owners[cell]]
+    expect rank >= starts[stage]
+    expect stage == 5 or rank < starts[stage + 1] or rank > cell_count * 95 / 100
+  }
+
+  for stage in 1..6 {
+    expect slice.growing_at(starts[stage] - 1) == slice.suite.minerals[stage - 1]
+    expect slice.growing_at(starts[stage]) == slice.suite.minerals[stage]
+  }
+}
+
 test "a slice is the same each time that it's grown" {
   expect Slice.grow(7) == Slice.grow(7)
   expect Slice.grow(7).rock.owners != Slice.grow(8).rock.owners

@@ -36,6 +36,9 @@ pub type Suite { pub readonly minerals: List<Mineral> }
     every j in 0..@minerals.size { i == j or can_tell_apart(@minerals[i], @minerals[j]) }
   }
 
+// A mineral's place in the order of growth.
+pub spec fn Suite.place(self, mineral: Mineral) -> Int { @minerals.find(mineral) else -1 }
+
 // Nobody is left to guess: whatever the tests read, it fits at most one of a slice's minerals.
 pub proof fn no_reading_is_ambiguous(suite: Suite, reading: Reading, a: Mineral, b: Mineral) {
   require suite.minerals.has(a) and suite.minerals.has(b)
