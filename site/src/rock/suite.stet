@@ -32,9 +32,13 @@ pub fn can_tell_apart(a: Mineral, b: Mineral) -> Bool {
 
 // The minerals of one slice, in the order in which they grow.
 pub type Suite { pub readonly minerals: List<Mineral> }
-  claim every i in 0..@minerals.size {
-    every j in 0..@minerals.size { i == j or can_tell_apart(@minerals[i], @minerals[j]) }
+  claim @minerals.size == suite_size and can_tell_all_apart(@minerals)
+
+pub spec fn can_tell_all_apart(minerals: [Mineral]) -> Bool {
+  every i in 0..minerals.size {
+    every j in 0..minerals.size { i == j or can_tell_apart(minerals[i], minerals[j]) }
   }
+}
 
 // A mineral's place in the order of growth.
 pub spec fn Suite.place(self, mineral: Mineral) -> Int { @minerals.find(mineral) else -1 }
@@ -45,33 +49,64 @@ pub proof fn no_reading_is_ambiguous(suite: Suite, reading: Reading, a: Mineral,
   claim a == b or reading.rules_out(a) is not none or reading.rules_out(b) is not none
 }
 
-fn Suite.admit(edit self, mineral: Mineral) {
-  if @minerals.all(other => can_tell_apart(other, mineral)) { @minerals.push(mineral) }
-}
-
 // Two of the minerals share a hue, so that color alone is never enough, and the rest don't.
 pub fn Suite.choose(edit rng: Rng) -> Suite {
   var candidates = Mineral.all.map(mineral => mineral)
   rng.shuffle(edit candidates)
   var hues = Hue.all.map(hue => hue)
   rng.shuffle(edit hues)
+  prove every mineral: Mineral { candidates.has(mineral) }
+  prove every a in 0..hues.size {
+    every b in 0..a { hues[a] != hues[b] }
+  }
 
-  var picked = Suite { minerals: [] }
+  var picked = List<Mineral>()
   for i, hue in hues[..suite_size - 1] {
-    for mineral in candidates {
-      if mineral.hue == hue and picked.minerals.size < i + 2 { picked.admit(mineral) }
+    invariant picked.size == if i == 0 { 0 } else { i + 1 }
+    invariant can_tell_all_apart(picked)
+    invariant every mineral in picked { hues[..i].has(mineral.hue) }
+
+    prove every mineral in picked { mineral.hue != hue }
+    prove fits(example_of(hue), hue, picked)
+    admit_first(edit picked, candidates, hue)
+    if i == 0 {
+      prove fits(partner_of(picked[0]), hue, picked)
+      admit_first(edit picked, candidates, hue)
     }
   }
 
-  picked.shuffled(edit rng)
+  rng.shuffle(edit picked)
+  Suite { minerals: picked }
 }
 
-fn Suite.shuffled(self, edit rng: Rng) -> Suite {
-  var order = copy @minerals
-  rng.shuffle(edit order)
-  var suite = Suite { minerals: [] }
-  for mineral in order { suite.admit(mineral) }
-  suite
+// Picks the first of the candidates that fits.
+fn admit_first(edit picked: List<Mineral>, candidates: [Mineral], hue: Hue) {
+  proved require can_tell_all_apart(picked)
+  proved require any mineral in candidates { fits(mineral, hue, picked) }
+  claim can_tell_all_apart(picked) and picked.size == old picked.size + 1
+  claim picked[..picked.size - 1] == old picked and picked[picked.size - 1].hue == hue
+
+  if candidates.first_where(mineral => fits(mineral, hue, picked)) is some(mineral) {
+    picked.push(mineral)
+  }
+}
+
+fn fits(mineral: Mineral, hue: Hue, picked: [Mineral]) -> Bool {
+  mineral.hue == hue and picked.all(other => can_tell_apart(other, mineral))
+}
+
+// The catalog never runs short. It has every hue, and a partner for every mineral.
+spec fn example_of(hue: Hue) -> Mineral {
+  claim result.hue == hue
+
+  Mineral.all.first_where(mineral => mineral.hue == hue) else :rimespar
+}
+
+spec fn partner_of(mineral: Mineral) -> Mineral {
+  claim result.hue == mineral.hue and can_tell_apart(mineral, result)
+
+  Mineral.all.first_where(other => other.hue == mineral.hue and can_tell_apart(mineral, other))
+    else mineral
 }
 
 // The field guide lists the minerals by name, which gives nothing away about their order.

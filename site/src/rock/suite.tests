@@ -20,9 +20,12 @@ test "every mineral turns up, and can be the first or the last to grow" {
 }
 
 test "a mineral that the tests would confuse with an earlier one is turned away" {
-  var suite = Suite { minerals: [] }
-  for mineral in [Mineral.honeyspar, :tansite, :orielite, :honeyspar] { suite.admit(mineral) }
-  expect suite.minerals == [Mineral.honeyspar, :orielite]
+  var picked = List<Mineral>()
+  for _ in 0..2 {
+    admit_first(edit picked, [:honeyspar, :tansite, :orielite, :honeyspar], :gold)
+  }
+
+  expect picked == [Mineral.honeyspar, :orielite]
 }
 
 test "a reading names the test that rules a mineral out" {
