@@ -60,6 +60,7 @@ pub proof fn ranks_number_the_cells(slice: Slice, a: Cell, b: Cell) {
 // How many cells each grain has.
 pub fn Slice.areas(self) -> List<Int> {
   claim result.size == @rock.grains.size and result.sum() == cell_count
+  claim every id, area in result { area == @rock.owners.count(owner => owner == id) }
 
   var areas = List.filled(@rock.grains.size, 0)
   for owner in @rock.owners { areas[owner] += 1 }

@@ -16,13 +16,25 @@ pub fn Share.percent(self) -> Text { "{(100.0 * F64(@cells) / F64(cell_count)).t
 // A share for each of the slice's minerals by name, and then one for any unlabeled grains. These go
 // by the labels, whether or not they're right.
 pub fn shares(slice: Slice, labels: Labels) -> List<Share> {
+  claim every mineral in slice.suite.minerals { result.any(share => share.label == mineral) }
+  claim every share in result { is_tally(share, slice.areas(), labels) }
+
   areas = slice.areas()
   named = slice.suite.by_name().map(mineral => share_of(mineral, areas, labels))
   rest = share_of(none, areas, labels)
   if rest.grains == 0 { named } else { named + [rest] }
 }
 
+// Whether a share counts just the grains that have its label, and adds up just their areas.
+spec fn is_tally(share: Share, areas: [Int], labels: Labels) -> Bool {
+  ids = range_list(0, areas.size)
+  share.grains == ids.count(id => labels.get(id) == share.label)
+    and share.cells == ids.sum(id => if labels.get(id) == share.label { areas[id] } else { 0 })
+}
+
 fn share_of(label: Mineral?, areas: [Int], labels: Labels) -> Share {
+  claim result.label == label and is_tally(result, areas, labels)
+
   var share = Share { label, grains: 0, cells: 0 }
   for id, area in areas {
     if labels.get(id) == label {

@@ -15,6 +15,15 @@ pub fn usable(slice: Slice, take labels: Labels) -> Labels {
     0 <= id < slice.rock.grains.size and slice.suite.minerals.has(mineral)
   }
 
+  // No other label is lost or changed, and none is made up.
+  claim every id, mineral in old labels {
+    if 0 <= id < slice.rock.grains.size and slice.suite.minerals.has(mineral) {
+      result.get(id) == mineral
+    }
+  }
+
+  claim every id, mineral in result { (old labels).get(id) == mineral }
+
   labels.retain(
     (id, mineral) => 0 <= id < slice.rock.grains.size and slice.suite.minerals.has(mineral)
   )
@@ -30,9 +39,26 @@ pub fn objection(slice: Slice, id: Size, label: Mineral) -> Test? {
   slice.rock.grains[id].reading().rules_out(label)
 }
 
+spec fn is_right(slice: Slice, id: Int, label: Mineral) -> Bool {
+  0 <= id < slice.rock.grains.size and slice.rock.grains[id].mineral == label
+}
+
 pub data Mistake { id: Size, label: Mineral, failed: Test }
 
 pub fn mistakes(slice: Slice, labels: Labels) -> List<Mistake> {
+  // Every wrong label is reported once, with a test that it does fail, and no right one is.
+  claim result.size == labels.count((id, label) => not is_right(slice, id, label))
+  claim every id, label in labels {
+    is_right(slice, id, label) or result.any(mistake => mistake.id == id)
+  }
+
+  claim every mistake in result {
+    labels.get(mistake.id) == mistake.label
+      and not is_right(slice, mistake.id, mistake.label)
+      and slice.rock.grains.get(mistake.id) is some(grain)
+      and grain.reading().rules_out(mistake.label) == some(mistake.failed)
+  }
+
   var found = List<Mistake>()
   for id, label in labels {
     if objection(slice, id, label) is some(failed) { found.push(Mistake { id, label, failed }) }
@@ -41,7 +67,13 @@ pub fn mistakes(slice: Slice, labels: Labels) -> List<Mistake> {
   found
 }
 
+spec fn right_count(slice: Slice, labels: Labels, mineral: Mineral) -> Int {
+  labels.count((id, label) => label == mineral and is_right(slice, id, label))
+}
+
 fn is_learned(slice: Slice, labels: Labels, mineral: Mineral) -> Bool {
+  claim result == (right_count(slice, labels, mineral) >= 3)
+
   right = labels.count((id, label) => label == mineral and slice.rock.grains[id].mineral == mineral)
   right >= practice_needed
 }
@@ -55,9 +87,26 @@ pub fn earned(slice: Slice, labels: Labels) -> Labels {
       and not labels.has(id)
   }
 
+  // Every other grain is offered, just when three labels of its mineral are right.
+  claim every id, grain in slice.rock.grains {
+    labels.has(id) or result.has(id) == (right_count(slice, labels, grain.mineral) >= 3)
+  }
+
   learned = slice.suite.minerals.filter(mineral => is_learned(slice, labels, mineral))
+  prove every mineral in slice.suite.minerals {
+    learned.has(mineral) == (right_count(slice, labels, mineral) >= 3)
+  }
+
   var more = Labels()
   for id, grain in slice.rock.grains {
+    invariant every other, mineral in more {
+      0 <= other < id and mineral == slice.rock.grains[other].mineral and not labels.has(other)
+    }
+
+    invariant every other in 0..id {
+      labels.has(other) or more.has(other) == learned.has(slice.rock.grains[other].mineral)
+    }
+
     if learned.has(grain.mineral) and not labels.has(id) { more[id] = grain.mineral }
   }
 
@@ -66,6 +115,9 @@ pub fn earned(slice: Slice, labels: Labels) -> Labels {
 
 // The next grain without a label, going from the largest to the smallest and then round again.
 pub fn next_unlabeled(slice: Slice, labels: Labels, after: Size?) -> Size? {
+  claim (result is none) == every id in 0..slice.rock.grains.size { labels.has(id) }
+  claim if result is some(id) { id < slice.rock.grains.size and not labels.has(id) }
+
   areas = slice.areas()
   by_size = List.filled_by(areas.size, id => Size(id)).sorted_by(id => -areas[id])
   start = if after is some(id) and by_size.find(id) is some(place) { place + 1 } else { 0 }
