@@ -51,6 +51,10 @@ pub fn color_of(tab: BrowserTab, point: Point, degrees: Int = 0) -> TestColor {
 
 pub fn brightness(color: TestColor) -> Int { max(color.r, max(color.g, color.b)) }
 
+pub fn difference(a: TestColor, b: TestColor) -> Int {
+  max((a.r - b.r).abs(), max((a.g - b.g).abs(), (a.b - b.b).abs()))
+}
+
 pub fn turn_to(tab: BrowserTab, degrees: Int) {
   tab.type("Stage angle", "{degrees}")
   wait(50ms)

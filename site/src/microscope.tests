@@ -1,15 +1,11 @@
 import test_tabs { BrowserTab, TestColor, open_blank_tab, open_tab, wait }
 import ./helpers {
-  Specimen, brightness, color_of, eyepiece, open_bench, pixel_of, text_of, turn_to,
+  Specimen, brightness, color_of, difference, eyepiece, open_bench, pixel_of, text_of, turn_to,
 }
 import ./rock/angle
 import ./rock/grid { Point }
 
 with test_tabs
-
-fn difference(a: TestColor, b: TestColor) -> Int {
-  max((a.r - b.r).abs(), max((a.g - b.g).abs(), (a.b - b.b).abs()))
-}
 
 // The colors at 24 places in the view, which follow the stage round through whole quarter turns.
 fn samples(tab: BrowserTab, quarters: Int) -> List<TestColor> {
