@@ -25,6 +25,28 @@ test "just the striped minerals have twins, and even their smallest grains show 
   }
 }
 
+// Whether every edge of a shape that's inside its grain, and not on the outline, runs this way.
+fn runs(shape: [Polygon], figure: Figure, direction: Point) -> Bool {
+  shape.all(stripe => {
+    every i, from in stripe.points {
+      edge = Segment { from, to: stripe.after(i) }
+      polygon.clearance(figure.outline, edge.at(0.5)) < 0.001
+        or (edge.to - edge.from).dot(direction.sideways()).abs() < 0.001
+    }
+  })
+}
+
+test "stripes run along a grain, and a tartan's second set runs across it" {
+  slice = Slice.grow(each(1, 2, 7))
+  for id, figure in figures_of(slice) {
+    along = Point.toward(angle.radians(slice.rock.grains[id].axis))
+    for i, twin in figure.patches.filter(patch => patch.part.is_twin) {
+      expect runs(twin.shape, figure, along) == (i == 0)
+      expect runs(twin.shape, figure, along.sideways()) == (i == 1)
+    }
+  }
+}
+
 test "every grain has cleavage lines, which run along its axis and stay inside it" {
   slice = Slice.grow(each(1, 2))
   for id, figure in figures_of(slice) {

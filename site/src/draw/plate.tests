@@ -1,6 +1,7 @@
 import test_tabs { TestColor }
-import ../helpers { difference, open_bench }
-import ../painting { Painting, Scope, is_clouded }
+import ../helpers { brightness, difference, open_bench }
+import ../painting { Painting, Scope, is_clouded, is_unmarked }
+import ../rock/minerals { Mineral }
 
 with test_tabs
 
@@ -60,4 +61,100 @@ test "at every zoom, the picture is the same after each quarter turn" {
       for i, color in samples(scope, quarters) { expect difference(color, first[i]) <= 12 }
     }
   }
+}
+
+// The grain of this mineral that has the most room round its heart, of those in the first view.
+fn roomiest(painting: Painting, mineral: Mineral) -> Int {
+  ids = List.filled_by(painting.figures.size, id => id).filter(id => {
+    painting.slice.rock.grains[id].mineral == mineral
+      and (painting.figures[id].heart - grid.middle).length() < 200.0
+  })
+
+  ids.max_by(id => polygon.clearance(painting.figures[id].outline, painting.figures[id].heart))
+    else panic("none is in view")
+}
+
+// How often a line of 20 cells goes from black to lit, or back. It steps over the crosshairs.
+fn changes_along(scope: Scope, middle: Point, direction: Point) -> Int {
+  places = List.filled_by(61, i => scope.setting.place_of(middle + direction * (F64(i - 30) / 3.0)))
+  levels = places.filter(is_unmarked).map(place => brightness(scope.color_at(place)))
+  are_lit = levels.filter(level => level <= 28 or level >= 50).map(level => level >= 50)
+  List.filled_by(are_lit.size - 1, i => are_lit[i] != are_lit[i + 1]).count(it => it)
+}
+
+// The whole degree in the first quarter turn at which a grain's host is darkest.
+fn darkest(grain: Grain) -> Int { (50 - grain.axis - grain.lean()).floor_mod(9000) / 100 }
+
+// This reads the stripes as a person does, and knows nothing of the shapes that were drawn.
+test "when a grain goes dark, its stripes are the kind that the guide names" {
+  set_time_limit(2m)
+  (number, mineral) = each(
+    (2, Mineral.tansite),
+    (2, Mineral.tealine),
+    (7, Mineral.vesperine),
+    (26, Mineral.ashlarine),
+    (4, Mineral.jaystone),
+    (2, Mineral.damaskite),
+    (7, Mineral.weftstone),
+  )
+
+  painting = Painting(number)
+  id = roomiest(painting, mineral)
+  (grain, heart) = (painting.slice.rock.grains[id], painting.figures[id].heart)
+  expect polygon.clearance(painting.figures[id].outline, heart) > 12.0
+
+  var scope = scope_on(number)
+  scope.center_on(heart)
+  for _ in 0..4 { scope.zoom_in() }
+  scope.turn_to(darkest(grain))
+
+  // A line along the grain may stay on one stripe, so several are tried.
+  along = Point.toward(angle.radians(grain.axis))
+  across = along.sideways()
+  offsets = [-5.5, -3.5, -1.5, 1.5, 3.5, 5.5]
+  lengthwise = offsets.map(by => changes_along(scope, heart + across * by, along)).max() else 0
+  crosswise = offsets.map(by => changes_along(scope, heart + along * by, across)).max() else 0
+  match mineral.stripes {
+    :plain => expect (crosswise, lengthwise) == (0, 0)
+      and brightness(scope.color_of(heart + along * 3.0 + across * 2.0)) <= 28
+    :halves => expect (crosswise, lengthwise) == (1, 0)
+    :bands => expect crosswise >= 4 and lengthwise == 0
+    :tartan => expect crosswise >= 4 and lengthwise >= 4
+  }
+}
+
+// Whether the canvas is darker at a point than it is a little to either side.
+fn has_line_at(scope: Scope, point: Point, aside: Point) -> Bool {
+  sides = min(brightness(scope.color_of(point + aside)), brightness(scope.color_of(point - aside)))
+  brightness(scope.color_of(point)) * 100 < sides * 92
+}
+
+// A line that was turned by even 3 degrees would miss these points, which are 16 cells
+// apart.
+test "the cleavage lines on the canvas run along each grain's axis" {
+  set_time_limit(2m)
+  painting = Painting(each(2, 26))
+  var scope = scope_on(painting.slice.number)
+  for _ in 0..2 { scope.zoom_in() }
+  scope.turn_to(37)
+  scope.set_filters(each(Filters.plain, :crossed))
+
+  var tried = 0, found = 0
+  for id, figure in painting.figures {
+    along = Point.toward(angle.radians(painting.slice.rock.grains[id].axis))
+    aside = along.sideways() * 0.7
+    for line in figure.cleavage {
+      if (line.to - line.from).length() < 18.0 { continue }
+      for point in [line.at(0.5) - along * 8.0, line.at(0.5) + along * 8.0] {
+        is_readable = is_unmarked(scope.setting.place_of(point))
+          and painting.is_even(id, point, 1.0)
+          and painting.color_of(id, point, scope.setting).brightness() > 100
+        if not is_readable { continue }
+        tried += 1
+        if has_line_at(scope, point, aside) { found += 1 }
+      }
+    }
+  }
+
+  expect tried >= 20 and found * 100 >= tried * 95
 }
