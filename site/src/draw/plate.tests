@@ -1,4 +1,4 @@
-import test_tabs { TestColor }
+import test_tabs
 import ../helpers { brightness, difference, open_bench }
 import ../painting { Painting, Scope, is_clouded, is_unmarked }
 import ../rock/minerals { Mineral }
@@ -36,29 +36,24 @@ test "at every zoom, the canvas shows each grain in the colors that its light gi
   expect scope.tab.is_disabled("Zoom in")
 }
 
-// The colors of 16 pixels, which follow the stage round through whole quarter turns.
-fn samples(scope: Scope, quarters: Int) -> List<TestColor> {
-  List.filled_by(16, i => {
-    var place = Point { x: F64(i % 4 * 117) - 180.5, y: F64(i / 4 * 113) - 165.5 }
-    for _ in 0..quarters { place = place.sideways() }
-    scope.color_at(place)
-  })
-}
-
-// This compares the canvas only with itself, so it holds the rule even if the model should slip.
+// This compares the canvas only with itself, so it holds the rule even if the model's colors should
+// slip. The browser smooths an edge a little differently once it's turned, so the spots keep clear
+// of lines, though one may meet a crack.
 test "at every zoom, the picture is the same after each quarter turn" {
   set_time_limit(2m)
-  var scope = scope_on(each(2, 7))
+  painting = Painting(each(2, 7))
+  var scope = scope_on(painting.slice.number)
   scope.center_on(Point { x: 300.0, y: 230.0 })
   scope.zoom_out()
   for step in 0..7 {
     if step > 0 { scope.zoom_in() }
-    start = 11 + 13 * step
-    scope.turn_to(start)
-    first = samples(scope, 0)
-    for quarters in 1..4 {
-      scope.turn_to(start + 90 * quarters)
-      for i, color in samples(scope, quarters) { expect difference(color, first[i]) <= 12 }
+    scope.turn_to(11 + 13 * step)
+    points = painting.spots(scope.setting, 20).map(spot => scope.setting.point_at(spot.place))
+    first = points.map(point => scope.color_of(point))
+    for _ in 1..4 {
+      scope.turn_to(scope.setting.degrees + 90)
+      changes = List.filled_by(20, i => difference(scope.color_of(points[i]), first[i]))
+      expect changes.count(change => change > 3) <= 1
     }
   }
 }
