@@ -1,6 +1,10 @@
-import test_tabs { BrowserTab, css, wait }
-import ./helpers { Specimen, label, open_bench }
+import codec
+import test_tabs { BrowserTab, TestColor, TestFile, css, wait }
+import ./helpers { Specimen, brightness, difference, label, open_bench }
+import ./painting { Painting, Scope, Setting, is_clouded }
 import ./rock/grid { Point }
+import ./rock/minerals { Mineral }
+import ./thumbnail { Thumbnail }
 
 with test_tabs
 
@@ -44,10 +48,7 @@ test "the poster has the person's title, name, map and order" {
   expect (ink.r, ink.g, ink.b) == (0x74, 0xb4, 0xe8)
 }
 
-test "the download is a picture that's large enough to print" {
-  set_time_limit(2m)
-  tab = open_bench()
-  tab.click("Poster")
+fn downloaded(tab: BrowserTab) -> TestFile {
   tab.click("Download")
 
   // The browser encodes the picture in real time, which one long wait would skip over.
@@ -56,7 +57,138 @@ test "the download is a picture that's large enough to print" {
   }
 
   [file] = tab.downloads() else panic("there should be one download")
+  file
+}
+
+test "the download is a picture that's large enough to print" {
+  set_time_limit(2m)
+  tab = open_bench()
+  tab.click("Poster")
+  file = downloaded(tab)
   frame = file.body.find_bytes([0xff, 0xc0]) else panic("it isn't a JPEG")
   expect file.name == "slice-of-stone-26.jpg"
   expect file.body.be16(frame + 7) == some(3000) and file.body.be16(frame + 5) == some(4242)
+}
+
+// The poster as someone sees it, in the units of its layout, which is 1000 wide.
+type Print = preview(BrowserTab, scale: F64) | file(Thumbnail)
+
+fn Print.color_at(self, at: Point) -> TestColor {
+  match self {
+    :preview(tab, scale) => tab.color_at(css("#poster"), at.x * scale, at.y * scale)
+    :file(picture) => picture.color_at((3.0 * at.x).to_int_clamped(), (3.0 * at.y).to_int_clamped())
+  }
+}
+
+fn preview_of(tab: BrowserTab) -> Print {
+  wait(50ms)
+  :preview(tab, tab.bounding_box(css("#poster")).width / 1000.0)
+}
+
+// Where the writing at this height begins and ends, between two bounds.
+fn Print.writing(self, y: Int, left: Int, right: Int) -> (Int, Int) {
+  xs = List.filled_by(right - left, i => left + i)
+  from = xs.first_where(x => @is_inked(x, y)) else return (0, 0)
+  (from, xs.last_where(x => @is_inked(x, y)) else from)
+}
+
+fn Print.is_inked(self, x: Int, y: Int) -> Bool {
+  [y - 2, y, y + 2].any(level => brightness(@color_at(Point { x: F64(x), y: F64(level) })) > 52)
+}
+
+// Two grains of Honeyspar that are large on the map, since a JPEG's colors bleed across borders.
+const labeled_grain = 96
+const unlabeled_grain = 88
+
+// Works on slice 26 so that nothing on the poster is as it starts, and opens it.
+fn scope_with_poster(specimen: Specimen) -> Scope {
+  var scope = Scope { tab: open_bench() }
+  tab = scope.tab
+  label(tab, specimen, labeled_grain, :tarnite)
+  tab.press("escape")
+  tab.click("History")
+  tab.press_in("Move Tarnite", "space")
+  tab.press("home")
+  tab.press("space")
+  scope.center_on(Point { x: 220.0, y: 300.0 })
+  for _ in 0..2 { scope.zoom_in() }
+  scope.turn_to(130)
+  scope.set_filters(:plain)
+  tab.click("Poster")
+  tab.type("Title", "Harbor Wall")
+  tab.type("Your name", "Mary Anning")
+  scope
+}
+
+// How many of 60 spots of a round view don't have the model's color, as one under a crack may not.
+fn wrong_spots(print: Print, setting: Setting, middle: Point, scale: F64) -> Int {
+  spots = Painting(26).spots(setting, 60, margin: 3.0)
+  spots.count(spot => not is_clouded(print.color_at(middle + spot.place * scale), spot.color))
+}
+
+fn is_ink_of(color: TestColor, mineral: Mineral) -> Bool {
+  ink = codec.from_hex(mineral.ink[1..]) else panic("not a color")
+  difference(color, TestColor { r: ink[0], g: ink[1], b: ink[2], a: 255 }) <= 3
+}
+
+// The middle of one of the key's seven lines.
+fn key_level(line: Int) -> Int { 980 + 334 * (100 * line + 55) / 700 }
+
+test "the preview and the download both have the view, the map and the key's colors" {
+  set_time_limit(3m)
+  specimen = Specimen()
+  scope = scope_with_poster(specimen)
+  for print in [preview_of(scope.tab), :file(Thumbnail.of(downloaded(scope.tab).body))] {
+    // The large view is between crossed filters, though the microscope was left in plain light.
+    crossed = Setting { ..scope.setting, filters: :crossed }
+    expect wrong_spots(print, crossed, Point { x: 500.0, y: 554.0 }, 1.0) <= 2
+    expect wrong_spots(print, scope.setting, Point { x: 866.0, y: 830.0 }, 0.2) <= 2
+
+    for id in [labeled_grain, unlabeled_grain] {
+      at = (specimen.hearts[id] + Point { y: 11.0 }) * (360.0 / 512.0) + Point { x: 70.0, y: 954.0 }
+      expect is_ink_of(print.color_at(at), :tarnite) == (id == labeled_grain)
+    }
+
+    for i, mineral in [Mineral.tarnite, :ashlarine, :fernspar, :honeyspar, :orielite, :vesperine] {
+      expect is_ink_of(print.color_at(Point { x: 482.0, y: F64(key_level(i) - 11) }), mineral)
+    }
+  }
+}
+
+// Some words, the size of their type, and the place to look for them.
+data Line { words: Text, size: Int, y: Int, left: Int = 220, right: Int = 780 }
+
+// A test can't read the letters, and the fonts differ between machines. So it sees that each line
+// is there, about as long as its words, and that the download has it just where the preview does.
+test "the download has every line of writing that the preview has" {
+  set_time_limit(3m)
+  var lines: List<Line> = [
+    Line { words: "Harbor Wall", size: 58, y: 105 },
+    Line { words: "Studded rock, slice no. 26, between crossed filters", size: 20, y: 153 },
+    Line { words: "1 of 146 grains labeled by Mary Anning", size: 16, y: 1352 },
+    Line { words: "In order of growth", size: 20, y: 964, left: 460 },
+  ]
+
+  names = [
+    "1. Tarnite", "2. Ashlarine", "3. Fernspar", "4. Honeyspar", "5. Orielite", "6. Vesperine",
+    "Unlabeled",
+  ]
+  for i, name in names {
+    lines.push(Line { words: name, size: 21, y: key_level(i) - 6, left: 520, right: 700 })
+    lines.push(Line { words: "0.0%", size: 21, y: key_level(i) - 2, left: 850, right: 940 })
+  }
+
+  tab = scope_with_poster(Specimen()).tab
+  (preview, file) = (preview_of(tab), Print.file(Thumbnail.of(downloaded(tab).body)))
+  for line in lines {
+    (from, to) = preview.writing(line.y, line.left, line.right)
+    expect 0.3 < F64(to - from) / F64(line.words.size * line.size) < 0.85
+    (file_from, file_to) = file.writing(line.y, line.left, line.right)
+    expect (file_from - from).abs() <= 8 and (file_to - to).abs() <= 8
+  }
+
+  // The preview follows the title as it's typed.
+  tab.type("Title", "Ore")
+  (from, to) = preview_of(tab).writing(105, 400, 600)
+  expect 430 < from < 480 and 520 < to < 570
 }
