@@ -1,6 +1,7 @@
 import test_tabs { css, wait }
 import ./helpers { Specimen, brightness, click_grain, color_of, label, open_bench, text_of }
 import ./rock/grid { Point }
+import ./rock/slice { Slice }
 
 with test_tabs
 
@@ -13,6 +14,39 @@ test "the guide describes the slice's minerals, by name and not in the order tha
   expect tab.is_visible("Click a grain first, and then its name.")
   expect text_of(tab, ".labeled") == "0 of 146 grains labeled"
     and tab.is_disabled("Check my labels")
+}
+
+test "each swatch in the guide has its mineral's color and stripes" {
+  number = each(2, 26)
+  tab = open_bench(address: "/?slice={number}")
+  for mineral in Slice.grow(number).suite.minerals {
+    swatch = ".species[aria-label={mineral.title}] .swatch"
+    expect tab.attribute(css("{swatch} rect"), "fill")
+      == some(spectrum.color_of(mineral.hue.delay).css())
+    first = if tab.count(css("{swatch} > path")) == 1 {
+      tab.attribute(css("{swatch} > path"), "d") else ""
+    } else {
+      ""
+    }
+
+    shapes = first.split('M').list().size - 1
+    is_crossed = tab.count(css("{swatch} g[transform^='rotate(90'] path")) == 1
+    expect (shapes, is_crossed) == match mineral.stripes {
+      :plain => (0, false)
+      :halves => (1, false)
+      :bands => (4, false)
+      :tartan => (0, true)
+    }
+  }
+}
+
+test "a label that only the stripes rule out is told so" {
+  specimen = Specimen(number: 4)
+  tab = open_bench(address: "/?slice=4")
+  label(tab, specimen, specimen.in_view(:jaystone)[0], :tarnite)
+  tab.click("Check my labels")
+  expect text_of(tab, ".verdict p")
+    == "1 label is wrong. This grain has fine stripes, but Tarnite has no stripes."
 }
 
 test "a label can be changed or taken off, and outlasts a reload" {

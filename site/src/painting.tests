@@ -10,7 +10,8 @@ import ./rock/optics { Filters }
 import ./rock/slice { Slice }
 import ./rock/spectrum { Rgb }
 
-// How the microscope is set. A place in the view is in units from its middle, and its edge is at 326.
+// How the microscope is set. A place in the view is in units from its middle, and its edge is
+// at 326.
 pub data Setting {
   center: Point = Point { x: 256.0, y: 256.0 },
   reach: F64 = 240.0,
@@ -137,8 +138,8 @@ pub fn Painting.spots(self, setting: Setting, count: Int, margin: F64 = 1.0) -> 
   spots
 }
 
-// Whether a color that was seen is this one, under some amount of the rock's clouding. That's a gray
-// near the middle, which is overlaid on all three channels alike.
+// Whether a color that was seen is this one, under some amount of the rock's clouding. That's a
+// gray near the middle, which is overlaid on all three channels alike.
 pub fn is_clouded(seen: TestColor, color: Rgb, tolerance: Int = 3) -> Bool {
   any gray in 90..=166 {
     (seen.r - overlay(color.red, gray)).abs() <= tolerance

@@ -1,5 +1,7 @@
 import test_tabs { TestColor, wait }
 import ./helpers { Specimen, color_of, open_bench, text_of }
+import ./painting { Painting, Scope, is_clouded }
+import ./rock/grid { Point, cell_count }
 
 with test_tabs
 
@@ -22,6 +24,39 @@ test "going back in time melts the later minerals, and leaves the earlier ones a
   tab.click("Identify")
   wait(50ms)
   expect color_of(tab, late) == late_color and not is_molten(late_color)
+}
+
+test "at each moment, just the cells that had frozen show as rock, however the view is set" {
+  set_time_limit(2m)
+  painting = Painting(2)
+  var scope = Scope { tab: open_bench(address: "/?slice=2") }
+  scope.center_on(Point { x: 290.0, y: 230.0 })
+  scope.zoom_in()
+  scope.turn_to(205)
+  scope.set_filters(:plain)
+  scope.tab.click("History")
+  spots = painting.spots(scope.setting, 150)
+  for percent in [0, 15, 40, 65, 90] {
+    scope.tab.type("Time", "{percent}")
+    wait(50ms)
+    var marred = 0
+    for spot in spots {
+      cell = grid.cell_under(scope.setting.point_at(spot.place)) else panic("off the slice")
+      ranks = grid.neighbors(cell).map(near => painting.slice.rock.ranks[near] * 100 / cell_count)
+
+      // The melt is smoothed between cells, and rock glows for a while after it freezes.
+      if ranks.all(rank => rank >= percent + 1) {
+        expect is_molten(scope.color_at(spot.place))
+      } else if ranks.all(rank => rank < percent - 3) {
+        seen = scope.color_at(spot.place)
+        expect not is_molten(seen)
+        if not is_clouded(seen, spot.color) { marred += 1 }
+      }
+    }
+
+    // These are under cracks or dust.
+    expect marred <= 4
+  }
 }
 
 test "the replay can be paused, and ends by itself" {

@@ -1,15 +1,12 @@
 // Reads a downloaded JPEG at an eighth of its size. Each block of 8 by 8 pixels begins with its
-// average, so this keeps that and skips the rest. It knows only the baseline form that a canvas writes.
+// average, so this keeps that and skips the rest. It knows only the baseline form that a canvas
+// writes.
 import test_tabs { TestColor }
 
 // One of the picture's three channels, which has this many blocks each way in every tile.
 data Channel { blocks: Int, step: Int, levels: List<F64> = [], last: Int = 0 }
 
-pub type Thumbnail {
-  pub readonly width: Int,
-  pub readonly height: Int,
-  channels: List<Channel>,
-}
+pub type Thumbnail { pub readonly width: Int, pub readonly height: Int, channels: List<Channel> }
 
 // A Huffman table: how many codes there are of each length, and then their symbols.
 data Codes { counts: List<u8>, symbols: List<u8> }

@@ -27,8 +27,11 @@ test "the outlines cover the slice, with each point in just one" {
   for _ in 0..2000 {
     point = Point { x: 512.0 * rng.float(), y: 512.0 * rng.float() }
     expect outlines.count(outline => polygon.contains(outline, point)) == 1
-    if polygon.contains(outlines[slice.rock.owners[grid.cell_under(point) else 0]], point) {
+    own = outlines[slice.rock.owners[grid.cell_under(point) else 0]]
+    if polygon.contains(own, point) {
       agreements += 1
+    } else {
+      expect polygon.clearance(own, point) <= 1.5
     }
   }
 

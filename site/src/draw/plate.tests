@@ -1,5 +1,5 @@
 import test_tabs
-import ../helpers { brightness, difference, open_bench }
+import ../helpers { brightness, difference, eyepiece, open_bench }
 import ../painting { Painting, Scope, is_clouded, is_unmarked }
 import ../rock/minerals { Mineral }
 
@@ -152,4 +152,24 @@ test "the cleavage lines on the canvas run along each grain's axis" {
   }
 
   expect tried >= 20 and found * 100 >= tried * 95
+}
+
+test "a click chooses the grain that owns the cell under it, however the view is set" {
+  painting = Painting(7)
+  var scope = scope_on(7)
+  scope.center_on(Point { x: 300.0, y: 210.0 })
+  scope.zoom_in()
+  scope.turn_to(230)
+  var labels = Map<Int, Mineral>()
+  for spot in painting.spots(scope.setting, 8) {
+    if labels.has(spot.id) { continue }
+    labels[spot.id] = painting.slice.rock.grains[spot.id].mineral
+    scope.tab.point_at(eyepiece, 360.0 + spot.place.x, 360.0 + spot.place.y)
+    scope.tab.pointer_down()
+    scope.tab.pointer_up()
+    scope.tab.click(labels[spot.id].title)
+  }
+
+  saved = labels.map((id, mineral) => "[{id},\"{mineral.name}\"]").join(",")
+  expect labels.size >= 6 and (scope.tab.stored(:local, "surveys") else "").contains("[{saved}]")
 }
