@@ -38,6 +38,11 @@ pub fn paint_outline(
 
 // One arm follows the cleavage lines, and the other is parallel to the nearer crosshair.
 pub fn paint_protractor(pen: CanvasRenderingContext2D, piece: Piece, camera: Camera) {
+  // A test can't read the tag, which has to give the tilt of the lines in whole degrees.
+  claim before paint_tag(_, text, _, _) {
+    text == "{(angle.tilt(camera.stage + piece.grain.axis) + 50) / 100}°"
+  }
+
   // Of the two ends of the lines, this is the one that points toward the top of the view.
   cleavage = (camera.stage + piece.grain.axis) % (2 * quarter_turn) + 2 * quarter_turn
   crosshair = (cleavage + quarter_turn / 2) / quarter_turn * quarter_turn

@@ -1,7 +1,7 @@
 // What someone has seen of one grain so far. The notebook says no more than this.
 import ../rock/angle { Angle, degree }
 import ../rock/grain { Grain }
-import ../rock/optics
+import ../rock/optics { Part }
 
 // Whether the grain has been watched between crossed filters, at each whole degree of the stage.
 pub type Observation { pub readonly seen: [Bool; 360] }
@@ -28,11 +28,31 @@ pub fn Observation.has_seen_color(self, grain: Grain) -> Bool {
 
 // The darkest moment gives the angle, and it's also when any stripes stand out most.
 pub fn Observation.has_seen_dark(self, grain: Grain) -> Bool {
+  // The notebook gives nothing away until some part that the grain really has was seen to go black.
+  claim if result {
+    any degrees in 0..360 { @seen[degrees] and shows_black(grain, degrees * degree) }
+  }
+
+  prove every degrees in 0..360 {
+    every is_twin: Bool {
+      not is_dark(grain, is_twin, degrees)
+        or optics.looks_black(grain, Part { is_twin }, degrees * degree)
+    }
+  } by {
+    optics.brightness_follows_the_stage(grain, Part { is_twin }, degrees * degree)
+  }
+
   has_twins = grain.mineral.stripes != :plain
   any degrees in 0..360 {
     @seen[degrees]
       and (is_dark(grain, false, degrees) or (has_twins and is_dark(grain, true, degrees)))
   }
+}
+
+spec fn shows_black(grain: Grain, stage: Angle) -> Bool {
+  optics.looks_black(grain, Part {}, stage)
+    or (grain.mineral.stripes != :plain
+      and optics.looks_black(grain, Part { is_twin: true }, stage))
 }
 
 fn is_dark(grain: Grain, is_twin: Bool, degrees: Int) -> Bool {
