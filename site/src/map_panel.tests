@@ -1,5 +1,8 @@
 import test_tabs { BrowserTab, TestColor, css, wait }
 import ./helpers { Specimen, label, open_bench, text_of }
+import ./painting { Painting }
+import ./rock/grid { cell_count }
+import ./draw/polygon
 
 with test_tabs
 
@@ -39,6 +42,33 @@ test "the map and its table follow the labels, even a wrong one" {
   expect cells[6..9] == ["Honeyspar", "1", "{percent_of(specimen, [gold[1]])}%"]
   expect cells[12..15] == ["Tarnite", "2", "{percent_of(specimen, [blue[0], gold[0]])}%"]
   expect cells[18..] == ["Unlabeled", "143", "{percent_of(specimen, rest)}%"]
+}
+
+test "a finished map has every grain in its own ink" {
+  painting = Painting(2)
+  grains = painting.slice.rock.grains
+  labels = List.filled_by(grains.size, id => "[{id},\"{grains[id].mineral.name}\"]").join(",")
+  tab = open_bench(address: "/?slice=2")
+  tab.store(:local, "surveys", `{"by_slice":[[2,{"labels":[` + labels + `]}]]}`)
+  tab.click("Map")
+  wait(50ms)
+
+  // The spots keep clear of the borders, the symbols and the circle that shows the view.
+  scale = tab.bounding_box(css("#map")).width / 512.0
+  var checked = Set<Int>()
+  for cell in 0..cell_count by 37 {
+    (id, point) = (painting.slice.rock.owners[cell], grid.middle_of(cell))
+    figure = painting.figures[id]
+    is_clear = polygon.clearance(figure.outline, point) > 3.0
+      and (point - figure.heart).length() > 15.0
+      and ((point - grid.middle).length() - 240.0).abs() > 5.0
+    if checked.has(id) or not is_clear { continue }
+    checked.add(id)
+    color = tab.color_at(css("#map"), point.x * scale, point.y * scale)
+    expect "#{color.r.hex(2)}{color.g.hex(2)}{color.b.hex(2)}" == grains[id].mineral.ink
+  }
+
+  expect checked.size > 120
 }
 
 test "a click on the map chooses that grain" {

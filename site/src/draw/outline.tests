@@ -38,3 +38,15 @@ test "the outlines cover the slice, with each point in just one" {
   // Only a point within a cell or so of a border can be drawn on the other side of it.
   expect agreements > 1940
 }
+
+test "no outline strays from its cells by more than a cell and a half" {
+  slice = Slice.grow(each(1, 2, 7))
+  outlines = outlines_of(slice.rock.owners, slice.rock.grains.size)
+  for cell, owner in slice.rock.owners {
+    for near in grid.neighbors(cell) {
+      if slice.rock.owners[near] == owner { continue }
+      border = (grid.middle_of(cell) + grid.middle_of(near)) / 2.0
+      expect polygon.clearance(outlines[owner], border) <= 1.5
+    }
+  }
+}
