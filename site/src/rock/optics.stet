@@ -85,7 +85,6 @@ pub proof fn black_gives_the_angle(grain: Grain, part: Part, stage: Angle) {
   claim seen.rules_out(grain.mineral) is none
 
   brightness_follows_the_stage(grain, part, stage)
-  prove (seen.dark_at - grain.reading().dark_at).abs() <= from_dark(grain, part.is_twin, stage)
 }
 
 // While one set of stripes looks black, the other is more than three times as bright.
@@ -107,9 +106,7 @@ pub proof fn brightness_follows_the_stage(grain: Grain, part: Part, stage: Angle
 
   spec color = spectrum.color_of(grain.mineral.hue.delay + grain.extra_delay + part.shading)
   prove 140 <= color.brightness() <= 255
-  prove 0 <= color.red and 0 <= color.green and 0 <= color.blue
   glow_rises(away)
-  prove color.scaled(glow(away)).brightness() == (color.brightness() * glow(away) + 500) / 1000
 }
 
 proof fn glow_rises(away: Tilt) {

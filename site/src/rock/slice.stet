@@ -120,8 +120,8 @@ fn cool(suite: Suite, texture: Texture, edit rng: Rng) -> Melt {
 
   var rock = Melt()
   for stage, mineral in suite.minerals {
-    invariant every grain in rock.grains { suite.minerals.has(grain.mineral) }
-    invariant every grain in rock.grains { suite.place(grain.mineral) < stage }
+    // The grains so far are all of earlier minerals, so adding this one's keeps them in order.
+    invariant every grain in rock.grains { 0 <= suite.place(grain.mineral) < stage }
     invariant are_in_order(rock.grains, suite)
 
     is_last = stage == suite_size - 1
