@@ -19,26 +19,40 @@ It's written in Stet, whose pages are experimental, and it has been tried only i
 
 ## The rules
 
+The proofs stop at the model of the rock and at the rules. What's painted from them is tested by reading pixels back, on a few slices, in Chromium.
+
 **Each grain looks exactly the same after every quarter turn between the crossed filters.**
-- Proved: every part of every grain is given the same color at any angle and a quarter turn later (rock/optics.stet).
-- Only tested: that the canvas shows those colors, and that a grain does brighten and darken in between.
+- Proved: every part of every grain is given the same color at any angle and a quarter turn later. Within any quarter turn it goes black, and 45° later it has the whole of its own color (rock/optics.stet). Black means that no channel is above 20 in 255.
+- Only tested: that the canvas shows those colors and repeats, from the widest zoom to the closest, and that grains are gray in plain light (draw/plate.tests, against the model in painting.tests).
 
 **Every point belongs to one grain.**
 - Proved: each cell of a finished slice has a grain (rock/slice.stet). A cell has room for only one.
-- Only tested: that the smooth outlines which are drawn and clicked leave no gaps and don't overlap. They may stray from the cells by about a cell and a half.
+- Only tested: that the smooth outlines which are drawn and clicked leave no gaps, don't overlap, and stray from the cells by at most a cell and a half, and that a click chooses the grain under it.
 
 **Later crystals never displace earlier ones.**
-- Proved: no step of growth takes a cell from a grain or changes a grain that has begun (rock/melt.stet, front.stet and slice.stet).
-- Only tested: that the minerals grow in the order that the page calls right, that early ones come out neater, and that each grain is in one piece.
+- Proved: no step of growth takes a cell from a grain, changes when a cell froze, or changes a grain that has begun (rock/melt.stet, front.stet and slice.stet).
+- Proved: every grain of an earlier mineral began before any grain of a later one. In the record that the replay draws from, the cells freeze one at a time with no gaps, and none before its grain began. The replay's caption names the latest mineral to have begun (rock/melt.stet and slice.stet).
+- Only tested: that each mineral stops before the next begins, apart from the last pockets, that early ones come out neater, that each grain is in one piece, and that the replay's picture follows the record.
 
 **Minerals share a slice only if the tests can tell them apart.** The catalog has pairs that they can't.
-- Proved: any two of a slice's minerals differ in hue, in stripes, or by more than 12° in darkening angle, and every grain is of one of them. No reading fits two, and a reading whose angle is up to 3° off still fits the true one (rock/suite.stet and grain.stet).
-- Proved: at the angle where a grain or its twin is darkest, its cleavage has the tilt that the notebook's reading gives, and a striped grain's other stripes are at least 18° from their own darkest (rock/optics.stet).
-- Only tested: that six minerals are always found, that the hues look different, and that stripes and cleavage lines are drawn on the grains.
+- Proved: six minerals are always chosen. Any two of them differ in hue, in stripes, or by more than 12° in darkening angle, and every grain is of one of them. No reading fits two, and a reading whose angle is up to 3° off still fits the true one (rock/suite.stet and grain.stet).
+- Proved: whenever any part of a grain is black, the tilt of its axis fits its true mineral, and at the very darkest it's the notebook's reading. While one set of stripes is black, the other has a channel of at least 70 (rock/optics.stet).
+- Proved: the notebook's test for giving the stripes and the angle passes only if the grain is black at an angle that it has recorded (study/observation.stet). The protractor's number is the axis's tilt (draw/marks.stet), which rests on Stet's experimental model of a page.
+- Checked each time that a slice is grown: every grain has at least 30 cells, and every two of the six minerals share a border. That every number ends with such a rock is only tested, by slow/every_slice.sh.
+- Only tested: that the six have five hues, that the hues look different, that the canvas shows each kind of stripes, and that its cleavage lines run along the axis.
 
 **The page's verdicts are fair.**
-- Proved: the check of a label passes it just when it's right. Labels that are offered for filling in are right, and are only for unlabeled grains. An order is accepted just when it's the slice's own (study/).
-- Only tested: gathering the wrong labels, the three that earn the rest, the evidence against a wrong order, the notebook, the map's figures, the poster, saving and the gestures.
+- Proved: every wrong label is reported, with a test that it fails, and no right one is. An unlabeled grain is offered for filling in just when three labels of its mineral are right, and is offered its true name. "Next grain" finds an unlabeled grain if there is one (study/labels.stet).
+- Proved: an order is accepted just when it's the slice's own, in which the grains began. When it isn't, the two minerals that are named really began the other way round from the guess, and any grains that are given as evidence are of those two, and touch (study/order.stet).
+- Proved: each mineral's count and area on the map are those of the grains with its label (study/census.stet).
+- Only tested: that the page passes these rules the right values and shows their answers, that evidence is always found, the rest of the notebook, the percentages, the map's picture and the gestures.
+
+**A number always gives the same slice,** so saved labels stay on their grains and a link shows the same rock.
+- Proved: of the labels that are read from storage, just those for a grain or a mineral that the slice doesn't have are dropped (study/labels.stet).
+- Only tested: that eleven slices, with every texture and mineral, are cell for cell as published, and that all 9,999 have the same texture and minerals (rock/fingerprint.tests). slow/every_slice.sh compares every cell of them all, so run it after any change to rock/. Saving, and opening work that was saved earlier, are only tested too.
+
+**The poster has the view, the map and the key,** in the download as in the preview.
+- Only tested: the colors of both views, the map and the key, in the preview and in the downloaded file, and that the title, the credit and the key's names and shares are there and of about the right length. No test reads their letters.
 
 It's also proved that no gesture can take the crosshairs off the slice, or the zoom past its limits.
 
@@ -46,10 +60,10 @@ It's also proved that no gesture can take the crosshairs off the slice, or the z
 
 - A slice has six minerals in five hues, so one pair needs the stripes or the angle.
 - A slice is grown again if a grain is too small to examine, or if two of its minerals hardly touch, since their order couldn't be read. That's checked each time one is grown.
-- A last pocket of melt that's too small to be a grain joins its youngest neighbor.
+- A last pocket of melt that's too small to be a grain joins its youngest neighbor, so an early mineral may gain a few cells at the very end of the replay.
 - The darkening angle is measured from a grain's cleavage lines to the nearer crosshair, so it's from 0° to 45°.
 - The map and the poster show your labels and your order, even where they're wrong.
-- Saved labels refer to grains by number. A change to the catalog or to growth changes every slice, so it needs a new storage key in survey.stet.
+- Saved labels refer to grains by number. A change to the catalog or to growth changes every slice, so it needs a new storage key in survey.stet, and new fingerprints.
 
 ## The code
 
