@@ -50,3 +50,9 @@ test "no outline strays from its cells by more than a cell and a half" {
     }
   }
 }
+
+test "borders don't cross where a grain narrows to a neck" {
+  slice = Slice.grow(61)
+  outlines = outlines_of(slice.rock.owners, slice.rock.grains.size)
+  expect outlines.count(outline => polygon.contains(outline, Point { x: 205.1, y: 492.5 })) == 1
+}
