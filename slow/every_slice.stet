@@ -3,6 +3,7 @@
 import parallel
 import ../site/src/draw/artwork { Figure }
 import ../site/src/draw/polygon { Polygon }
+import ../site/src/draw/tiling
 import ../site/src/rock/fingerprint
 import ../site/src/rock/grid { cell_count }
 import ../site/src/rock/slice { Slice, SliceNumber, last_number }
@@ -29,6 +30,10 @@ fn flaw(slice: Slice) -> Text? {
   if not figures.all(is_well_drawn) { return "{number} has a grain that's badly drawn" }
   if figures.sum(figure => area(figure.outline)) != F64(cell_count) {
     return "{number} has outlines that don't add up to the slice"
+  }
+
+  if tiling.flaw(figures.map(figure => figure.outline)) is some(point) {
+    return "{number} has a gap or an overlap at {point.x.to_fixed(1)}, {point.y.to_fixed(1)}"
   }
 
   for i, earlier in slice.suite.minerals {

@@ -1,5 +1,6 @@
 import random
-import ../rock/slice { Slice }
+import ../rock/slice { Slice, SliceNumber }
+import ./tiling
 
 test "an island is a loop of its own, and a hole in its host" {
   owners = List.filled_by(cell_count, cell => {
@@ -55,4 +56,18 @@ test "borders don't cross where a grain narrows to a neck" {
   slice = Slice.grow(61)
   outlines = outlines_of(slice.rock.owners, slice.rock.grains.size)
   expect outlines.count(outline => polygon.contains(outline, Point { x: 205.1, y: 492.5 })) == 1
+}
+
+fn flaw_in(number: SliceNumber) -> Point? {
+  slice = Slice.grow(number)
+  tiling.flaw(outlines_of(slice.rock.owners, slice.rock.grains.size))
+}
+
+test "any slice's outlines have no gap or overlap, however small" (number: SliceNumber) {
+  set_time_limit(2m)
+  expect flaw_in(number) is none
+}
+
+test "nor do those of slices whose borders come closest together" {
+  expect flaw_in(each(61, 370, 692, 1741, 7236, 8138)) is none
 }
