@@ -1,5 +1,6 @@
 // Turns the cells of a slice into outlines that stay sharp at any zoom. Two neighbors straighten
-// the border between them in just the same way, so the outlines leave no gaps and don't overlap.
+// the border between them in just the same way, and no two borders are left crossing, so the
+// outlines leave no gaps and don't overlap.
 import ../rock/grid { Point, cell_count, side }
 import ./polygon { Polygon }
 
@@ -22,18 +23,52 @@ table Heading | across: Int | down: Int {
 
 fn Heading.turned(self, rights: Int) -> Heading { Heading.all[(Int(self) + rights).floor_mod(4)] }
 
+// A straight line that stands in for some steps, and the corner of theirs that's farthest from it.
+data Edge { start: Corner, end: Corner, farthest: Corner }
+
 // Each grain's loops: a clockwise one round it, and a counterclockwise one round each hole.
 pub fn outlines_of(owners: [Int], grain_count: Size) -> List<List<Polygon>> {
-  var outlines = List.filled(grain_count, List<Polygon>())
+  traced = trace_loops(owners, grain_count)
+
+  // Where a grain narrows, its two sides may cross once they're straight. Each is then pinned back
+  // to a corner that it had cut off.
+  var pinned = Set<Corner>()
+  loop {
+    outlines = traced.map(loops => loops.map(corners => straighten(owners, corners, pinned)))
+    pins_before = pinned.size
+    for loops in outlines { pin_crossings(loops.flat_map(edges => edges), edit pinned) }
+    if pinned.size == pins_before { return outlines.map(loops => loops.map(polygon_of)) }
+  }
+}
+
+fn pin_crossings(edges: [Edge], edit pinned: Set<Corner>) {
+  for edge in edges {
+    if edges.any(other => edge.separates(other) and other.separates(edge)) {
+      pinned.add(edge.farthest)
+    }
+  }
+}
+
+// Whether the other's ends are on opposite sides of this edge's line.
+fn Edge.separates(self, other: Edge) -> Bool {
+  offset(other.start, @start, @end) * offset(other.end, @start, @end) < 0
+}
+
+fn polygon_of(edges: List<Edge>) -> Polygon {
+  Polygon { points: edges.map(edge => Point { x: F64(edge.start.x), y: F64(edge.start.y) }) }
+}
+
+// Each grain's loops, with every step of the grid.
+fn trace_loops(owners: [Int], grain_count: Size) -> List<List<List<Corner>>> {
+  var loops = List.filled(grain_count, List<List<Corner>>())
   var is_traced = List.filled(cell_count, false)
   for cell, owner in owners {
     // Every loop runs along the top of some cell.
     if is_traced[cell] or (cell >= side and owners[cell - side] == owner) { continue }
-    corners = walk(owners, Corner { x: cell % side, y: cell / side }, edit is_traced)
-    outlines[owner].push(straighten(owners, corners))
+    loops[owner].push(walk(owners, Corner { x: cell % side, y: cell / side }, edit is_traced))
   }
 
-  outlines
+  loops
 }
 
 fn owner_at(owners: [Int], x: Int, y: Int) -> Int {
@@ -78,19 +113,19 @@ fn is_junction(owners: [Int], corner: Corner) -> Bool {
 }
 
 // Straightens each stretch of a loop between one junction and the next.
-fn straighten(owners: [Int], corners: [Corner]) -> Polygon {
+fn straighten(owners: [Int], corners: [Corner], pinned: Set<Corner>) -> List<Edge> {
   first = corners.find_where(corner => is_junction(owners, corner)) else topmost(corners)
-  var points = List<Point>(), stretch: List<Corner> = [corners[first]]
+  var edges = List<Edge>(), stretch: List<Corner> = [corners[first]]
   for step in 1..=corners.size {
     corner = corners[(first + step) % corners.size]
     stretch.push(corner)
     if step == corners.size or is_junction(owners, corner) {
-      add_turning_points(stretch, edit points)
+      add_edges(stretch, pinned, edit edges)
       stretch = [corner]
     }
   }
 
-  Polygon { points }
+  edges
 }
 
 fn topmost(corners: [Corner]) -> Size {
@@ -100,9 +135,9 @@ fn topmost(corners: [Corner]) -> Size {
 
 fn Corner.order(self) -> Int { @y * (side + 1) + @x }
 
-// The Douglas-Peucker method, which adds the start of a stretch but not its end. It's all in whole
-// numbers, and breaks ties by position, so it keeps the same corners in either direction.
-fn add_turning_points(stretch: [Corner], edit points: List<Point>) {
+// The Douglas-Peucker method. It's all in whole numbers, and breaks ties by position, so it keeps
+// the same corners in either direction.
+fn add_edges(stretch: [Corner], pinned: Set<Corner>, edit edges: List<Edge>) {
   (start, end) = (stretch[0], stretch[stretch.size - 1])
   var farthest = 0
   for i in 1..stretch.size - 1 {
@@ -110,13 +145,14 @@ fn add_turning_points(stretch: [Corner], edit points: List<Point>) {
   }
 
   length = F64(end.x - start.x).hypot(F64(end.y - start.y))
-  if F64(detour(stretch[farthest], start, end)) <= slack * length {
-    points.push(Point { x: F64(start.x), y: F64(start.y) })
+  is_close = F64(detour(stretch[farthest], start, end)) <= slack * length
+  if farthest == 0 or (is_close and not pinned.has(stretch[farthest])) {
+    edges.push(Edge { start, end, farthest: stretch[farthest] })
     return
   }
 
-  add_turning_points(stretch[..farthest + 1], edit points)
-  add_turning_points(stretch[farthest..], edit points)
+  add_edges(stretch[..farthest + 1], pinned, edit edges)
+  add_edges(stretch[farthest..], pinned, edit edges)
 }
 
 fn rank(corner: Corner, start: Corner, end: Corner) -> (Int, Int) {
@@ -127,5 +163,10 @@ fn rank(corner: Corner, start: Corner, end: Corner) -> (Int, Int) {
 // the same, as for an island, it's the square of the distance from them.
 fn detour(corner: Corner, start: Corner, end: Corner) -> Int {
   (x, y) = (corner.x - start.x, corner.y - start.y)
-  if start == end { x * x + y * y } else { (x * (end.y - start.y) - y * (end.x - start.x)).abs() }
+  if start == end { x * x + y * y } else { offset(corner, start, end).abs() }
+}
+
+// Its sign says which side of the line the corner is on.
+fn offset(corner: Corner, start: Corner, end: Corner) -> Int {
+  (corner.x - start.x) * (end.y - start.y) - (corner.y - start.y) * (end.x - start.x)
 }
