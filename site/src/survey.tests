@@ -1,5 +1,5 @@
 import test_tabs { open_blank_tab, wait }
-import ./helpers { eyepiece, pixel_of, text_of }
+import ./helpers { eyepiece, open_bench, pixel_of, text_of }
 import ./rock/grid { Point }
 
 with test_tabs
@@ -35,4 +35,31 @@ test "work that was saved earlier is still on the same grains, and still right" 
   expect text_of(tab, ".ruling") == "That's the order in which they grew."
   tab.click("Poster")
   expect tab.value("Title") == "Harbor Wall" and tab.value("Your name") == "Mary Anning"
+}
+
+test "clearing labels spares any that another tab has made since the question was asked" {
+  (first, second) = (open_bench(), open_bench())
+  for key in ["n", "1"] { first.press(key) }
+  first.click("Map")
+  first.click("Clear my labels")
+  wait(50ms)
+  for key in ["n", "2", "n", "2"] { second.press(key) }
+  wait(50ms)
+
+  expect first.is_visible("Clear your 1 label from this slice?")
+  first.click("Clear")
+  wait(50ms)
+  expect text_of(second, ".tally") == "Fn 2"
+}
+
+fn saved_on_first_slice(labels: Str) -> Text { `{"by_slice":[[26,{"labels":[` + labels + `]}]]}` }
+
+test "filling in spares a label from another tab that this one hasn't heard of yet" {
+  learned = `[0,"tarnite"],[1,"tarnite"],[2,"tarnite"]`
+  tab = open_bench()
+  tab.store(:local, "surveys", saved_on_first_slice(learned))
+  tab.click("Check my labels")
+  tab.store(:local, "surveys", saved_on_first_slice(learned + `,[3,"fernspar"]`), is_heard: false)
+  tab.click("Label 27 more like them")
+  expect text_of(tab, ".tally") == "Fn 1 | Tr 29"
 }
