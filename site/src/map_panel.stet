@@ -52,8 +52,11 @@ fn visit(event: PointerEvent) {
 }
 
 fn ask_to_clear() {
-  question = "Clear your {survey.labels.size.with_noun("label", "labels")} from this slice?"
-  if await dialog.confirm(question, accept: "Clear", is_destructive: true) { survey.clear_labels() }
+  seen = survey.labels
+  question = "Clear your {seen.size.with_noun("label", "labels")} from this slice?"
+  if await dialog.confirm(question, accept: "Clear", is_destructive: true) {
+    survey.remove_labels(seen)
+  }
 }
 
 // A row of the table, whose fields are what its columns sort by.

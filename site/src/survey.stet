@@ -4,7 +4,7 @@ import storage
 import ./bench
 import ./rock/minerals { Mineral }
 import ./rock/slice { SliceNumber }
-import ./study/labels { Labels, usable }
+import ./study/labels { Labels, fill_in, take_off, usable }
 import ./study/order { is_order_of }
 
 data Survey { labels: Labels = Map(), order: List<Mineral> = [], title: Text = "" }
@@ -53,11 +53,9 @@ pub fn toggle_label(id: Size, mineral: Mineral) {
   }
 }
 
-pub fn add_labels(more: Labels) {
-  change(it => for id, mineral in more { it.labels[id] = mineral })
-}
+pub fn add_labels(offered: Labels) { change(it => fill_in(edit it.labels, offered)) }
 
-pub fn clear_labels() { change(it => it.labels = Map()) }
+pub fn remove_labels(seen: Labels) { change(it => take_off(edit it.labels, seen)) }
 
 pub fn set_order(minerals: [Mineral]) { change(it => it.order = minerals) }
 

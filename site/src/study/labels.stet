@@ -30,6 +30,24 @@ pub fn usable(slice: Slice, take labels: Labels) -> Labels {
   labels
 }
 
+// Adds the labels that were offered. Another tab may have made some since, and those all stay.
+pub fn fill_in(edit labels: Labels, offered: Labels) {
+  claim every id: Int {
+    labels.get(id) == if (old labels).has(id) { (old labels).get(id) } else { offered.get(id) }
+  }
+
+  for id, mineral in offered { labels[id] = mineral }
+}
+
+// Takes off just the labels that the person saw, and none that have been made or changed since.
+pub fn take_off(edit labels: Labels, seen: Labels) {
+  claim every id: Int {
+    labels.get(id) == if (old labels).get(id) == seen.get(id) { none } else { (old labels).get(id) }
+  }
+
+  labels = Map()
+}
+
 // The test that shows a label to be wrong. It goes by the tests alone, as a person has to, and yet
 // it passes every right label and catches every wrong one.
 pub fn objection(slice: Slice, id: Size, label: Mineral) -> Test? {
