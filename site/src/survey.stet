@@ -47,7 +47,7 @@ fn change(make_change: pure fn(edit Survey)) {
 // Naming a grain by the label that it already has takes the label off.
 pub fn toggle_label(id: Size, mineral: Mineral) {
   if @labels.get(id) == some(mineral) {
-    change(it => _ = it.labels.swap_remove(id))
+    remove_labels(Map.of([Int(id)], it => (it, mineral)))
   } else {
     change(it => it.labels[id] = mineral)
   }

@@ -36,7 +36,9 @@ pub fn fill_in(edit labels: Labels, offered: Labels) {
     labels.get(id) == if (old labels).has(id) { (old labels).get(id) } else { offered.get(id) }
   }
 
-  for id, mineral in offered { labels[id] = mineral }
+  for id, mineral in offered {
+    if not labels.has(id) { labels[id] = mineral }
+  }
 }
 
 // Takes off just the labels that the person saw, and none that have been made or changed since.
@@ -45,7 +47,7 @@ pub fn take_off(edit labels: Labels, seen: Labels) {
     labels.get(id) == if (old labels).get(id) == seen.get(id) { none } else { (old labels).get(id) }
   }
 
-  labels = Map()
+  labels.retain((id, mineral) => seen.get(id) != mineral)
 }
 
 // The test that shows a label to be wrong. It goes by the tests alone, as a person has to, and yet
