@@ -81,3 +81,16 @@ test "what was seen of one slice's grains isn't credited to the next one's" {
   click_grain(tab, second, id)
   expect text_of(tab, ".findings dd").contains("Turn until")
 }
+
+test "a slice whose minerals were put in order can be found again, though it has no labels" {
+  tab = open_bench(address: "/?slice=7")
+  tab.click("History")
+  tab.press_in("Move Tealine", "space")
+  for key in ["home", "space"] { tab.press(key) }
+  tab.visit("/")
+  tab.click("No. 26 · Studded rock")
+  tab.click("No. 7 · 0 labels")
+  wait(50ms)
+  tab.click("History")
+  expect text_of(tab, ".entry small").starts_with("Tl")
+}
