@@ -94,3 +94,23 @@ test "a slice whose minerals were put in order can be found again, though it has
   tab.click("History")
   expect text_of(tab, ".entry small").starts_with("Tl")
 }
+
+test "the drawer lists a slice just while some work on it is saved" {
+  set_time_limit(2m)
+  (has_label, has_order, has_title) = (each(false, true), each(false, true), each(false, true))
+  tab = open_bench()
+
+  // A label and a title are always made, so that the test also covers taking them back.
+  for key in ["n", "1"] { tab.press(key) }
+  if not has_label { tab.press("1") }
+  tab.click("History")
+  if has_order { tab.click("Check my order") }
+  tab.click("Poster")
+  tab.type("Title", "Ore")
+  if not has_title { tab.type("Title", "") }
+  tab.click("Close")
+
+  tab.click("No. 26 · Studded rock")
+  expect text_of(tab, "dialog .row button").starts_with("No. 26")
+    == (has_label or has_order or has_title)
+}
