@@ -29,12 +29,12 @@ pub live order = if is_order_of(@survey.order, bench.slice.suite) {
   none
 }
 
-// Each slice that has labels, with how many.
+// Each slice that has any work saved, with how many labels.
 pub live begun = @saved.value.by_slice.keys().sorted().filter_map(number => label_count(number))
 
 fn label_count(number: Int) -> (SliceNumber, Int)? {
-  count = (try @saved.value.by_slice.get(number)).labels.size
-  if count > 0 { (try SliceNumber.of(number), count) } else { none }
+  work = try @saved.value.by_slice.get(number)
+  if work == (Survey {}) { none } else { (try SliceNumber.of(number), work.labels.size) }
 }
 
 fn label_of_chosen() -> Mineral? { @labels.get(try bench.chosen) }
