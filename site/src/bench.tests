@@ -1,4 +1,5 @@
-import test_tabs { BrowserTab, role, wait }
+import random
+import test_tabs { BrowserTab, TestColor, becomes_true, role, wait }
 import ./helpers { eyepiece, open_bench, text_of }
 
 with test_tabs
@@ -24,4 +25,39 @@ test "zooming in on the way to the next grain still arrives at it" {
   tab.click("Tarnite")
   tab.press_in(eyepiece, "enter")
   expect text_of(tab, ".species[aria-pressed=true] strong") == "Tarnite"
+}
+
+fn colors_in_view(tab: BrowserTab) -> List<TestColor> {
+  wait(1s)
+  List.filled_by(12, i => tab.color_at(eyepiece, F64(190 + i % 4 * 110), F64(210 + i / 4 * 140)))
+}
+
+test "presses that interrupt each other's glides end on the same view as they do with none" {
+  set_time_limit(3m)
+  buttons = ["Next grain", "Next grain", "Zoom in", "Zoom in", "Zoom out", "Show the whole slice"]
+  var rng = random.new(1), bursts = List<(List<Text>, List<TestColor>)>()
+  still = open_bench()
+  for _ in 0..8 {
+    var pressed = List<Text>()
+    for _ in 0..3 {
+      button = role(:button, buttons[rng.below(buttons.size)])
+      if still.is_disabled(button) { continue }
+      still.click(button)
+      pressed.push(button)
+    }
+
+    bursts.push((pressed, colors_in_view(still)))
+  }
+
+  gliding = open_gliding_bench()
+  for (pressed, colors) in bursts {
+    for button in pressed {
+      // A zoom button that was at its limit comes back only once the view has begun to move.
+      expect becomes_true(1s, () => gliding.is_enabled(button))
+      gliding.click(button)
+      wait(100ms * rng.below(4))
+    }
+
+    expect colors_in_view(gliding) == colors
+  }
 }
