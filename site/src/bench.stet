@@ -19,6 +19,9 @@ pub var camera = Camera()
 pub var filters = Filters.crossed
 pub var is_spinning = motion.is_welcome()
 
+// Where the latest glide was bound.
+var glide_end = Camera()
+
 // The id of the grain that's being examined, and what has been seen of each grain while it was.
 pub var chosen: Size? = none
 var observations = Map<Size, Observation>()
@@ -133,11 +136,17 @@ pub fn drag(from: Point, to: Point, scale: F64) {
   @camera.drag(from, to, scale)
 }
 
+// The view once any glide has ended. A press that comes during one goes on from there.
+fn destination() -> Camera {
+  end = if glide.running { @glide_end } else { @camera }
+  Camera(center: end.center, reach: end.reach, stage: @camera.stage)
+}
+
 // Zooms about the chosen grain if that's in view, so that it stays there.
 pub fn zoom(scale: F64) {
-  place = if @chosen is some(id) { @camera.place_of(@plate.pieces[id].heart) } else { Point {} }
+  var target = destination()
+  place = if @chosen is some(id) { target.place_of(@plate.pieces[id].heart) } else { Point {} }
   pivot = if place.length() < 1.0 { place } else { Point {} }
-  var target = copy @camera
   target.drag(pivot, pivot, scale)
   glide(target.center, target.reach)
 }
@@ -145,6 +154,7 @@ pub fn zoom(scale: F64) {
 pub action glide(center: Point, reach: F64) {
   restart if running
 
+  @glide_end = Camera(center: center, reach: reach)
   start = @camera
   var tween = Tween(0.4)
   while await tween.next() is some(progress) {
@@ -160,8 +170,8 @@ pub action glide(center: Point, reach: F64) {
 pub fn visit(id: Size) {
   choose(id)
   piece = @plate.pieces[id]
-  if @camera.place_of(piece.heart).length() < 0.75 { return }
-  target = @camera.framing(piece.heart, piece.radius)
+  if destination().place_of(piece.heart).length() < 0.75 { return }
+  target = destination().framing(piece.heart, piece.radius)
   glide(target.center, target.reach)
 }
 
