@@ -1,5 +1,5 @@
 import test_tabs { BrowserTab, css, wait }
-import ./helpers { open_bench, text_of }
+import ./helpers { eyepiece, open_bench, text_of }
 
 with test_tabs
 
@@ -31,4 +31,18 @@ test "a wrong order is answered with evidence, and the right one is accepted and
   tab.reload()
   tab.click("History")
   expect text_of(tab, ".entry small") == "Tr | Fn | As | Hs | Or | Vs"
+}
+
+test "the grain that was given as evidence has its protractor back under Identify" {
+  tab = open_bench()
+  tab.click("History")
+  tab.click("Check my order")
+  tab.click("Identify")
+  wait(50ms)
+
+  // The grain is dark blue, and the protractor's pale arms meet at its heart, under the crosshairs.
+  corner = tab.color_at(eyepiece, 360.0, 359.0)
+  tab.press_in(eyepiece, "enter")
+  wait(50ms)
+  expect corner == tab.color_at(eyepiece, 360.0, 359.0)
 }
