@@ -1,4 +1,4 @@
-import test_tabs { BrowserTab, css, wait }
+import test_tabs { BrowserTab, TestColor, css, wait }
 import ./helpers { eyepiece, open_bench, text_of }
 
 with test_tabs
@@ -45,4 +45,27 @@ test "the grain that was given as evidence has its protractor back under Identif
   tab.press_in(eyepiece, "enter")
   wait(50ms)
   expect corner == tab.color_at(eyepiece, 360.0, 359.0)
+}
+
+fn colors_in_a_row(tab: BrowserTab) -> List<TestColor> {
+  wait(50ms)
+  List.filled_by(40, i => tab.color_at(eyepiece, F64(360 + 2 * i), 359.0))
+}
+
+test "whatever was done under History, leaving it shows the rock as if its grain had been clicked" {
+  set_time_limit(2m)
+  tab = open_bench()
+  tab.press_in(eyepiece, "enter")
+  tab.click("History")
+  for _ in 0..2 {
+    if each(true, false) { tab.click("Check my order") } else { tab.type("Time", "5") }
+  }
+
+  tab.click(each("Identify", "Map"))
+  on_leaving = colors_in_a_row(tab)
+
+  // Nothing is molten, and choosing the grain afresh changes nothing.
+  expect not on_leaving.any(color => color.r >= 150 and color.b < 45)
+  tab.press_in(eyepiece, "enter")
+  expect colors_in_a_row(tab) == on_leaving
 }
