@@ -181,3 +181,5 @@ pub fn compare(id: Size, neighbor: Size) {
   @compared = neighbor
   glide(@plate.pieces[id].heart, max(3.0 * @plate.pieces[id].radius, 90.0))
 }
+
+pub fn stop_comparing() { @compared = none }

@@ -31,9 +31,13 @@ pub fn show_poster() {
   @shows_poster = true
 }
 
-// Only History has the replay's controls, so it mustn't leave the rock molten.
+// Only History explains the melt and the dashed outline, so it mustn't leave either behind.
 pub fn open(tab: Tab) {
-  if tab != :history { replay.finish() }
+  if tab != :history {
+    replay.finish()
+    bench.stop_comparing()
+  }
+
   @tab = tab
 }
 
