@@ -96,3 +96,13 @@ test "labels are cleared only after a yes" {
   tab.click("Clear")
   expect not tab.is_visible(css(".shares"))
 }
+
+test "the map stays sharp when a phone is turned on its side" {
+  tab = open_bench()
+  tab.resize(360, 740)
+  tab.click("Map")
+  wait(50ms)
+  tab.resize(740, 360)
+  wait(100ms)
+  expect (tab.attribute(css("#map"), "width")?.to_int() else 0) > 700
+}
