@@ -29,3 +29,19 @@ test "on a phone the view stays in sight while the replay is started" {
   tab.click("Watch it grow")
   expect tab.bounding_box(css("#eyepiece")).y >= 0.0
 }
+
+test "every canvas on the bench has a pixel for each of the screen's, whatever the window does" {
+  tab = open_bench()
+  tab.click("Map")
+  expect tab.count(css("canvas")) == 2
+  for (width, height, ratio) in [
+    (360, 740, 2.0), (740, 360, 2.0), (820, 900, 1.0), (1500, 900, 1.0),
+  ] {
+    tab.resize(width, height, pixel_ratio: ratio)
+    wait(100ms)
+    for canvas in [css("#eyepiece"), css("#map")] {
+      pixels = tab.attribute(canvas, "width")?.to_float() else panic("it was never painted")
+      expect pixels.is_near(tab.bounding_box(canvas).width * ratio, 1.0)
+    }
+  }
+}
