@@ -11,8 +11,11 @@ import ./study/census { Share, shares }
 import ./survey
 
 pub view MapPanel() {
+  var canvas_width = 0
+
   task repaint {
-    restart on survey.labels,
+    restart on @canvas_width,
+      survey.labels,
       bench.slice.number,
       bench.chosen,
       bench.camera.center,
@@ -24,7 +27,12 @@ pub view MapPanel() {
 
   // A click is only a shortcut, since the keys reach every grain through the eyepiece.
   <div class="frame" role="presentation" on.click={visit(event)}>
-    <canvas id="map" role="img" aria-label="Your mineral map"></canvas>
+    <canvas
+      id="map"
+      role="img"
+      aria-label="Your mineral map"
+      on.mount={ResizeObserver(_ => @canvas_width = element.client_width).observe(element)}
+    ></canvas>
   </div>
   if survey.labels.is_empty() {
     <p class="muted">"Each grain that you label is colored in here. Click the map to go to one."</p>
