@@ -48,6 +48,10 @@ pub fn Poster.paint(
   camera: Camera,
   labels: Labels,
 ) {
+  // A test can't read the letters, so these say which words go at which height.
+  claim write(text: @title, y: 118.0) called and write(text: @subtitle, y: 158.0) called
+  claim write(text: @credit, y: 1356.0) called
+
   paint_ground(pen)
   pen.text_align = :center
   write(pen, @title, 500.0, 118.0, "58px {serif}", cream)
@@ -97,6 +101,9 @@ fn paint_disc(pen: CanvasRenderingContext2D, plate: Plate, camera: Camera, filte
 }
 
 fn Poster.paint_key(self, pen: CanvasRenderingContext2D) {
+  claim write(text: @key_heading()) called
+  claim every line in @key_lines() { write(text: line.0) called and write(text: line.1) called }
+
   (left, right) = (margin + map_size + 44.0, F64(width) - margin)
   pen.text_align = :left
   write(pen, @key_heading(), left, map_top + 15.0, "italic 20px {serif}", brass)

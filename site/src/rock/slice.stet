@@ -84,6 +84,9 @@ pub fn Slice.growing_at(self, solid: Int) -> Mineral {
 
 // The same number always gives the same slice.
 pub fn Slice.grow(number: SliceNumber) -> Slice {
+  // Work is saved under this number, so with another it would land on a different rock.
+  claim result.number == number
+
   var rng = random.new(number)
   suite = Suite.choose(edit rng)
   texture = Texture.all[rng.below(Texture.all.size)]

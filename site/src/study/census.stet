@@ -19,6 +19,11 @@ pub fn shares(slice: Slice, labels: Labels) -> List<Share> {
   claim every mineral in slice.suite.minerals { result.any(share => share.label == mineral) }
   claim every share in result { is_tally(share, slice.areas(), labels) }
 
+  // The unlabeled grains aren't left out, and no line is added twice.
+  spec has_unlabeled = any id in 0..slice.rock.grains.size { not labels.has(id) }
+  claim result.any(share => share.label is none) == has_unlabeled
+  claim result.size == slice.suite.minerals.size + if has_unlabeled { 1 } else { 0 }
+
   areas = slice.areas()
   named = slice.suite.by_name().map(mineral => share_of(mineral, areas, labels))
   rest = share_of(none, areas, labels)

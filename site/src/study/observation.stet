@@ -33,6 +33,11 @@ pub fn Observation.has_seen_dark(self, grain: Grain) -> Bool {
     any degrees in 0..360 { @seen[degrees] and shows_black(grain, degrees * degree) }
   }
 
+  // And it holds nothing back once the grain has been seen within half a degree of its darkest.
+  claim result or every degrees in 0..360 {
+    not @seen[degrees] or optics.from_dark(grain, false, degrees * degree) > 50
+  }
+
   prove every degrees in 0..360 {
     every is_twin: Bool {
       not is_dark(grain, is_twin, degrees)
