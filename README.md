@@ -3,7 +3,7 @@
 A polarizing microscope in a web page. It grows a paper-thin slice of rock from invented minerals, and you turn it between two crossed filters, where gray grains blaze with color and go dark by turns.
 
 - **Look.** Drag the slice to move it and the rim to turn it, and scroll or pinch to zoom.
-- **Identify.** Click a grain and turn the stage. The notebook records its color, its stripes and the angle at which it goes dark, and you pick its name from the guide. "Check my labels" says which test a wrong one fails. Once three grains of a mineral are right, it offers to label the rest.
+- **Identify.** Click a grain and turn the stage. The notebook records its color, its stripes and the angle at which it goes dark, and you pick its name from the guide. "Check my labels" says which test a wrong one fails. Once three grains of a mineral are right, and no label is wrong, it offers to label the rest.
 - **Map.** Your labels color in a mineral map, with each mineral's share of the area.
 - **History.** Put the minerals in the order in which they grew, and then watch the melt freeze.
 - **Poster.** Download the view, the map and the order as one picture, large enough to print.
@@ -17,17 +17,26 @@ It's written in Stet, whose pages are experimental, and it has been tried only i
     stet test              # runs the tests, of which the page's need Chromium
     slow/every_slice.sh    # grows and checks all 9,999 slices, in about two minutes
 
+## Questions for the owner
+
+1. **May early minerals fill the last gaps?** The brief gives those to later ones. Here a pocket that's too small to be a grain joins its youngest neighbor, so earlier minerals gain about 360 cells of a slice (0.14%) while the replay's caption names the last. At worst that's a third of a grain, on slice 9308. Giving them to the last mineral would make many grains too small to examine, and would change every published slice.
+2. **Should the poster print an order that the page knows is wrong?** It heads any saved order "In order of growth", and one press of "Check my order" saves even the untouched alphabetical one. It could say "My order" until that's right.
+3. **Should the poster keep her exact view?** It moves the view inward until no bare glass shows, so near a corner the grain under the crosshairs can be left off. The alternative is a picture that's partly black.
+4. **Does saved work need more protection?** A browser that's killed can lose the last minute. If any of the saved text can't be read, as after a hand edit, every slice starts blank with no message, and the next save sets the text aside under "surveys.unread". A record for each slice would limit both, but means moving what people have saved.
+5. **Should the notebook need to see the grain?** It records the chosen one whenever the stage turns between crossed filters, even out of view. What it has recorded isn't kept after a reload or a change of slice.
+6. **How plain must the rock be to the eye?** The evidence for an order is chosen by the length of a border, which now and then shows little, as with Thriftine and Sloeite on slice 428. A grain of 30 cells can be a sliver, as on slice 308. Stricter limits would change published slices.
+
 ## The rules
 
 The proofs stop at the model of the rock and at the rules. What's painted from them is tested by reading pixels back, on a few slices, in Chromium.
 
 **Each grain looks exactly the same after every quarter turn between the crossed filters.**
-- Proved: every part of every grain is given the same color at any angle and a quarter turn later. Within any quarter turn it goes black, and 45° later it has the whole of its own color (rock/optics.stet). Black means that no channel is above 20 in 255.
+- Proved: every part of every grain is given the same color at any angle and a quarter turn later. Within any quarter turn it goes black, and 45° later it has the whole of its own color (rock/optics.stet). Black means that no channel is above 20 in 255. A tartan's stripes are painted see-through, so on the canvas they only darken, and it's the ground between them that goes black.
 - Only tested: that the canvas shows those colors and repeats, from the widest zoom to the closest, and that grains are gray in plain light (draw/plate.tests, against the model in painting.tests).
 
 **Every point belongs to one grain.**
 - Proved: each cell of a finished slice has a grain (rock/slice.stet). A cell has room for only one.
-- Only tested: that the smooth outlines which are drawn and clicked leave no gaps, don't overlap, and stray from the cells by at most a cell and a half, and that a click chooses the grain under it.
+- Only tested: that the smooth outlines which are drawn and clicked leave no gaps, don't overlap, and stray from the cells by at most a cell and a half, and that a click chooses the grain under it. slow/every_slice.sh looks for gaps and overlaps in every slice (draw/tiling.stet).
 
 **Later crystals never displace earlier ones.**
 - Proved: no step of growth takes a cell from a grain, changes when a cell froze, or changes a grain that has begun (rock/melt.stet, front.stet and slice.stet).
@@ -37,21 +46,22 @@ The proofs stop at the model of the rock and at the rules. What's painted from t
 **Minerals share a slice only if the tests can tell them apart.** The catalog has pairs that they can't.
 - Proved: six minerals are always chosen. Any two of them differ in hue, in stripes, or by more than 12° in darkening angle, and every grain is of one of them. No reading fits two, and a reading whose angle is up to 3° off still fits the true one (rock/suite.stet and grain.stet).
 - Proved: whenever any part of a grain is black, the tilt of its axis fits its true mineral, and at the very darkest it's the notebook's reading. While one set of stripes is black, the other has a channel of at least 70 (rock/optics.stet).
-- Proved: the notebook's test for giving the stripes and the angle passes only if the grain is black at an angle that it has recorded (study/observation.stet). The protractor's number is the axis's tilt (draw/marks.stet), which rests on Stet's experimental model of a page.
+- Proved: the notebook's test for giving the stripes and the angle passes only if the grain is black at an angle that it has recorded, and does pass once it has recorded the darkest degree of the grain's main part (study/observation.stet). Recording the angles is only tested. The protractor's number is the axis's tilt (draw/marks.stet), which rests on Stet's experimental model of a page.
 - Checked each time that a slice is grown: every grain has at least 30 cells, and every two of the six minerals share a border. That every number ends with such a rock is only tested, by slow/every_slice.sh.
 - Only tested: that the six have five hues, that the hues look different, that the canvas shows each kind of stripes, and that its cleavage lines run along the axis.
 
 **The page's verdicts are fair.**
-- Proved: every wrong label is reported, with a test that it fails, and no right one is. An unlabeled grain is offered for filling in just when three labels of its mineral are right, and is offered its true name. "Next grain" finds an unlabeled grain if there is one (study/labels.stet).
+- Proved: every wrong label is found, with a test that it fails, and no right one is. An unlabeled grain qualifies for filling in just when three labels of its mineral are right, and is given its true name. "Next grain" finds an unlabeled grain if there is one (study/labels.stet).
 - Proved: an order is accepted just when it's the slice's own, in which the grains began. When it isn't, the two minerals that are named really began the other way round from the guess, and any grains that are given as evidence are of those two, and touch (study/order.stet).
-- Proved: each mineral's count and area on the map are those of the grains with its label (study/census.stet).
+- Proved: each mineral's count and area on the map are those of the grains with its label, and any unlabeled grains have a line of their own (study/census.stet).
 - Only tested: that the page passes these rules the right values and shows their answers, that evidence is always found, the rest of the notebook, the percentages, the map's picture and the gestures.
 
 **A number always gives the same slice,** so saved labels stay on their grains and a link shows the same rock.
-- Proved: of the labels that are read from storage, just those for a grain or a mineral that the slice doesn't have are dropped (study/labels.stet).
+- Proved: of the labels that are read from storage, just those for a grain or a mineral that the slice doesn't have are dropped. Filling in never replaces a saved label, and clearing takes off just those that it's given (study/labels.stet). That it's given the ones that were asked about is only tested.
 - Only tested: that eleven slices, with every texture and mineral, are cell for cell as published, and that all 9,999 have the same texture and minerals (rock/fingerprint.tests). slow/every_slice.sh compares every cell of them all, so run it after any change to rock/. Saving, and opening work that was saved earlier, are only tested too.
 
 **The poster has the view, the map and the key,** in the download as in the preview.
+- Proved: the title, the subtitle, the credit, and the key's heading, names and shares are each sent to be written, word for word (draw/poster.stet). That rests on the experimental model too, and doesn't say which share is beside which name.
 - Only tested: the colors of both views, the map and the key, in the preview and in the downloaded file, and that the title, the credit and the key's names and shares are there and of about the right length. No test reads their letters.
 
 It's also proved that no gesture can take the crosshairs off the slice, or the zoom past its limits.
@@ -60,7 +70,6 @@ It's also proved that no gesture can take the crosshairs off the slice, or the z
 
 - A slice has six minerals in five hues, so one pair needs the stripes or the angle.
 - A slice is grown again if a grain is too small to examine, or if two of its minerals hardly touch, since their order couldn't be read. That's checked each time one is grown.
-- A last pocket of melt that's too small to be a grain joins its youngest neighbor, so an early mineral may gain a few cells at the very end of the replay.
 - The darkening angle is measured from a grain's cleavage lines to the nearer crosshair, so it's from 0° to 45°.
 - The map and the poster show your labels and your order, even where they're wrong.
 - Saved labels refer to grains by number. A change to the catalog or to growth changes every slice, so it needs a new storage key in survey.stet, and new fingerprints.
