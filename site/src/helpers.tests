@@ -27,8 +27,9 @@ pub fn Specimen.in_view(self, mineral: Mineral) -> List<Int> {
 }
 
 // Opens the page for someone who has asked for no motion, so that it holds still.
-pub fn open_bench(address: Str = "/") -> BrowserTab {
+pub fn open_bench(address: Str = "/", saved: Str? = none) -> BrowserTab {
   tab = open_blank_tab()
+  if saved is some(text) { tab.store(:local, "surveys", text) }
   tab.set_reduced_motion(true)
   tab.resize(1280, 800)
   tab.visit(address)

@@ -1,4 +1,4 @@
-import test_tabs { open_blank_tab, wait }
+import test_tabs { BrowserTab, open_blank_tab, wait }
 import ./helpers { eyepiece, open_bench, pixel_of, text_of }
 import ./rock/grid { Point }
 
@@ -62,4 +62,43 @@ test "filling in spares a label from another tab that this one hasn't heard of y
   tab.store(:local, "surveys", saved_on_first_slice(learned + `,[3,"fernspar"]`), is_heard: false)
   tab.click("Label 27 more like them")
   expect text_of(tab, ".tally") == "Fn 1 | Tr 29"
+}
+
+const damage_notice = "Some of your saved work couldn't be read."
+
+const saved_with_quartz =
+  `{"by_slice":[[2,{"labels":[[7,"damaskite"],[22,"tarnite"],[112,"kindlespar"]],`
+    + `"title":"Harbor Wall"}],[26,{"labels":[[0,"quartz"]]}]],"author":"Mary Anning"}`
+
+// How many of the browser's keys hold just this text.
+fn copies(tab: BrowserTab, text: Str) -> Int {
+  tab.stored_keys(:local).count(key => tab.stored(:local, key) == text)
+}
+
+test "an unknown mineral on one slice leaves the work on another, and its text is kept" {
+  tab = open_bench(address: "/?slice=2", saved: saved_with_quartz)
+  expect text_of(tab, ".labeled") == "3 of 182 grains labeled"
+  expect tab.screen().contains(damage_notice)
+  tab.click("Poster")
+  expect tab.value("Title") == "Harbor Wall" and tab.value("Your name") == "Mary Anning"
+  tab.click("Close")
+
+  for key in ["n", "1"] { tab.press(key) }
+  tab.reload()
+  expect text_of(tab, ".labeled") == "4 of 182 grains labeled"
+  expect copies(tab, saved_with_quartz) >= 1
+}
+
+test "if nothing can be read, the slice opens blank and the page says so" {
+  tab = open_bench(saved: `{"by_sl`)
+  expect text_of(tab, ".labeled") == "0 of 146 grains labeled"
+  expect tab.screen().contains(damage_notice)
+}
+
+test "with nothing saved, or only sound work, there's no notice and no copy" {
+  tab = open_bench(saved: each(none, some(saved_earlier)))
+  for key in ["n", "1"] { tab.press(key) }
+  expect not tab.screen().contains(damage_notice)
+  tab.reload()
+  expect not tab.screen().contains(damage_notice) and tab.stored_keys(:local) == ["surveys"]
 }
