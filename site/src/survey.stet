@@ -1,20 +1,14 @@
 // The person's own work on each slice, which the browser keeps.
-import json { Json }
 import storage
 import ./bench
 import ./rock/minerals { Mineral }
 import ./rock/slice { SliceNumber }
 import ./study/labels { Labels, fill_in, take_off, usable }
 import ./study/order { is_order_of }
-
-data Survey { labels: Labels = Map(), order: List<Mineral> = [], title: Text = "" }
-Survey is Json
-
-data Surveys { by_slice: Map<Int, Survey> = Map(), author: Text = "" }
-Surveys is Json
+import ./study/work { Survey, Surveys }
 
 // Labels refer to grains by id, so this key stands for the slices in rock/fingerprint.tests.
-live saved = storage.slot("surveys", Surveys {})
+live saved = storage.slot("surveys", Surveys {}, from_text: read_saved)
 live survey = @saved.value.by_slice.get(bench.slice.number) else Survey {}
 
 pub live author = @saved.value.author
@@ -31,6 +25,8 @@ pub live order = if is_order_of(@survey.order, bench.slice.suite) {
 
 // Each slice that has any work saved, with how many labels.
 pub live begun = @saved.value.by_slice.keys().sorted().filter_map(number => label_count(number))
+
+fn read_saved(text: Str) -> Surveys? { Surveys.from_saved(text) }
 
 fn label_count(number: Int) -> (SliceNumber, Int)? {
   work = try @saved.value.by_slice.get(number)

@@ -1,0 +1,79 @@
+import json
+import ../rock/minerals { Mineral }
+
+fn survey(labels: [(Int, Mineral)], order: [Mineral], title: Str) -> Survey {
+  Survey { labels: Map.of(labels, it => it), order, title }
+}
+
+// A slip can turn one of these numbers into another, and the titles look like parts of the text.
+fn entries() -> List<(Int, Survey)> {
+  [
+    (26, survey([(0, :tarnite), (7, :orielite)], [], `[2,{}] "author":"A"`)),
+    (2, survey([(7, :damaskite)], [:tansite, :damaskite], `é"}],[26,{`)),
+    (25, survey([], [], `[2,{"title":"x"}]\`)),
+    (7, survey([(3, :tealine)], [], "author")),
+  ]
+}
+
+const author = `Mary "[7,{}]" Anning`
+
+// The saved text, with other text in place of one entry's.
+fn saved_with(place: Int, damaged: Str) -> Text {
+  var texts = entries().map(entry => json.encode(entry))
+  texts[place] = damaged
+  `{"by_slice":[` + texts.join(",") + `],"author":` + json.quote(author) + "}"
+}
+
+fn expect_the_rest_is_read(place: Int, damaged: Str) {
+  found = Surveys.from_saved(saved_with(place, damaged))
+  for i, (number, work) in entries() {
+    expect i == place or (damaged, found.by_slice.get(number)) == (damaged, some(work))
+  }
+
+  expect found.author == author
+}
+
+const scraps: List<Text> = [
+  "", "\"", "\\", "[", "]", "\{", "}", ",", ":", " ", "2", "6", "x", "null", "quartz", "]]", "}]",
+  "[2,\{", "[7,\{}],", "\"author\":",
+]
+
+fn splice(text: Str, at: Int, length: Int, scrap: Str) -> Text {
+  concat([text.bytes[..at], scrap.bytes, text.bytes[min(at + length, text.size)..]]).utf8_lossy()
+}
+
+test "no slip of one character in an entry costs any other, or her name" {
+  place = each(0..4)
+  text = json.encode(entries()[place])
+  for at in 0..text.size {
+    for scrap in scraps {
+      for length in 0..2 {
+        expect_the_rest_is_read(place, splice(text, at, length, scrap))
+      }
+    }
+  }
+}
+
+test "nor does any heavier damage" (place: u8, slips: List<(u8, u8, u8)>) {
+  var text = json.encode(entries()[place % 4])
+  for (at, length, scrap) in slips {
+    text = splice(text, Int(at) % (text.size + 1), length % 16, scraps[Int(scrap) % scraps.size])
+  }
+
+  expect_the_rest_is_read(place % 4, text)
+}
+
+test "text that's cut short keeps every entry before the cut" {
+  text = saved_with(0, json.encode(entries()[0]))
+  for size in 0..text.size {
+    start = text.first_bytes(size)
+    found = Surveys.from_saved(start)
+    for (number, work) in entries() {
+      if start.contains(json.encode((number, work))) { expect found.by_slice.get(number) == work }
+    }
+  }
+}
+
+test "whatever was saved is read back as it was" (work: Surveys) {
+  expect Surveys.from_saved(json.encode(work)) == work
+}
