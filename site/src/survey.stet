@@ -1,14 +1,19 @@
 // The person's own work on each slice, which the browser keeps.
 import storage
+import widgets/toasts
 import ./bench
 import ./rock/minerals { Mineral }
 import ./rock/slice { SliceNumber }
 import ./study/labels { Labels, fill_in, take_off, usable }
 import ./study/order { is_order_of }
-import ./study/work { Survey, Surveys }
+import ./study/work { Survey, Surveys, is_sound }
 
 // Labels refer to grains by id, so this key stands for the slices in rock/fingerprint.tests.
-live saved = storage.slot("surveys", Surveys {}, from_text: read_saved)
+const storage_key = "surveys"
+
+live saved =
+  storage.slot(storage_key, Surveys {}, from_text: read_saved, on.outside_change: _ = keep_unread())
+
 live survey = @saved.value.by_slice.get(bench.slice.number) else Survey {}
 
 pub live author = @saved.value.author
@@ -26,7 +31,41 @@ pub live order = if is_order_of(@survey.order, bench.slice.suite) {
 // Each slice that has any work saved, with how many labels.
 pub live begun = @saved.value.by_slice.keys().sorted().filter_map(number => label_count(number))
 
+// The damaged text that the person was last told about.
+var reported: Text? = none
+
+task look_for_damage { _ = keep_unread() }
+
 fn read_saved(text: Str) -> Surveys? { Surveys.from_saved(text) }
+
+// If the saved text is damaged, this says so and keeps a copy, beside any earlier ones. It returns
+// false if there's no room for that.
+fn keep_unread() -> Bool {
+  text = Storage.get(:local, storage_key) else return true
+  if is_sound(text) { return true }
+  if @reported != text {
+    toasts.show("Some of your saved work couldn't be read.", kind: :warning, duration: 0s)
+    @reported = text
+  }
+
+  var key = "{storage_key}.unread", count = 1
+  while Storage.get(:local, key) is some(kept) {
+    if kept == text { return true }
+    count += 1
+    key = "{storage_key}.unread.{count}"
+  }
+
+  Storage.set(:local, key, text)
+}
+
+// A save writes only what could be read, so the rest has to be copied first.
+fn save(make_change: pure fn(edit Surveys)) {
+  if keep_unread() {
+    @saved.change(make_change)
+  } else {
+    toasts.show("That wasn't saved, as there's no room to keep your unread work.", kind: :error)
+  }
+}
 
 fn label_count(number: Int) -> (SliceNumber, Int)? {
   work = try @saved.value.by_slice.get(number)
@@ -37,7 +76,7 @@ fn label_of_chosen() -> Mineral? { @labels.get(try bench.chosen) }
 
 fn change(make_change: pure fn(edit Survey)) {
   number = bench.slice.number
-  @saved.change(it => make_change(edit it.by_slice.get_or_insert(number, Survey {})))
+  save(it => make_change(edit it.by_slice.get_or_insert(number, Survey {})))
 }
 
 // Naming a grain by the label that it already has takes the label off.
@@ -57,4 +96,4 @@ pub fn set_order(minerals: [Mineral]) { change(it => it.order = minerals) }
 
 pub fn set_title(title: Str) { change(it => it.title = title) }
 
-pub fn set_author(author: Str) { @saved.change(it => it.author = author) }
+pub fn set_author(author: Str) { save(it => it.author = author) }

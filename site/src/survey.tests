@@ -1,4 +1,4 @@
-import test_tabs { BrowserTab, open_blank_tab, wait }
+import test_tabs { BrowserTab, css, open_blank_tab, wait }
 import ./helpers { eyepiece, open_bench, pixel_of, text_of }
 import ./rock/grid { Point }
 
@@ -101,4 +101,43 @@ test "with nothing saved, or only sound work, there's no notice and no copy" {
   expect not tab.screen().contains(damage_notice)
   tab.reload()
   expect not tab.screen().contains(damage_notice) and tab.stored_keys(:local) == ["surveys"]
+}
+
+test "each damaged text is copied once, as the page opens, and never over another" {
+  tab = open_bench(saved: `{"by_sl`)
+  tab.reload()
+  expect tab.stored_keys(:local) == ["surveys", "surveys.unread"]
+  tab.store(:local, "surveys", saved_with_quartz)
+  tab.reload()
+  for key in ["n", "1"] { tab.press(key) }
+  expect tab.count(css("[data-kind=warning]")) == 1
+  expect tab.stored(:local, "surveys.unread") == `{"by_sl`
+  expect tab.stored(:local, "surveys.unread.2") == saved_with_quartz
+}
+
+test "damage that comes while the page is open is reported and copied before a save" {
+  tab = open_bench()
+  tab.click("Poster")
+  is_heard = each(false, true)
+  tab.store(:local, "surveys", saved_with_quartz, is_heard: is_heard)
+  expect tab.screen().contains(damage_notice) == is_heard
+  tab.type(each("Title", "Your name"), "M")
+  expect tab.screen().contains(damage_notice)
+  expect tab.stored(:local, "surveys.unread") == saved_with_quartz
+  tab.visit("/?slice=2")
+  expect text_of(tab, ".labeled") == "3 of 182 grains labeled"
+}
+
+test "with no room for a copy, damaged text isn't saved over until there is" {
+  tab = open_bench()
+  tab.store(:local, "surveys", saved_with_quartz, is_heard: false)
+  tab.set_storage_full(true)
+  for key in ["n", "1"] { tab.press(key) }
+  expect tab.is_visible("That wasn't saved, as there's no room to keep your unread work.")
+  expect tab.stored(:local, "surveys") == saved_with_quartz
+
+  tab.set_storage_full(false)
+  tab.press("1")
+  expect text_of(tab, ".tally") == "As 1"
+  expect tab.stored(:local, "surveys.unread") == saved_with_quartz
 }

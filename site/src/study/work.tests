@@ -68,6 +68,7 @@ test "text that's cut short keeps every entry before the cut" {
   for size in 0..text.size {
     start = text.first_bytes(size)
     found = Surveys.from_saved(start)
+    expect not is_sound(start)
     for (number, work) in entries() {
       if start.contains(json.encode((number, work))) { expect found.by_slice.get(number) == work }
     }
@@ -75,5 +76,30 @@ test "text that's cut short keeps every entry before the cut" {
 }
 
 test "whatever was saved is read back as it was" (work: Surveys) {
-  expect Surveys.from_saved(json.encode(work)) == work
+  expect Surveys.from_saved(json.encode(work)) == work and is_sound(json.encode(work))
+}
+
+test "an entry with another slice's number doesn't take its place, before it or after" {
+  place = each(0, 2)
+  expect_the_rest_is_read(
+    place,
+    `[2,{"labels":[[1,"tarnite"],[2,"tarnite"],[3,"tarnite"],[7,"orielite"]]}]`,
+  )
+  expect_the_rest_is_read(place, `[2,{"title":"Ore"}]`)
+}
+
+test "text that was laid out by hand is read too" {
+  text = json.pretty(`{"author":"Mary","by_slice":[[26,{"order":["quartz"]}],[2,{"title":"Ore"}]]}`)
+  expect Surveys.from_saved(text)
+    == Surveys { by_slice: Map.of([2], it => (it, Survey { title: "Ore" })), author: "Mary" }
+}
+
+test "a damaged name of a field is noticed, and costs only what it must" {
+  for text in [
+    `{"by_slice":[[2,{"lbels":[[7,"tarnite"]],"title":"Ore"}]]}`,
+    `{"by_slce":[[2,{"title":"Ore"}]]}`,
+    `{"by_slice":[[2,{"title":"Ore"}]],"author":7}`,
+  ] {
+    expect not is_sound(text) and Surveys.from_saved(text).by_slice[2].title == "Ore"
+  }
 }
