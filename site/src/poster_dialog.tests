@@ -192,3 +192,21 @@ test "the download has every line of writing that the preview has" {
   (from, to) = preview_of(tab).writing(105, 400, 600)
   expect 430 < from < 480 and 520 < to < 570
 }
+
+fn move_to_top(tab: BrowserTab, name: Str) {
+  tab.press_in("Move {name}", "space")
+  for key in ["home", "space"] { tab.press(key) }
+}
+
+test "a wrong order is headed as a guess, and the true one as fact, though it wasn't checked" {
+  tab = open_bench()
+  tab.click("History")
+  tab.click("Check my order")
+  tab.click("Poster")
+  expect words_on(tab).contains(". My guess at the order: 1. Ashlarine 0.0%, 2. Fernspar")
+  tab.click("Close")
+
+  for name in ["Fernspar", "Tarnite"] { move_to_top(tab, name) }
+  tab.click("Poster")
+  expect words_on(tab).contains(". In order of growth: 1. Tarnite 0.0%, 2. Fernspar")
+}
