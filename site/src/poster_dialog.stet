@@ -6,7 +6,6 @@ import widgets/toasts
 import ./bench
 import ./draw/poster { Poster }
 import ./draw/sheet
-import ./study/census { Share }
 import ./survey
 
 const default_title = "A Slice of Stone"
@@ -15,21 +14,10 @@ const default_title = "A Slice of Stone"
 const print_scale = 3
 
 fn compose() -> Poster {
-  slice = bench.slice
-  labeled = "{survey.labels.size} of {slice.rock.grains.size} grains labeled"
-  Poster {
-    title: if survey.title.is_blank() { default_title } else { survey.title.trim() },
-    subtitle: "{slice.texture.title}, slice no. {slice.number}, between crossed filters",
-    credit: if survey.author.is_blank() { labeled } else { "{labeled} by {survey.author.trim()}" },
-    shares: census.shares(slice, survey.labels).sorted_by(place_in_key),
-    is_in_order: survey.order is not none,
-  }
-}
-
-// Without an order these all tie, and the shares stay in order of name.
-fn place_in_key(share: Share) -> Int {
-  order = survey.order else return 0
-  order.find(share.label else return order.size) else order.size
+  labeled = "{survey.labels.size} of {bench.slice.rock.grains.size} grains labeled"
+  title = if survey.title.is_blank() { default_title } else { survey.title.trim() }
+  credit = if survey.author.is_blank() { labeled } else { "{labeled} by {survey.author.trim()}" }
+  Poster(title, credit, bench.slice, survey.labels, survey.order)
 }
 
 fn paint(pen: CanvasRenderingContext2D, content: Poster) {

@@ -1,8 +1,11 @@
 // The poster: the view down the microscope, above the mineral map and its key.
 import browser
 import ../rock/grid { side }
+import ../rock/minerals { Mineral }
+import ../rock/slice { Slice }
 import ../study/census { Share }
 import ../study/labels { Labels }
+import ../study/order { is_order_of }
 import ./camera { Camera }
 import ./eyepiece { rim_radius, view_radius }
 import ./mineral_map
@@ -21,12 +24,59 @@ const brass = "#d9b774"
 const faded = "#a89f8e"
 
 // If `is_in_order`, the shares are in the order of growth, and are numbered.
-pub data Poster {
-  title: Text,
+pub type Poster {
+  pub readonly title: Text,
   subtitle: Text,
-  credit: Text,
+  pub readonly credit: Text,
   shares: List<Share>,
   is_in_order: Bool,
+}
+
+// `order` is the one that the person has saved, if any.
+pub fn Poster.new(
+  title: Str,
+  credit: Str,
+  slice: Slice,
+  labels: Labels,
+  order: List<Mineral>?,
+) -> Poster {
+  require if order is some(guess) { is_order_of(guess, slice.suite) }
+  claim result.title == title and result.credit == credit
+  claim result.key_heading()
+    == if order is none {
+      "Minerals"
+    } else if order == slice.suite.minerals {
+      "In order of growth"
+    } else {
+      "My guess at the order"
+    }
+
+  claim if order is some(guess) { result.begins_with(guess) }
+
+  // Whatever she has saved, the poster never misleads a reader about the rock.
+  claim if result.key_heading() == "In order of growth" { result.begins_with(slice.suite.minerals) }
+
+  shares = census.shares(slice, labels)
+  Poster {
+    title,
+    subtitle: "{slice.texture.title}, slice no. {slice.number}, between crossed filters",
+    credit,
+    shares: if order is some(guess) { arranged(shares, guess) } else { shares },
+    is_in_order: order is not none,
+  }
+}
+
+spec fn Poster.begins_with(self, minerals: [Mineral]) -> Bool {
+  @shares.size >= minerals.size and every i, mineral in minerals { @shares[i].label == mineral }
+}
+
+// The minerals' shares in this order, and then any that's unlabeled.
+fn arranged(shares: [Share], order: [Mineral]) -> List<Share> {
+  named = order.map(mineral => {
+    shares.first_where(share => share.label == mineral) else panic("every mineral has a share")
+  })
+
+  named + shares.filter(share => share.label is none)
 }
 
 pub fn Poster.key_heading(self) -> Str {
