@@ -20,7 +20,6 @@ It's written in Stet, whose pages are experimental, and it has been tried only i
 ## Questions for the owner
 
 1. **May early minerals fill the last gaps?** The brief gives those to later ones. Here a pocket that's too small to be a grain joins its youngest neighbor, so earlier minerals gain about 360 cells of a slice (0.14%) while the replay's caption names the last. At worst that's a third of a grain, on slice 9308. Giving them to the last mineral would make many grains too small to examine, and would change every published slice.
-2. **Should the poster print an order that the page knows is wrong?** It heads any saved order "In order of growth", and one press of "Check my order" saves even the untouched alphabetical one. It could say "My order" until that's right.
 3. **Should the poster keep her exact view?** It moves the view inward until no bare glass shows, so near a corner the grain under the crosshairs can be left off. The alternative is a picture that's partly black.
 5. **Should the notebook need to see the grain?** It records the chosen one whenever the stage turns between crossed filters, even out of view. What it has recorded isn't kept after a reload or a change of slice.
 6. **How plain must the rock be to the eye?** The evidence for an order is chosen by the length of a border, which now and then shows little, as with Thriftine and Sloeite on slice 428. A grain of 30 cells can be a sliver, as on slice 308. Stricter limits would change published slices.
@@ -61,6 +60,9 @@ The proofs stop at the model of the rock and at the rules. What's painted from t
 
 **Damage to what's saved for one slice never costs the work on another.** Whenever some saved text can't be read, the page says so, and copies the whole text to the key "surveys.unread", or to "surveys.unread.2" and so on if that has another. Until there's room for the copy, it saves nothing, and says why. If damage gives two entries one number, the one that suits that rock's minerals better is opened, or the first if they suit it equally.
 - Only tested: all of this. The reading is tried with a slip at every character of an entry, with drawn heavier damage, and with the text cut at every length (study/work.tests).
+
+**The poster says "In order of growth" only over the true order,** whether or not you've checked it. Any other saved order is headed "My guess at the order", and with none it's "Minerals".
+- Proved: the heading is chosen in just that way, and the key lists the minerals in the saved order (draw/poster.stet). That the page passes it the saved order is only tested.
 
 **The poster has the view, the map and the key,** in the download as in the preview.
 - Proved: the title, the subtitle, the credit, and the key's heading, names and shares are each sent to be written, word for word (draw/poster.stet). That rests on the experimental model too, and doesn't say which share is beside which name.

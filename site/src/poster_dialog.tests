@@ -10,6 +10,11 @@ with test_tabs
 
 fn words_on(tab: BrowserTab) -> Text { tab.attribute(css("#poster"), "aria-label") else "" }
 
+fn move_to_top(tab: BrowserTab, name: Str) {
+  tab.press_in("Move {name}", "space")
+  for key in ["home", "space"] { tab.press(key) }
+}
+
 test "a poster can be made before any work is done" {
   tab = open_bench()
   tab.click("Poster")
@@ -26,9 +31,7 @@ test "the poster has the person's title, name, map and order" {
   tab = open_bench()
   label(tab, specimen, id, :tarnite)
   tab.click("History")
-  tab.press_in("Move Tarnite", "space")
-  tab.press("home")
-  tab.press("space")
+  move_to_top(tab, "Tarnite")
   tab.click("Poster")
   tab.type("Title", "Harbor Wall")
   tab.type("Your name", "Mary Anning")
@@ -37,7 +40,7 @@ test "the poster has the person's title, name, map and order" {
   tab.click("Poster")
   wait(50ms)
   expect words_on(tab)
-    == "Harbor Wall. 1 of 146 grains labeled by Mary Anning. In order of growth: "
+    == "Harbor Wall. 1 of 146 grains labeled by Mary Anning. My guess at the order: "
       + "1. Tarnite {percent.to_fixed(1)}%, 2. Ashlarine 0.0%, 3. Fernspar 0.0%, 4. Honeyspar 0.0%, "
       + "5. Orielite 0.0%, 6. Vesperine 0.0%, Unlabeled {(100.0 - percent).to_fixed(1)}%"
 
@@ -107,9 +110,7 @@ fn scope_with_poster(specimen: Specimen) -> Scope {
   label(tab, specimen, labeled_grain, :tarnite)
   tab.press("escape")
   tab.click("History")
-  tab.press_in("Move Tarnite", "space")
-  tab.press("home")
-  tab.press("space")
+  move_to_top(tab, "Tarnite")
   scope.center_on(Point { x: 220.0, y: 300.0 })
   for _ in 0..2 { scope.zoom_in() }
   scope.turn_to(130)
@@ -166,7 +167,7 @@ test "the download has every line of writing that the preview has" {
     Line { words: "Harbor Wall", size: 58, y: 105 },
     Line { words: "Studded rock, slice no. 26, between crossed filters", size: 20, y: 153 },
     Line { words: "1 of 146 grains labeled by Mary Anning", size: 16, y: 1352 },
-    Line { words: "In order of growth", size: 20, y: 964, left: 460 },
+    Line { words: "My guess at the order", size: 20, y: 964, left: 460 },
   ]
 
   names = [
@@ -191,11 +192,6 @@ test "the download has every line of writing that the preview has" {
   tab.type("Title", "Ore")
   (from, to) = preview_of(tab).writing(105, 400, 600)
   expect 430 < from < 480 and 520 < to < 570
-}
-
-fn move_to_top(tab: BrowserTab, name: Str) {
-  tab.press_in("Move {name}", "space")
-  for key in ["home", "space"] { tab.press(key) }
 }
 
 test "a wrong order is headed as a guess, and the true one as fact, though it wasn't checked" {

@@ -23,13 +23,19 @@ const cream = "#f6ecd6"
 const brass = "#d9b774"
 const faded = "#a89f8e"
 
-// If `is_in_order`, the shares are in the order of growth, and are numbered.
+// How the key's lines are ordered. They're numbered unless it's by name.
+table Listing | heading: Str {
+  by_name | "Minerals"
+  guess | "My guess at the order"
+  growth | "In order of growth"
+}
+
 pub type Poster {
   pub readonly title: Text,
   subtitle: Text,
   pub readonly credit: Text,
   shares: List<Share>,
-  is_in_order: Bool,
+  listing: Listing,
 }
 
 // `order` is the one that the person has saved, if any.
@@ -52,6 +58,7 @@ pub fn Poster.new(
     }
 
   claim if order is some(guess) { result.begins_with(guess) }
+  claim every share in result.shares { census.shares(slice, labels).has(share) }
 
   // Whatever she has saved, the poster never misleads a reader about the rock.
   claim if result.key_heading() == "In order of growth" { result.begins_with(slice.suite.minerals) }
@@ -62,7 +69,7 @@ pub fn Poster.new(
     subtitle: "{slice.texture.title}, slice no. {slice.number}, between crossed filters",
     credit,
     shares: if order is some(guess) { arranged(shares, guess) } else { shares },
-    is_in_order: order is not none,
+    listing: if order is none { :by_name } else if order == slice.suite.minerals { :growth } else { :guess },
   }
 }
 
@@ -79,14 +86,12 @@ fn arranged(shares: [Share], order: [Mineral]) -> List<Share> {
   named + shares.filter(share => share.label is none)
 }
 
-pub fn Poster.key_heading(self) -> Str {
-  if @is_in_order { "In order of growth" } else { "Minerals" }
-}
+pub fn Poster.key_heading(self) -> Str { @listing.heading }
 
 // The words of the key, each with its share of the area.
 pub fn Poster.key_lines(self) -> List<(Text, Text)> {
   List.filled_by(@shares.size, i => {
-    number = if @is_in_order and @shares[i].label is not none { "{i + 1}. " } else { "" }
+    number = if @listing != :by_name and @shares[i].label is not none { "{i + 1}. " } else { "" }
     ("{number}{@shares[i].title()}", @shares[i].percent())
   })
 }
