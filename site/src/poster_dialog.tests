@@ -206,3 +206,54 @@ test "a wrong order is headed as a guess, and the true one as fact, though it wa
   tab.click("Poster")
   expect words_on(tab).contains(". In order of growth: 1. Tarnite 0.0%, 2. Fernspar")
 }
+
+const moved_notice = "The view was moved to fill the circle with rock."
+const exact_view = "Keep my exact view"
+
+// Drags a point to the crosshairs in two goes, since it may start out of view.
+fn scope_at(center: Point) -> Scope {
+  var scope = Scope { tab: open_bench() }
+  scope.center_on((scope.setting.center + center) / 2.0)
+  scope.center_on(center)
+  scope
+}
+
+fn has_view(print: Print, setting: Setting) -> Bool {
+  wrong_spots(print, setting, Point { x: 500.0, y: 554.0 }, 1.0) <= 2
+    and wrong_spots(
+      print,
+      Setting { ..setting, filters: :plain },
+      Point { x: 866.0, y: 830.0 },
+      0.2,
+    ) <= 2
+}
+
+// Bare glass is black in the large view, and cream in the small one.
+fn has_glass_at(print: Print, place: Point) -> Bool {
+  cream = TestColor { r: 0xf1, g: 0xee, b: 0xe6, a: 255 }
+  brightness(print.color_at(Point { x: 500.0, y: 554.0 } + place)) < 16
+    and difference(print.color_at(Point { x: 866.0, y: 830.0 } + place * 0.2), cream) <= 4
+}
+
+test "near a corner the poster says that the view was moved, and can keep the exact one" {
+  set_time_limit(3m)
+  var scope = scope_at(Point { x: 20.0, y: 20.0 })
+  for _ in 0..2 { scope.zoom_in() }
+  tab = scope.tab
+  tab.click("Poster")
+  filled = Setting { center: Point { x: 93.75, y: 93.75 }, reach: 93.75 }
+  outside = [Point { y: -200.0 }, Point { x: -200.0 }]
+  expect has_view(preview_of(tab), filled)
+  expect not outside.any(place => has_glass_at(preview_of(tab), place))
+  expect tab.screen().contains(moved_notice) and not tab.is_checked(exact_view)
+
+  tab.click(exact_view)
+  expect not tab.screen().contains(moved_notice)
+  for print in [preview_of(tab), :file(Thumbnail.of(downloaded(tab).body))] {
+    expect has_view(print, scope.setting) and outside.all(place => has_glass_at(print, place))
+  }
+
+  tab.click("Close")
+  tab.click("Poster")
+  expect not tab.is_checked(exact_view) and has_view(preview_of(tab), filled)
+}
