@@ -257,3 +257,32 @@ test "near a corner the poster says that the view was moved, and can keep the ex
   tab.click("Poster")
   expect not tab.is_checked(exact_view) and has_view(preview_of(tab), filled)
 }
+
+test "wherever she looks, the poster has her view, or else says so and offers it" {
+  set_time_limit(3m)
+  (x, y, zooms, degrees) = each(
+    (256.0, 256.0, 0, 0),
+    (256.0, 256.0, -1, 0),
+    (280.0, 256.0, 0, 30),
+    (400.0, 120.0, 2, 45),
+    (256.0, 490.0, 3, 200),
+    (500.0, 500.0, 1, 310),
+  )
+
+  var scope = if x == y == 256.0 { Scope { tab: open_bench() } } else { scope_at(Point { x, y }) }
+  for _ in 0..zooms { scope.zoom_in() }
+  if zooms < 0 { scope.zoom_out() }
+  scope.turn_to(degrees)
+  tab = scope.tab
+  tab.click("Poster")
+
+  has_glass = [x, y, 512.0 - x, 512.0 - y].any(gap => gap < scope.setting.reach)
+  expect has_view(preview_of(tab), scope.setting) == not has_glass
+  expect tab.screen().contains("the rock that you were looking at") == not has_glass
+  expect tab.screen().contains(moved_notice) == has_glass
+    and tab.is_visible(exact_view) == has_glass
+  if has_glass {
+    tab.click(exact_view)
+    expect has_view(preview_of(tab), scope.setting)
+  }
+}
