@@ -20,7 +20,6 @@ It's written in Stet, whose pages are experimental, and it has been tried only i
 ## Questions for the owner
 
 1. **May early minerals fill the last gaps?** The brief gives those to later ones. Here a pocket that's too small to be a grain joins its youngest neighbor, so earlier minerals gain about 360 cells of a slice (0.14%) while the replay's caption names the last. At worst that's a third of a grain, on slice 9308. Giving them to the last mineral would make many grains too small to examine, and would change every published slice.
-3. **Should the poster keep her exact view?** It moves the view inward until no bare glass shows, so near a corner the grain under the crosshairs can be left off. The alternative is a picture that's partly black.
 5. **Should the notebook need to see the grain?** It records the chosen one whenever the stage turns between crossed filters, even out of view. What it has recorded isn't kept after a reload or a change of slice.
 6. **How plain must the rock be to the eye?** The evidence for an order is chosen by the length of a border, which now and then shows little, as with Thriftine and Sloeite on slice 428. A grain of 30 cells can be a sliver, as on slice 308. Stricter limits would change published slices.
 
@@ -64,9 +63,9 @@ The proofs stop at the model of the rock and at the rules. What's painted from t
 **The poster says "In order of growth" only over the true order,** whether or not you've checked it. Any other saved order is headed "My guess at the order", and with none it's "Minerals".
 - Proved: the heading is chosen in just that way, and the key lists the minerals in the saved order (draw/poster.stet). That the page passes it the saved order is only tested.
 
-**The poster has the view, the map and the key,** in the download as in the preview.
+**The poster has the view, the map and the key,** in the download as in the preview. The view is moved, and zoomed in if need be, until rock fills the circle. Whenever that changes it, the dialog says so and offers "Keep my exact view", which is off each time that it opens.
 - Proved: the title, the subtitle, the credit, and the key's heading, names and shares are each sent to be written, word for word (draw/poster.stet). That rests on the experimental model too, and doesn't say which share is beside which name.
-- Only tested: the colors of both views, the map and the key, in the preview and in the downloaded file, and that the title, the credit and the key's names and shares are there and of about the right length. No test reads their letters.
+- Only tested: which view it has, the colors of both views, the map and the key, in the preview and in the downloaded file, and that the title, the credit and the key's names and shares are there and of about the right length. No test reads their letters.
 
 It's also proved that no gesture can take the crosshairs off the slice, or the zoom past its limits.
 

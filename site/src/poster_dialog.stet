@@ -4,6 +4,7 @@ import icons { Icon }
 import widgets/dialog
 import widgets/toasts
 import ./bench
+import ./draw/camera { Camera }
 import ./draw/poster { Poster }
 import ./draw/sheet
 import ./survey
@@ -20,17 +21,17 @@ fn compose() -> Poster {
   Poster(title, credit, bench.slice, survey.labels, survey.order)
 }
 
-fn paint(pen: CanvasRenderingContext2D, content: Poster) {
+fn paint(pen: CanvasRenderingContext2D, content: Poster, camera: Camera) {
   scale = F64(pen.canvas.width) / F64(poster.width)
   pen.reset()
   pen.scale(scale, scale)
-  content.paint(pen, bench.plate, bench.camera.filled(), survey.labels)
+  content.paint(pen, bench.plate, camera, survey.labels)
 }
 
-fn download(content: Poster) {
+fn download(content: Poster, camera: Camera) {
   name = "slice-of-stone-{bench.slice.number}.jpg"
   pen = sheet.blank(print_scale * poster.width, print_scale * poster.height)
-  paint(pen, content)
+  paint(pen, content, camera)
   picture = await pen.canvas.blob("image/jpeg")
     else return toasts.show("This browser couldn't make the picture.", kind: :error)
 
@@ -38,14 +39,17 @@ fn download(content: Poster) {
 }
 
 pub view PosterDialog(on.close) {
+  var keeps_view = false
+  live has_glass = bench.camera != bench.camera.filled()
+  live framing = if @keeps_view { bench.camera } else { bench.camera.filled() }
   live content = compose()
   live key = @content.key_lines().map(((name, percent)) => "{name} {percent}").join(", ")
 
   task repaint {
-    restart on @content
+    restart on @content, @framing
 
     await next_draw()
-    paint(document.element("canvas#poster").get_context("2d") else return, @content)
+    paint(document.element("canvas#poster").get_context("2d") else return, @content, @framing)
   }
 
   <dialog.Dialog class="poster-dialog" aria-label="Your poster" on.close={on.close()}>
@@ -57,13 +61,30 @@ pub view PosterDialog(on.close) {
         role="img"
         aria-label="{@content.title}. {@content.credit}. {@content.key_heading()}: {@key}"
       ></canvas>
-      <form on.submit={await download(@content)}>
+      <form on.submit={await download(@content, @framing)}>
         <h2>"Your poster"</h2>
         <p class="muted">
-          "It has the rock that you were looking at, and the map that your labels make."
+          if @has_glass {
+            "It has a view of the rock"
+          } else {
+            "It has the rock that you were looking at"
+          }
+          ", and the map that your labels make."
           if survey.labels.is_empty() { " Label some grains to color that in." }
           if survey.order is none { " Put the minerals in order under History to number them." }
         </p>
+        if @has_glass {
+          <div>
+            <label><input type="checkbox" checked={edit @keeps_view}/>"Keep my exact view"</label>
+            <p class="muted" role="status">
+              if @keeps_view {
+                "This is just what you were looking at, bare glass and all."
+              } else {
+                "The view was moved to fill the circle with rock."
+              }
+            </p>
+          </div>
+        }
         <label>
           "Title"
           <input

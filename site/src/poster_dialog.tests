@@ -258,6 +258,17 @@ test "near a corner the poster says that the view was moved, and can keep the ex
   expect not tab.is_checked(exact_view) and has_view(preview_of(tab), filled)
 }
 
+// This compares with the eyepiece itself, which has the same cracks, while the model has none.
+fn has_view_of(scope: Scope) -> Bool {
+  print = preview_of(scope.tab)
+  Painting(26).spots(scope.setting, 60, margin: 3.0).all(spot => {
+    difference(
+      print.color_at(Point { x: 500.0, y: 554.0 } + spot.place),
+      scope.color_at(spot.place),
+    ) <= 3
+  })
+}
+
 test "wherever she looks, the poster has her view, or else says so and offers it" {
   set_time_limit(3m)
   (x, y, zooms, degrees) = each(
@@ -277,12 +288,12 @@ test "wherever she looks, the poster has her view, or else says so and offers it
   tab.click("Poster")
 
   has_glass = [x, y, 512.0 - x, 512.0 - y].any(gap => gap < scope.setting.reach)
-  expect has_view(preview_of(tab), scope.setting) == not has_glass
+  expect has_view_of(scope) == not has_glass
   expect tab.screen().contains("the rock that you were looking at") == not has_glass
   expect tab.screen().contains(moved_notice) == has_glass
     and tab.is_visible(exact_view) == has_glass
   if has_glass {
     tab.click(exact_view)
-    expect has_view(preview_of(tab), scope.setting)
+    expect has_view_of(scope)
   }
 }
