@@ -1,5 +1,5 @@
-import test_tabs { css, wait }
-import ./helpers { open_bench }
+import test_tabs { BoundingBox, css, wait }
+import ./helpers { eyepiece, open_bench, text_of }
 
 with test_tabs
 
@@ -44,4 +44,36 @@ test "every canvas on the bench has a pixel for each of the screen's, whatever t
       expect pixels.is_near(tab.bounding_box(canvas).width * ratio, 1.0)
     }
   }
+}
+
+fn is_in_sight(box: BoundingBox, width: Int, height: Int) -> Bool {
+  box.x >= 0.0
+    and box.x + box.width <= F64(width)
+    and box.y >= 0.0
+    and box.y + box.height <= F64(height)
+}
+
+test "on a phone held sideways the view is large, and stays in sight while a grain is named" {
+  (width, height, least) = each((800, 390, 293.0), (667, 375, 282.0))
+  tab = open_bench()
+  tab.resize(width, height)
+  expect tab.bounding_box(eyepiece).width >= least
+  for button in ["Next grain", "Give it a quarter turn", "Vesperine"] {
+    tab.click(button)
+    expect is_in_sight(tab.bounding_box(eyepiece), width, height)
+    expect not tab.overflows_horizontally(css("html"))
+  }
+
+  expect text_of(tab, ".tally") == "Vs 1"
+}
+
+test "an upright phone has the view above the panel, and a desktop has it beside" {
+  tab = open_bench()
+  (view, panel) = (tab.bounding_box(eyepiece), tab.bounding_box(css(".panel")))
+  expect (view.x.round(), view.width.round(), panel.x, panel.width) == (76.0, 720.0, 872.0, 408.0)
+
+  tab.resize(390, 800)
+  (phone_view, phone_panel) = (tab.bounding_box(eyepiece), tab.bounding_box(css(".panel")))
+  expect (phone_view.width.round(), phone_panel.x, phone_panel.width) == (372.0, 0.0, 390.0)
+  expect phone_panel.y > phone_view.y + phone_view.height
 }
