@@ -77,3 +77,33 @@ test "an upright phone has the view above the panel, and a desktop has it beside
   expect (phone_view.width.round(), phone_panel.x, phone_panel.width) == (372.0, 0.0, 390.0)
   expect phone_panel.y > phone_view.y + phone_view.height
 }
+
+test "on any phone held sideways, every control can be reached beside a large view" {
+  set_time_limit(3m)
+  (width, height) = each((568, 320), (667, 375), (800, 390), (932, 430))
+  tab = open_bench()
+  tab.resize(width, height)
+  tab.press("n")
+  tab.press("1")
+  for (name, controls) in [
+    ("Identify", ["New slice", "Plain light", "Stage angle", "Show my labels", "Check my labels"]),
+    ("Map", ["How it works", "Keep turning", "Zoom out", "Poster", "Clear my labels"]),
+    ("History", ["Move Ashlarine", "Move Vesperine", "Check my order", "Watch it grow", "Time"]),
+  ] {
+    tab.click(name)
+    expect not tab.overflows_horizontally(css("html, .controls, .panel, .panel-body > *"))
+    for control in controls {
+      tab.hover(control)
+      (view, box) = (tab.bounding_box(eyepiece), tab.bounding_box(control))
+      expect view.height >= 0.75 * F64(height) and is_in_sight(view, width, height)
+      expect box.x >= view.x + view.width and is_in_sight(box, width, height)
+    }
+  }
+
+  tab.click("Zoom out")
+  tab.click("Poster")
+  for control in ["Keep my exact view", "Your name", "Download", "Close"] {
+    tab.hover(control)
+    expect is_in_sight(tab.bounding_box(control), width, height)
+  }
+}
