@@ -67,6 +67,9 @@ The proofs stop at the model of the rock and at the rules. What's painted from t
 - Proved: the title, the subtitle, the credit, and the key's heading, names and shares are each sent to be written, word for word (draw/poster.stet). That rests on the experimental model too, and doesn't say which share is beside which name.
 - Only tested: which view it has, the colors of both views, the map and the key, in the preview and in the downloaded file, and that the title, the credit and the key's names and shares are there and of about the right length. No test reads their letters.
 
+**On a phone the view stays in sight.** Held sideways, it's beside the panel, and at least three quarters as tall as the window. That layout is for windows of up to 1024 by 512 pixels that are at least half again as wide as they're tall.
+- Only tested, at sizes from 568 by 320 to 932 by 430 (app.tests).
+
 It's also proved that no gesture can take the crosshairs off the slice, or the zoom past its limits.
 
 ## Choices where the brief was silent

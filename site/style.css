@@ -86,7 +86,7 @@ dialog header { display: flex; justify-content: space-between; align-items: cent
 }
 
 /* On a phone the view stays in sight, and everything else scrolls under it. */
-@media (max-width: 54rem) {
+@media (max-width: 54rem), (max-width: 64rem) and (max-height: 32rem) and (min-aspect-ratio: 3 / 2) {
   :root { --eyepiece-size: min(100vw - 0.5rem, 48dvh); scroll-padding-top: var(--eyepiece-size) }
 
   .bench { display: block; height: auto; background: #0d0c0b }
@@ -109,4 +109,12 @@ dialog header { display: flex; justify-content: space-between; align-items: cent
   .turning { order: 1; flex: 1 1 18rem; max-width: none }
   .panel { border-left: 0 }
   .panel-body { overflow-y: visible }
+}
+
+/* On a phone held sideways it all scrolls beside the view, which is as tall as there's room for. */
+@media (max-width: 64rem) and (max-height: 32rem) and (min-aspect-ratio: 3 / 2) {
+  :root { --eyepiece-size: clamp(76dvh + 0.6rem, 100vw - 22.5rem, 100dvh); scroll-padding: 0.5rem 0 }
+
+  .bench { padding-left: var(--eyepiece-size) }
+  .eyepiece { position: fixed; inset: 0 auto 0 0; width: var(--eyepiece-size); height: auto }
 }

@@ -102,7 +102,10 @@ test "the map stays sharp when a phone is turned on its side" {
   tab.resize(360, 740)
   tab.click("Map")
   wait(50ms)
+  upright = tab.bounding_box(css("#map")).width
   tab.resize(740, 360)
   wait(100ms)
-  expect (tab.attribute(css("#map"), "width")?.to_int() else 0) > 700
+  sideways = tab.bounding_box(css("#map")).width
+  expect sideways > upright + 10.0
+  expect (tab.attribute(css("#map"), "width")?.to_float() else 0.0).is_near(sideways, 1.0)
 }

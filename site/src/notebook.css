@@ -20,7 +20,7 @@
 .lean { margin: 0; font-size: 0.78rem; font-variant-numeric: tabular-nums; color: var(--brass) }
 .findings dd.muted { font-weight: 400; font-style: italic }
 
-.light-curve { flex: none; width: min(7.4rem, 26vw); border-radius: 50%; background: #0b0a0a }
+.light-curve { min-width: 0; width: min(7.4rem, 26vw); border-radius: 50%; background: #0b0a0a }
 .dial { fill: none; stroke: #4a4234; stroke-width: 0.6 }
 .petals { fill: currentColor }
 .petals.twin { opacity: 0.35 }
