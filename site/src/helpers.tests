@@ -1,4 +1,5 @@
 // Steps that the page tests share. Each test grows its own copy of the slice, to know the answers.
+import json
 import test_tabs { BrowserTab, TestColor, css, open_blank_tab, wait }
 import ./bench { first_slice }
 import ./draw/artwork
@@ -24,6 +25,13 @@ pub fn Specimen.in_view(self, mineral: Mineral) -> List<Int> {
       and offset.length() < 190.0
       and min(offset.x.abs(), offset.y.abs()) > 6.0
   })
+}
+
+// What's saved once every grain has its right label.
+pub fn Specimen.all_labeled(self) -> Text {
+  grains = @slice.rock.grains
+  labels = List.filled_by(grains.size, id => (id, grains[id].mineral))
+  `{"by_slice":[[` + "{@slice.number}" + `,{"labels":` + json.encode(labels) + "}]]}"
 }
 
 // Opens the page for someone who has asked for no motion, so that it holds still.
