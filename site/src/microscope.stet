@@ -8,6 +8,7 @@ import ./draw/magma { Magma }
 import ./draw/marks
 import ./draw/plate
 import ./draw/sheet
+import ./draw/tags
 import ./hands
 import ./replay
 import ./rock/angle { degree }
@@ -20,6 +21,11 @@ var shows_labels = true
 
 // This is made for the first replay, so that it doesn't hold up the page.
 var magma: Magma? = none
+
+// The reach stands alone, so that the tags aren't chosen again at each frame of a turn.
+live reach = bench.camera.reach
+live hearts = bench.plate.pieces.map(piece => piece.heart)
+live tagged = tags.with_room(survey.labels, @hearts, @reach, bench.chosen)
 
 pub fn toggle_labels() { @shows_labels = not @shows_labels }
 
@@ -64,9 +70,7 @@ fn paint_marks(pen: CanvasRenderingContext2D) {
     }
   }
 
-  if @shows_labels {
-    marks.paint_labels(pen, bench.plate, survey.labels, bench.camera)
-  }
+  if @shows_labels { marks.paint_labels(pen, bench.plate, @tagged, bench.camera) }
 }
 
 pub view Microscope() {

@@ -8,6 +8,7 @@ import ./camera { Camera }
 import ./eyepiece { view_radius }
 import ./plate { Piece, Plate, aim }
 import ./sheet { stroke }
+import ./tags { tag_width }
 
 const arm_length = 74.0
 
@@ -67,7 +68,7 @@ pub fn paint_protractor(pen: CanvasRenderingContext2D, piece: Piece, camera: Cam
 
 fn paint_tag(pen: CanvasRenderingContext2D, text: Str, at: Point, color: Str) {
   plaque = Path2D()
-  plaque.round_rect(at.x - 12.5, at.y - 8.0, 25, 16, 8)
+  plaque.round_rect(at.x - tag_width / 2.0, at.y - 8.0, tag_width, 16, 8)
   pen.fill_style = "rgb(13 12 11 / 0.9)"
   pen.fill(plaque)
   pen.font = "600 10.5px {sheet.sans}"

@@ -25,9 +25,9 @@ const faded = "#a89f8e"
 
 // How the key's lines are ordered. They're numbered unless it's by name.
 table Listing | heading: Str {
-  by_name | "Minerals"
-  guess | "My guess at the order"
-  growth | "In order of growth"
+  by_name     | "Minerals"
+  guess       | "My guess at the order"
+  growth      | "In order of growth"
 }
 
 pub type Poster {
@@ -69,7 +69,13 @@ pub fn Poster.new(
     subtitle: "{slice.texture.title}, slice no. {slice.number}, between crossed filters",
     credit,
     shares: if order is some(guess) { arranged(shares, guess) } else { shares },
-    listing: if order is none { :by_name } else if order == slice.suite.minerals { :growth } else { :guess },
+    listing: if order is none {
+      :by_name
+    } else if order == slice.suite.minerals {
+      :growth
+    } else {
+      :guess
+    },
   }
 }
 
