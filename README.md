@@ -67,6 +67,10 @@ The proofs stop at the model of the rock and at the rules. What's painted from t
 - Proved: the title, the subtitle, the credit, and the key's heading, names and shares are each sent to be written, word for word (draw/poster.stet). That rests on the experimental model too, and doesn't say which share is beside which name.
 - Only tested: which view it has, the colors of both views, the map and the key, in the preview and in the downloaded file, and that the title, the credit and the key's names and shares are there and of about the right length. No test reads their letters.
 
+**No two label tags in the eyepiece overlap.** Where they would at some angle of the stage, some are left off until you zoom in, but never the chosen grain's. The protractor's number isn't a label, and a tag may cover it.
+- Proved: no two of the tags that are picked are less than a tag's width apart, the chosen grain's is picked, and any other is left off only for one that's too near it (draw/tags.stet). The picking isn't given the stage's angle, so turning can't change it.
+- Only tested: that the canvas shows just those, and that they're as many as can be on the whole of slice 26, which is 124 of 146. Elsewhere a better choice might fit a few more.
+
 **On a phone the view stays in sight.** Held sideways, it's beside the panel, and at least three quarters as tall as the window. That layout is for windows of up to 1024 by 512 pixels that are at least half again as wide as they're tall.
 - Only tested, at sizes from 568 by 320 to 932 by 430 (app.tests).
 

@@ -114,3 +114,11 @@ test "the drawer lists a slice just while some work on it is saved" {
   expect text_of(tab, "dialog .row button").starts_with("No. 26")
     == (has_label or has_order or has_title)
 }
+
+test "going to a slice with more grains shows its labels" {
+  tab = open_bench(saved: Specimen(number: 2).all_labeled())
+  tab.click("No. 26 · Studded rock")
+  tab.click("No. 2 · 182 labels")
+  wait(50ms)
+  expect text_of(tab, ".labeled") == "182 of 182 grains labeled"
+}

@@ -25,5 +25,19 @@ pub fn with_room(labels: Labels, hearts: [Point], reach: F64, chosen: Size?) -> 
 
   claim if chosen is some(id) { result.has(id) == labels.has(id) }
 
-  labels
+  var shown = Labels()
+  if chosen is some(id) and labels.get(id) is some(mineral) { shown[id] = mineral }
+
+  // The tags that are in the way of the fewest others go first, which leaves room for the most.
+  rivals = Map.of(labels.keys(), id => (id, labels.count((other, _) => clash(hearts, reach, id, other))))
+  queue = labels.keys().sorted_by(id => (rivals[id], id))
+  for at, id in queue {
+    invariant every done in queue[..at] {
+      shown.has(done) or any other, _ in shown { clash(hearts, reach, done, other) }
+    }
+
+    if not shown.any((other, _) => clash(hearts, reach, id, other)) { shown[id] = labels[id] }
+  }
+
+  shown
 }
