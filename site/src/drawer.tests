@@ -50,9 +50,11 @@ test "the drawer lists the slices that have labels" {
   expect tab.texts(css(".tally")) == ["Tl 1"]
 }
 
-test "an address with no such slice opens the first one" {
-  tab = open_bench(address: "/?slice={each("0", "granite")}")
-  expect tab.is_visible("No. 26 · Studded rock")
+const no_such_slice = "There's no such slice, so this is no. 26. They run from 1 to 9,999."
+
+test "an address with no such slice opens the first one, and says so" {
+  tab = open_bench(address: "/?slice={each("0", "granite", "12000", "abc")}")
+  expect tab.is_visible("No. 26 · Studded rock") and tab.is_visible(no_such_slice)
 }
 
 test "a new slice ends the replay and forgets the last verdict" {
