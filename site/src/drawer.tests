@@ -57,6 +57,33 @@ test "an address with no such slice opens the first one, and says so" {
   expect tab.is_visible("No. 26 · Studded rock") and tab.is_visible(no_such_slice)
 }
 
+test "an address opens the slice that it names or else says why not, by a link or by Back" {
+  set_time_limit(3m)
+  (query, number, is_refused) = each(
+    ("", 26, false),
+    ("?from=mail", 26, false),
+    ("?slice=", 26, false),
+    ("?slice=26", 26, false),
+    ("?slice=1", 1, false),
+    ("?slice=9999", 9999, false),
+    ("?slice=10000", 26, true),
+    ("?slice=-7", 26, true),
+    ("?slice=7.5", 26, true),
+    ("?slice=99999999999999999999", 26, true),
+  )
+
+  tab = open_bench(address: "/{query}")
+  expected = ("A Slice of Stone, no. {number}", is_refused)
+  expect (tab.title(), tab.is_visible(no_such_slice)) == expected
+
+  wait(20s)
+  tab.click("New slice")
+  expect not tab.is_visible(no_such_slice)
+  tab.back()
+  wait(50ms)
+  expect (tab.title(), tab.is_visible(no_such_slice)) == expected
+}
+
 test "a new slice ends the replay and forgets the last verdict" {
   tab = open_bench()
   tab.click("History")
