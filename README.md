@@ -8,7 +8,7 @@ A polarizing microscope in a web page. It grows a paper-thin slice of rock from 
 - **History.** Put the minerals in the order in which they grew, and then watch the melt freeze.
 - **Poster.** Download the view, the map and the order as one picture, large enough to print.
 
-There are 9,999 slices. The number is in the address, so a link shows a friend the same rock. Your work on each is kept in your browser. The ? button lists the keys.
+There are 9,999 slices. The number is in the address, so a link shows a friend the same rock. A link to one that doesn't exist opens no. 26, and says so. Your work on each is kept in your browser. The ? button lists the keys.
 
 It's written in Stet, whose pages are experimental, and it has been tried only in Chromium.
 

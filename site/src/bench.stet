@@ -1,12 +1,13 @@
 // The slice that's on the bench, and how the microscope is set.
 import router
+import widgets/toasts
 import ./draw/camera { Camera }
 import ./draw/plate { Plate }
 import ./motion { Tween }
 import ./rock/angle { Angle, degree, quarter_turn }
 import ./rock/grid { Point }
 import ./rock/optics { Filters }
-import ./rock/slice { Slice, SliceNumber }
+import ./rock/slice { Slice, SliceNumber, last_number }
 import ./study/observation { Observation }
 
 pub const first_slice = 26
@@ -34,8 +35,20 @@ pub var compared: Size? = none
 // way in, so that the first thing anyone sees is gray rock catching fire.
 pub var filter_cover = 0.3
 
-fn number_in_address() -> SliceNumber {
-  SliceNumber.of(router.query("slice")?.to_int() else 0) else first_slice
+// This is none if the address names a slice that doesn't exist.
+fn slice_asked_for() -> SliceNumber? {
+  name = router.query("slice") else ""
+  if name.is_empty() { first_slice } else { SliceNumber.of(try name.to_int()) }
+}
+
+fn number_in_address() -> SliceNumber { slice_asked_for() else first_slice }
+
+task report_missing_slice {
+  restart on router.query("slice")
+
+  if slice_asked_for() is not none { return }
+  range = "They run from 1 to {last_number.with_commas()}."
+  toasts.show("There's no such slice, so no. {first_slice} was opened. {range}", kind: :warning, duration: 15s)
 }
 
 task follow_address {

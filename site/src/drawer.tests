@@ -50,7 +50,7 @@ test "the drawer lists the slices that have labels" {
   expect tab.texts(css(".tally")) == ["Tl 1"]
 }
 
-const no_such_slice = "There's no such slice, so this is no. 26. They run from 1 to 9,999."
+const no_such_slice = "There's no such slice, so no. 26 was opened. They run from 1 to 9,999."
 
 test "an address with no such slice opens the first one, and says so" {
   tab = open_bench(address: "/?slice={each("0", "granite", "12000", "abc")}")
