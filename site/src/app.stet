@@ -18,7 +18,7 @@ view Page() {
     </main>
     <Panel/>
     <dialog.ConfirmDialog/>
-    <toasts.ToastList/>
+    <toasts.ToastList class="notices"/>
     <tooltips.Tooltips/>
   </div>
 }

@@ -1,4 +1,4 @@
-import test_tabs { BrowserTab, css, open_blank_tab, wait }
+import test_tabs { css, open_blank_tab, wait }
 import ./helpers { eyepiece, open_bench, pixel_of, text_of }
 import ./rock/grid { Point }
 
@@ -70,11 +70,6 @@ const saved_with_quartz =
   `{"by_slice":[[2,{"labels":[[7,"damaskite"],[22,"tarnite"],[112,"kindlespar"]],`
     + `"title":"Harbor Wall"}],[26,{"labels":[[0,"quartz"]]}]],"author":"Mary Anning"}`
 
-// How many of the browser's keys hold just this text.
-fn copies(tab: BrowserTab, text: Str) -> Int {
-  tab.stored_keys(:local).count(key => tab.stored(:local, key) == text)
-}
-
 test "an unknown mineral on one slice leaves the work on another, and its text is kept" {
   tab = open_bench(address: "/?slice=2", saved: saved_with_quartz)
   expect text_of(tab, ".labeled") == "3 of 182 grains labeled"
@@ -83,16 +78,21 @@ test "an unknown mineral on one slice leaves the work on another, and its text i
   expect tab.value("Title") == "Harbor Wall" and tab.value("Your name") == "Mary Anning"
   tab.click("Close")
 
-  for key in ["n", "1"] { tab.press(key) }
+  for button in ["Next grain", "Tarnite"] { tab.click(button) }
   tab.reload()
   expect text_of(tab, ".labeled") == "4 of 182 grains labeled"
-  expect copies(tab, saved_with_quartz) >= 1
+  expect tab.stored(:local, "surveys.unread") == saved_with_quartz
 }
 
 test "if nothing can be read, the slice opens blank and the page says so" {
   tab = open_bench(saved: `{"by_sl`)
   expect text_of(tab, ".labeled") == "0 of 146 grains labeled"
   expect tab.screen().contains(damage_notice)
+
+  // The notice stays until it's dismissed, so it mustn't cover the count or the buttons.
+  wait(1m)
+  notice = tab.bounding_box(css("[data-kind=warning]"))
+  expect notice.y + notice.height < tab.bounding_box(css(".progress")).y
 }
 
 test "with nothing saved, or only sound work, there's no notice and no copy" {
