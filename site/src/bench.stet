@@ -48,7 +48,11 @@ task report_missing_slice {
 
   if slice_asked_for() is not none { return }
   range = "They run from 1 to {last_number.with_commas()}."
-  toasts.show("There's no such slice, so no. {first_slice} was opened. {range}", kind: :warning, duration: 15s)
+  toasts.show(
+    "There's no such slice, so no. {first_slice} was opened. {range}",
+    kind: :warning,
+    duration: 15s,
+  )
 }
 
 task follow_address {

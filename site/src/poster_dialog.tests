@@ -52,14 +52,15 @@ test "the poster has the person's title, name, map and order" {
 }
 
 fn downloaded(tab: BrowserTab) -> TestFile {
+  earlier = tab.downloads().size
   tab.click("Download")
 
   // The browser encodes the picture in real time, which one long wait would skip over.
   for _ in 0..8000 {
-    if tab.downloads().is_empty() { wait(10ms) } else { break }
+    if tab.downloads().size == earlier { wait(10ms) } else { break }
   }
 
-  [file] = tab.downloads() else panic("there should be one download")
+  [file] = tab.downloads()[earlier..] else panic("there should be one download")
   file
 }
 
@@ -295,5 +296,54 @@ test "wherever she looks, the poster has her view, or else says so and offers it
   if has_glass {
     tab.click(exact_view)
     expect has_view_of(scope)
+  }
+}
+
+// How much ink each column of some writing has, which doesn't depend on the level that it's at.
+// The first column is blank.
+fn Print.columns(self, left: Int, right: Int, level: Int) -> List<Int> {
+  List.filled_by(right - left, i => {
+    List.filled_by(24, j => F64(level - 12 + j)).sum(y => {
+      ink = @color_at(Point { x: F64(left + i), y }).g
+      (ink - @color_at(Point { x: F64(left), y }).g).abs()
+    })
+  })
+}
+
+// The symbol and the share on each of a finished key's six lines, in the download.
+fn key_of(tab: BrowserTab) -> List<[List<Int>; 2]> {
+  print = Print.file(Thumbnail.of(downloaded(tab).body))
+  List.filled_by(6, line => {
+    level = 980 + 334 * (100 * line + 55) / 600
+    [print.columns(479, 510, level), print.columns(850, 935, level - 3)]
+  })
+}
+
+fn unlikeness(a: [Int], b: [Int]) -> Int { List.filled_by(a.size, i => (a[i] - b[i]).abs()).sum() }
+
+test "each line of the key is about one mineral, whose symbol and share move with it" {
+  set_time_limit(3m)
+  tab = open_bench(saved: Specimen().all_labeled())
+  tab.click("History")
+  for name in ["Fernspar", "Tarnite"] { move_to_top(tab, name) }
+  tab.click("Poster")
+  expect words_on(tab).ends_with(
+    "In order of growth: 1. Tarnite 11.3%, 2. Fernspar 12.8%, 3. Ashlarine 16.2%, "
+      + "4. Honeyspar 18.8%, 5. Orielite 19.1%, 6. Vesperine 21.8%"
+  )
+  expect Specimen().slice.suite.minerals.map(it => it.symbol).join(" ") == "Tr Fn As Hs Or Vs"
+  before = key_of(tab)
+
+  // With the last one moved to the top, each of the others should be found one line lower.
+  tab.click("Close")
+  move_to_top(tab, "Vesperine")
+  tab.click("Poster")
+  after = key_of(tab)
+  for part in 0..2 {
+    found = before.map(line => {
+      [0, 1, 2, 3, 4, 5].min_by(i => unlikeness(line[part], after[i][part])) else -1
+    })
+
+    expect found == [1, 2, 3, 4, 5, 0]
   }
 }

@@ -96,6 +96,11 @@ pub fn Poster.key_heading(self) -> Str { @listing.heading }
 
 // The words of the key, each with its share of the area.
 pub fn Poster.key_lines(self) -> List<(Text, Text)> {
+  claim result.size == @shares.size
+  claim every i, share in @shares {
+    result[i].0.ends_with(share.title()) and result[i].1 == share.percent()
+  }
+
   List.filled_by(@shares.size, i => {
     number = if @listing != :by_name and @shares[i].label is not none { "{i + 1}. " } else { "" }
     ("{number}{@shares[i].title()}", @shares[i].percent())
@@ -161,17 +166,30 @@ fn paint_disc(pen: CanvasRenderingContext2D, plate: Plate, camera: Camera, filte
   pen.restore()
 }
 
+// The height of the middle of one of the key's lines.
+fn Poster.level(self, line: Int) -> F64 {
+  map_top + 26.0 + (map_size - 26.0) / F64(@shares.size) * (F64(line) + 0.55)
+}
+
 fn Poster.paint_key(self, pen: CanvasRenderingContext2D) {
   claim write(text: @key_heading()) called
-  claim every line in @key_lines() { write(text: line.0) called and write(text: line.1) called }
+
+  // Each line is about one mineral: its symbol, name, details and share are all at one level.
+  claim every i, share in @shares {
+    write(text: share.label?.symbol else "", y: @level(i) + 5.0) called
+      and write(text: @key_lines()[i].0, y: @level(i) - 1.0) called
+      and write(text: details(share), y: @level(i) + 16.0) called
+      and write(text: @key_lines()[i].1, y: @level(i) + 4.0) called
+  }
+
+  claim write.calls.size == 1 + 4 * @shares.size
 
   (left, right) = (margin + map_size + 44.0, F64(width) - margin)
   pen.text_align = :left
   write(pen, @key_heading(), left, map_top + 15.0, "italic 20px {serif}", brass)
 
-  spacing = (map_size - 26.0) / F64(@shares.size)
   for i, (name, percent) in @key_lines() {
-    (share, y) = (@shares[i], map_top + 26.0 + spacing * (F64(i) + 0.55))
+    (share, y) = (@shares[i], @level(i))
     pen.fill_style = share.label?.ink else mineral_map.unlabeled_ink
     pen.fill_rect(left, y - 17.0, 40, 34)
     pen.text_align = :center

@@ -29,7 +29,8 @@ pub fn with_room(labels: Labels, hearts: [Point], reach: F64, chosen: Size?) -> 
   if chosen is some(id) and labels.get(id) is some(mineral) { shown[id] = mineral }
 
   // The tags that are in the way of the fewest others go first, which leaves room for the most.
-  rivals = Map.of(labels.keys(), id => (id, labels.count((other, _) => clash(hearts, reach, id, other))))
+  rivals =
+    Map.of(labels.keys(), id => (id, labels.count((other, _) => clash(hearts, reach, id, other))))
   queue = labels.keys().sorted_by(id => (rivals[id], id))
   for at, id in queue {
     invariant every done in queue[..at] {
