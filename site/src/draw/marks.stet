@@ -13,6 +13,16 @@ import ./tags { tag_width }
 const arm_length = 74.0
 
 pub fn paint_labels(pen: CanvasRenderingContext2D, plate: Plate, labels: Labels, camera: Camera) {
+  // A tag gives the person's label for the grain that it's on, whatever the grain really is.
+  claim before paint_tag(_, text, at, color) {
+    any id, mineral in labels {
+      text == mineral.symbol
+        and color == mineral.ink
+        and plate.pieces.get(id) is some(piece)
+        and identical(at, camera.place_of(piece.heart) * view_radius)
+    }
+  }
+
   for id, mineral in labels {
     place = camera.place_of(plate.pieces[id].heart)
     if place.length() < 1.1 {

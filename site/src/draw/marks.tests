@@ -1,5 +1,7 @@
-import test_tabs { css, wait }
-import ../helpers { Specimen, brightness, eyepiece, open_bench, text_of }
+import test_tabs { BrowserTab, css, wait }
+import ../helpers {
+  Specimen, brightness, difference, eyepiece, label, open_bench, pixel_of, text_of,
+}
 import ../painting { Scope, Setting }
 import ../rock/grid { Point }
 import ../rock/minerals { Mineral }
@@ -93,4 +95,47 @@ test "a grain whose tag is left off is still colored in on the map" {
       brightness(tab.color_at(css("#map"), (heart.x + x) * scale, heart.y * scale)) > 100
     })
   }
+}
+
+// Reads the first letter of a symbol as a T or an H. In any font, the left edge of a T is only the
+// tip of its bar, and that of an H is a whole stem. The middle and the type's size are in pixels.
+fn first_letter(tab: BrowserTab, canvas: Str, middle: Point, size: F64, step: F64) -> Str {
+  corner = middle - Point { x: 0.95 * size, y: 0.45 * size }
+  ground = tab.color_at(canvas, corner.x, middle.y)
+  for x in 0..(size / step).to_int_clamped() {
+    inks = List.filled_by((0.9 * size / step).to_int_clamped(), y => {
+      difference(tab.color_at(canvas, corner.x + F64(x) * step, corner.y + F64(y) * step), ground)
+    })
+
+    height = F64(inks.count(ink => ink > 40)) * step
+    if height > 0.0 {
+      return if height < 0.45 * size { "T" } else { "H" }
+    }
+  }
+
+  ""
+}
+
+test "a grain is marked with her label and not its true name, on the rock and on both maps" {
+  set_time_limit(3m)
+  (specimen, mineral) = (Specimen(), each(Mineral.tarnite, Mineral.honeyspar))
+  (heart, letter) = (specimen.hearts[96], mineral.symbol[..1])
+  expect specimen.slice.rock.grains[96].mineral == :honeyspar
+  tab = open_bench()
+  tab.resize(1280, 800, pixel_ratio: 2.0)
+  label(tab, specimen, 96, mineral)
+  tab.press("escape")
+  tab.click("Map")
+  wait(50ms)
+  expect first_letter(tab, eyepiece, pixel_of(tab, heart), 10.5, 0.5) == letter
+
+  map_scale = tab.bounding_box(css("#map")).width / 512.0
+  expect first_letter(tab, css("#map"), heart * map_scale, 13.0 * map_scale, 0.5) == letter
+
+  // The poster is 1000 units wide. Its map is 360 wide, with its corner at (70, 954).
+  tab.click("Poster")
+  wait(50ms)
+  unit = tab.bounding_box(css("#poster")).width / 1000.0
+  middle = (heart * (360.0 / 512.0) + Point { x: 70.0, y: 954.0 }) * unit
+  expect first_letter(tab, css("#poster"), middle, 10.5 * 360.0 / 512.0 * unit, unit) == letter
 }

@@ -1,6 +1,6 @@
 // The map that someone's labels make. The pen draws in the slice's cells.
 import browser
-import ../rock/grid { side }
+import ../rock/grid { Point, side }
 import ../study/labels { Labels }
 import ./plate { Plate }
 import ./polygon
@@ -10,6 +10,11 @@ pub const unlabeled_ink: Literal = "#34312c"
 
 // Symbols are written in type of this size, on each grain that has room for one.
 pub fn paint(pen: CanvasRenderingContext2D, plate: Plate, labels: Labels, type_size: F64) {
+  // A symbol gives the person's label for the grain that it's on, whatever the grain really is.
+  claim before write(_, text, at, _) {
+    any id, mineral in labels { text == mineral.symbol and identical(at, plate.pieces[id].heart) }
+  }
+
   pen.fill_style = unlabeled_ink
   pen.fill_rect(0, 0, side, side)
   for id, mineral in labels {
@@ -26,7 +31,11 @@ pub fn paint(pen: CanvasRenderingContext2D, plate: Plate, labels: Labels, type_s
   for id, mineral in labels {
     piece = plate.pieces[id]
     if polygon.clearance(piece.shape, piece.heart) > 0.72 * type_size {
-      pen.fill_text(mineral.symbol, piece.heart.x, piece.heart.y + 0.36 * type_size)
+      write(pen, mineral.symbol, piece.heart, type_size)
     }
   }
+}
+
+fn write(pen: CanvasRenderingContext2D, text: Str, at: Point, type_size: F64) {
+  pen.fill_text(text, at.x, at.y + 0.36 * type_size)
 }
