@@ -17,12 +17,6 @@ It's written in Stet, whose pages are experimental, and it has been tried only i
     stet test              # runs the tests, of which the page's need Chromium
     slow/every_slice.sh    # grows and checks all 9,999 slices, in about two minutes
 
-## Questions for the owner
-
-1. **May early minerals fill the last gaps?** The brief gives those to later ones. Here a pocket that's too small to be a grain joins its youngest neighbor, so earlier minerals gain about 360 cells of a slice (0.14%) while the replay's caption names the last. At worst that's a third of a grain, on slice 9308. Giving them to the last mineral would make many grains too small to examine, and would change every published slice.
-5. **Should the notebook need to see the grain?** It records the chosen one whenever the stage turns between crossed filters, even out of view. What it has recorded isn't kept after a reload or a change of slice.
-6. **How plain must the rock be to the eye?** The evidence for an order is chosen by the length of a border, which now and then shows little, as with Thriftine and Sloeite on slice 428. A grain of 30 cells can be a sliver, as on slice 308. Stricter limits would change published slices.
-
 ## The rules
 
 The proofs stop at the model of the rock and at the rules. What's painted from them is tested by reading pixels back, on a few slices, in Chromium.
@@ -57,24 +51,36 @@ The proofs stop at the model of the rock and at the rules. What's painted from t
 - Proved: of the labels that are read from storage, just those for a grain or a mineral that the slice doesn't have are dropped. Filling in never replaces a saved label, and clearing takes off just those that it's given (study/labels.stet). That it's given the ones that were asked about is only tested.
 - Only tested: that eleven slices, with every texture and mineral, are cell for cell as published, and that all 9,999 have the same texture and minerals (rock/fingerprint.tests). slow/every_slice.sh compares every cell of them all, so run it after any change to rock/. Saving, and opening work that was saved earlier, are only tested too.
 
-**Damage to what's saved for one slice never costs the work on another.** Whenever some saved text can't be read, the page says so, and copies the whole text to the key "surveys.unread", or to "surveys.unread.2" and so on if that has another. Until there's room for the copy, it saves nothing, and says why. If damage gives two entries one number, the one that suits that rock's minerals better is opened, or the first if they suit it equally.
+**Damage to what's saved for one slice never costs the work on another.** Whenever some saved text can't be read, the page says so, and copies the whole text to the key "surveys.unread", or to "surveys.unread.2" and so on if that has another. The damaged entry itself may open blank. Until there's room for the copy, the page saves nothing, and says why. If damage gives two entries one number, the one that suits that rock's minerals better is opened, or the first if they suit it equally.
 - Only tested: all of this. The reading is tried with a slip at every character of an entry, with drawn heavier damage, and with the text cut at every length (study/work.tests).
 
 **The poster says "In order of growth" only over the true order,** whether or not you've checked it. Any other saved order is headed "My guess at the order", and with none it's "Minerals".
 - Proved: the heading is chosen in just that way, and the key lists the minerals in the saved order (draw/poster.stet). That the page passes it the saved order is only tested.
 
 **The poster has the view, the map and the key,** in the download as in the preview. The view is moved, and zoomed in if need be, until rock fills the circle. Whenever that changes it, the dialog says so and offers "Keep my exact view", which is off each time that it opens.
-- Proved: the title, the subtitle, the credit, and the key's heading, names and shares are each sent to be written, word for word (draw/poster.stet). That rests on the experimental model too, and doesn't say which share is beside which name.
-- Only tested: which view it has, the colors of both views, the map and the key, in the preview and in the downloaded file, and that the title, the credit and the key's names and shares are there and of about the right length. No test reads their letters.
+- Proved: the title, the subtitle, the credit and the key's heading are each sent to be written, word for word. Each line of the key is about one mineral: its symbol, name, details and share are sent to be written at that line's level, and the key has no other words (draw/poster.stet). That rests on the experimental model too.
+- Only tested: which view it has, the colors of both views, the map and the key, in the preview and in the downloaded file, and that the title, the credit and the key's names and shares are there and of about the right length. No test reads their letters, but one sees that a mineral's symbol and share move with it in the download when the order changes.
+
+**The eyepiece and the maps show your label, and never give away the true name.**
+- Proved: each tag and each symbol that's sent to be written is that of the label which was passed in for the grain that it's on (draw/marks.stet and mineral_map.stet). That rests on the experimental model too.
+- Only tested: that the page passes in your labels, and that they're drawn, by telling a T from an H on one grain in all three places.
 
 **No two label tags in the eyepiece overlap.** Where they would at some angle of the stage, some are left off until you zoom in, but never the chosen grain's. The protractor's number isn't a label, and a tag may cover it.
-- Proved: no two of the tags that are picked are less than a tag's width apart, the chosen grain's is picked, and any other is left off only for one that's too near it (draw/tags.stet). The picking isn't given the stage's angle, so turning can't change it.
-- Only tested: that the canvas shows just those, and that they're as many as can be on the whole of slice 26, which is 124 of 146. Elsewhere a better choice might fit a few more.
+- Proved: no two of the tags that are picked clash, the chosen grain's is picked, and any other is left off only if it clashes with one that is (draw/tags.stet). The picking isn't given the stage's angle, so turning can't change it.
+- Only tested: that tags which don't clash really don't overlap, that the canvas shows just those, and that they're as many as can be on the whole of slice 26, which is 124 of 146. Elsewhere a better choice might fit a few more.
 
 **On a phone the view stays in sight.** Held sideways, it's beside the panel, and at least three quarters as tall as the window. That layout is for windows of up to 1024 by 512 pixels that are at least half again as wide as they're tall.
 - Only tested, at sizes from 568 by 320 to 932 by 430 (app.tests).
 
 It's also proved that no gesture can take the crosshairs off the slice, or the zoom past its limits.
+
+## Limits
+
+- A pocket that's too small to be a grain joins its youngest neighbor. So earlier minerals gain about 360 cells of a slice (0.14%) while the replay's caption names the last. At worst that's a third of a grain, on slice 9308.
+- Now and then a grain is a sliver, as on slice 308, or the evidence for an order shows little, as with Thriftine and Sloeite on slice 428.
+- The notebook records the chosen grain whenever the stage turns between crossed filters, even out of view. It forgets its findings on a reload or a change of slice.
+- A browser that's killed may lose its last minute of work.
+- Damage that leaves the saved text readable, such as one mineral's name or an unused slice's number in place of another, isn't noticed.
 
 ## Choices where the brief was silent
 
@@ -86,6 +92,6 @@ It's also proved that no gesture can take the crosshairs off the slice, or the z
 
 ## The code
 
-In site/src, rock/ has the minerals, growth and light, and study/ has the notebook's, labels' and order's rules. Neither has any vars or views. draw/ turns a slice into pictures, and the files beside these folders are the page's state and views.
+In site/src, rock/ has the minerals, growth and light, and study/ has the rules for the notebook, the labels, the order and saved work. Neither has any vars or views. draw/ turns a slice into pictures, and the files beside these folders are the page's state and views.
 
 It uses Stet's look, icons, gestures, sortable, data_table, tabs, dialog, toasts, tooltips and shortcuts. It leaves out extra/zoomable, which moves markup in an upright frame, whereas this view turns and is repainted at each zoom. It leaves out extra/undo too, since a second click takes a label off, and clearing them all asks first.
