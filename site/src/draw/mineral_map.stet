@@ -12,7 +12,9 @@ pub const unlabeled_ink: Literal = "#34312c"
 pub fn paint(pen: CanvasRenderingContext2D, plate: Plate, labels: Labels, type_size: F64) {
   // A symbol gives the person's label for the grain that it's on, whatever the grain really is.
   claim before write(_, text, at, _) {
-    any id, mineral in labels { text == mineral.symbol and identical(at, plate.pieces[id].heart) }
+    any id, mineral in labels {
+      text == mineral.symbol and identical(at, plate.pieces[id].heart)
+    }
   }
 
   pen.fill_style = unlabeled_ink
