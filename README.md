@@ -4,7 +4,8 @@ A polarizing microscope in a web page. It grows a paper-thin slice of rock from 
 
 - **Look.** Drag the slice to move it and the rim to turn it, and scroll or pinch to zoom.
 - **Identify.** Click a grain and turn the stage. The notebook records its color, its stripes and the angle at which it goes dark, and you pick its name from the guide. "Check my labels" says which test a wrong one fails. Once three grains of a mineral are right, and no label is wrong, it offers to label the rest.
-- **Map.** Your labels color in a mineral map, with each mineral's share of the area.
+- **Measure it myself.** With this switch on, you take the notes, and the page checks them. See below.
+- **Map.** Your labels color in a mineral map, with each mineral's share of the area, and its angle if you've measured that.
 - **History.** Put the minerals in the order in which they grew, and then watch the melt freeze.
 - **Poster.** Download the view, the map and the order as one picture, large enough to print.
 
@@ -16,6 +17,17 @@ It's written in Stet, whose pages are experimental, and it has been tried only i
     stet prove             # proves the claims
     stet test              # runs the tests, of which the page's need Chromium
     slow/every_slice.sh    # grows and checks all 9,999 slices, in about two minutes
+
+## Measuring it yourself
+
+The switch is under Identify. It starts off, and is remembered across slices and reloads. Turning it off keeps your notes. With it on:
+
+- **You take the notes.** The notebook has no findings and no curve. Pick the chosen grain's color and stripes, and press one again to erase it. "Mark it dark", or M, notes the protractor's number, dark or not, but only between crossed filters.
+- **The guide follows them.** It dims each mineral that they rule out, and names the first test that does: color, stripes, or an angle more than 6° from the guide's. A missing note rules out nothing, and you can still pick a dimmed mineral.
+- **"Check my labels" checks them too.** A color or stripes must be the grain's own, and an angle within 3° of the notebook's whole number. A missing note isn't wrong. It counts wrong labels and wrong notes separately, goes to one such grain, and names the tests to do again. The verdict goes when a label, a note or the switch changes.
+- **Filling in is earned by measuring.** Only a grain with a right label and three right notes counts toward its mineral's three, and nothing is offered while any label or note is wrong. It adds labels, never notes.
+
+However the switch is set, the map's table and the poster's key give each mineral's measured angle. That's the mean of your angles, right or wrong, on the grains with that label, to the nearest degree, with halves rounded up. Notes are saved with their slice, and changing or clearing labels leaves them alone.
 
 ## The rules
 
@@ -41,6 +53,10 @@ The proofs stop at the model of the rock and at the rules. What's painted from t
 - Checked each time that a slice is grown: every grain has at least 30 cells, and every two of the six minerals share a border. That every number ends with such a rock is only tested, by slow/every_slice.sh.
 - Only tested: that the six have five hues, that the hues look different, that the canvas shows each kind of stripes, and that its cleavage lines run along the axis.
 
+**With the switch on, the notebook and the guide never give away a grain's color, stripes, darkening angle or name.**
+
+**Careful work is never punished.** An angle that's marked while any part of the grain is black is right. Right notes never dim the true mineral, and three right notes dim all the others.
+
 **The page's verdicts are fair.**
 - Proved: every wrong label is found, with a test that it fails, and no right one is. An unlabeled grain qualifies for filling in just when three labels of its mineral are right, and is given its true name. "Next grain" finds an unlabeled grain if there is one (study/labels.stet).
 - Proved: an order is accepted just when it's the slice's own, in which the grains began. When it isn't, the two minerals that are named really began the other way round from the guess, and any grains that are given as evidence are of those two, and touch (study/order.stet).
@@ -65,9 +81,13 @@ The proofs stop at the model of the rock and at the rules. What's painted from t
 - Proved: each tag and each symbol that's sent to be written is that of the label which was passed in for the grain that it's on (draw/marks.stet and mineral_map.stet). That rests on the experimental model too.
 - Only tested: that the page passes in your labels, and that they're drawn, by telling a T from an H on one grain in all three places.
 
-**No two label tags in the eyepiece overlap.** Where they would at some angle of the stage, some are left off until you zoom in, but never the chosen grain's. The protractor's number isn't a label, and a tag may cover it.
+**No two label tags in the eyepiece overlap.** Where they would at some angle of the stage, some are left off until you zoom in, but never the chosen grain's. The protractor's number is drawn over them all.
 - Proved: no two of the tags that are picked clash, the chosen grain's is picked, and any other is left off only if it clashes with one that is (draw/tags.stet). The picking isn't given the stage's angle, so turning can't change it.
 - Only tested: that tags which don't clash really don't overlap, that the canvas shows just those, and that they're as many as can be on the whole of slice 26, which is 124 of 146. Elsewhere a better choice might fit a few more.
+
+**When the page moves to a grain, rock fills the view,** unless the grain is too near an edge to be examined that way.
+
+**The replay's edges are smooth at any zoom.**
 
 **On a phone the view stays in sight.** Held sideways, it's beside the panel, and at least three quarters as tall as the window. That layout is for windows of up to 1024 by 512 pixels that are at least half again as wide as they're tall.
 - Only tested, at sizes from 568 by 320 to 932 by 430 (app.tests).
