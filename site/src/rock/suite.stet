@@ -11,7 +11,7 @@ pub const natural_spread = 3 * degree
 // Someone who judges the darkest moment by eye may be this far off.
 pub const reading_error = 3 * degree
 
-const tolerance = natural_spread + reading_error
+pub const tolerance = natural_spread + reading_error
 
 pub type Test = color | stripes | darkening
 

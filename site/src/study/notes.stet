@@ -1,0 +1,96 @@
+// What someone has measured for herself, and how that's judged.
+import ../rock/angle { Angle, degree }
+import ../rock/grain { Grain }
+import ../rock/minerals { Hue, Mineral, Stripes }
+import ../rock/optics { Part }
+import ../rock/slice { Slice }
+import ../rock/suite { Test, reading_error, tolerance }
+
+// A number that the protractor can show.
+pub type Degrees = Int where 0 <= it <= 45
+
+// Her notes on one grain, of which any may be missing.
+pub data Note { hue: Hue? = none, stripes: Stripes? = none, dark_at: Degrees? = none }
+
+// The notes on each grain that has any, by the grain's id.
+pub type Notes = Map<Int, Note>
+
+// The number that the protractor shows on this grain.
+pub fn lean_of(grain: Grain, stage: Angle) -> Degrees {
+  claim result == (angle.tilt(stage + grain.axis) + 50) / 100
+
+  angle.whole_degrees(optics.cleavage_tilt(grain, stage))
+}
+
+// The first test by which these notes rule a mineral out. It's never told which grain they're on.
+pub fn Note.rules_out(self, mineral: Mineral) -> Test? {
+  spec color_fits = @hue is none or @hue == mineral.hue
+  spec stripes_fit = @stripes is none or @stripes == mineral.stripes
+  spec angle_fits = if @dark_at is some(degrees) { -6 <= degrees - mineral.dark_at <= 6 }
+  claim (result == some(Test.color)) == not color_fits
+  claim (result == some(Test.stripes)) == (color_fits and not stripes_fit)
+  claim (result is none) == (color_fits and stripes_fit and angle_fits)
+
+  if @hue is some(hue) and hue != mineral.hue { return :color }
+  if @stripes is some(stripes) and stripes != mineral.stripes { return :stripes }
+  if @dark_at is some(degrees) and (degrees - mineral.dark_at).abs() * degree > tolerance {
+    return :darkening
+  }
+
+  none
+}
+
+// Whether this test's note is wrong for the grain. A missing one isn't.
+pub fn Note.is_wrong(self, test: Test, grain: Grain) -> Bool {
+  claim result == is_mistaken(self, test, grain)
+
+  reading = grain.reading()
+  match test {
+    :color => @hue is some(hue) and hue != reading.hue
+    :stripes => @stripes is some(stripes) and stripes != reading.stripes
+    :darkening => @dark_at is some(degrees)
+      and (degrees - angle.whole_degrees(reading.dark_at)).abs() * degree > reading_error
+  }
+}
+
+spec fn is_mistaken(note: Note, test: Test, grain: Grain) -> Bool {
+  whole = (grain.reading().dark_at + 50) / 100
+  match test {
+    :color => note.hue is not none and note.hue != grain.mineral.hue
+    :stripes => note.stripes is not none and note.stripes != grain.mineral.stripes
+    :darkening => note.dark_at is some(degrees) and not (whole - 3 <= degrees <= whole + 3)
+  }
+}
+
+pub fn Note.is_right(self, grain: Grain) -> Bool {
+  claim result == every test: Test { not is_mistaken(self, test, grain) }
+
+  Test.all.all(test => not @is_wrong(test, grain))
+}
+
+// How many of the three notes have been made.
+pub fn Note.size(self) -> Int {
+  claim (result == 3) == (@hue is not none and @stripes is not none and @dark_at is not none)
+
+  [@hue is not none, @stripes is not none, @dark_at is not none].count(is_made => is_made)
+}
+
+// Careful work is never punished. An angle that's marked while any part is black is right.
+pub proof fn a_mark_on_black_is_right(grain: Grain, part: Part, stage: Angle) {
+  require optics.looks_black(grain, part, stage)
+  claim Note { dark_at: lean_of(grain, stage) }.is_right(grain)
+
+  optics.brightness_follows_the_stage(grain, part, stage)
+}
+
+// Right notes never dim the true mineral, and three of them dim all the others.
+pub proof fn right_notes_lead_to_the_mineral(
+  slice: Slice,
+  grain: Grain,
+  note: Note,
+  other: Mineral,
+) {
+  require slice.rock.grains.has(grain) and slice.suite.minerals.has(other) and note.is_right(grain)
+  claim note.rules_out(grain.mineral) is none
+  claim if note.size() == 3 and other != grain.mineral { note.rules_out(other) is not none }
+}
