@@ -51,6 +51,8 @@ pub table Mineral | title: Str | symbol: Str | hue: Hue | stripes: Stripes | dar
   tealine    | "Tealine"    | "Tl" | :green   | :halves | 24 | :hexagon | "#3f9d78"
 }
 
+pub Hue is Json
+pub Stripes is Json
 pub Mineral is Json
 
 pub fn Mineral.description(self) -> Text {

@@ -1,4 +1,5 @@
 // What someone has measured for herself, and how that's judged.
+import json { Json }
 import ../rock/angle { Angle, degree }
 import ../rock/grain { Grain }
 import ../rock/minerals { Hue, Mineral, Stripes }
@@ -11,9 +12,50 @@ pub type Degrees = Int where 0 <= it <= 45
 
 // Her notes on one grain, of which any may be missing.
 pub data Note { hue: Hue? = none, stripes: Stripes? = none, dark_at: Degrees? = none }
+pub Note is Json
 
 // The notes on each grain that has any, by the grain's id.
 pub type Notes = Map<Int, Note>
+
+// One note to make, change or erase.
+pub type Jotting = hue(Hue?) | stripes(Stripes?) | dark_at(Degrees?)
+
+// Another tab may have made the grain's other notes since this one looked, and those stay.
+pub fn jot(edit notes: Notes, id: Int, jotting: Jotting) {
+  spec before = (old notes).get(id) else Note {}
+  spec after = match jotting {
+    :hue(hue) => Note { ..before, hue }
+    :stripes(stripes) => Note { ..before, stripes }
+    :dark_at(dark_at) => Note { ..before, dark_at }
+  }
+
+  claim if after == (Note {}) { not notes.has(id) } else { notes.get(id) == after }
+  claim every other: Int { other == id or notes.get(other) == (old notes).get(other) }
+
+  edit note = notes.get_or_insert(id, Note {})
+  match jotting {
+    :hue(hue) => note.hue = hue
+    :stripes(stripes) => note.stripes = stripes
+    :dark_at(degrees) => note.dark_at = degrees
+  }
+
+  if note == (Note {}) { _ = notes.swap_remove(id) }
+}
+
+// A saved note may be empty, or for a grain that this slice doesn't have.
+pub fn usable(slice: Slice, take notes: Notes) -> Notes {
+  claim every id: Int {
+    result.get(id)
+      == if 0 <= id < slice.rock.grains.size and (old notes).get(id) != (Note {}) {
+        (old notes).get(id)
+      } else {
+        none
+      }
+  }
+
+  notes.retain((id, note) => 0 <= id < slice.rock.grains.size and note != (Note {}))
+  notes
+}
 
 // The number that the protractor shows on this grain.
 pub fn lean_of(grain: Grain, stage: Angle) -> Degrees {
@@ -62,10 +104,16 @@ spec fn is_mistaken(note: Note, test: Test, grain: Grain) -> Bool {
   }
 }
 
+pub fn Note.wrong_count(self, grain: Grain) -> Int {
+  claim result == Test.all.count(test => is_mistaken(self, test, grain))
+
+  Test.all.count(test => @is_wrong(test, grain))
+}
+
 pub fn Note.is_right(self, grain: Grain) -> Bool {
   claim result == every test: Test { not is_mistaken(self, test, grain) }
 
-  Test.all.all(test => not @is_wrong(test, grain))
+  @wrong_count(grain) == 0
 }
 
 // How many of the three notes have been made.

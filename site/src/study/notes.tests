@@ -22,3 +22,20 @@ test "each note is judged by itself" {
   expect Test.all.filter(test => note.is_wrong(test, gold)) == [Test.color]
   expect Note {}.is_right(gold) and not Note { stripes: :halves }.is_right(gold)
 }
+
+test "notes are made, changed and erased one at a time, and erasing them all leaves nothing" {
+  var notes = Notes()
+  jot(edit notes, 110, :dark_at(40))
+  jot(edit notes, 110, :hue(:gold))
+  jot(edit notes, 110, :dark_at(36))
+  expect notes[110] == Note { hue: :gold, dark_at: 36 }
+  jot(edit notes, 110, :hue(none))
+  jot(edit notes, 110, :dark_at(none))
+  expect notes.is_empty()
+}
+
+test "saved notes that are empty or don't belong to the slice are dropped" {
+  note = Note { hue: :coral }
+  saved = Map.of([(-1, note), (0, Note {}), (145, note), (146, note)], it => it)
+  expect usable(Slice.grow(26), saved).keys() == [145]
+}

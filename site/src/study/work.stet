@@ -3,8 +3,15 @@ import json { Json }
 import ../rock/minerals { Mineral }
 import ../rock/slice { Slice, SliceNumber }
 import ./labels { Labels }
+import ./notes { Notes }
 
-pub data Survey { labels: Labels = Map(), order: List<Mineral> = [], title: Text = "" }
+pub data Survey {
+  labels: Labels = Map(),
+  order: List<Mineral> = [],
+  title: Text = "",
+  notes: Notes = Map(),
+}
+
 pub Survey is Json
 
 pub data Surveys { by_slice: Map<Int, Survey> = Map(), author: Text = "" }
@@ -35,12 +42,12 @@ fn salvage(text: Str) -> Surveys {
 const number_and_comma = ascii_set("0123456789, \t\r\n")
 
 // Reads a start such as `26,{"title":"Ore"}`. A title can look like an entry, but only like an
-// empty one, since its quotes are escaped.
+// empty one, since its quotes are escaped. So can a grain's notes, which have none of its fields.
 fn entry_at(text: [u8]) -> (Int, Survey)? {
   brace = text.skip(0, number_and_comma)
   if text.get(brace) != some('{') { return none }
   number = try text[..brace].trim().strip_suffix(",")?.trim().utf8()?.to_int()
-  survey = try json.try_decode<Survey>("{try up_to(text[brace..], "}")}}")
+  survey = try json.try_decode<Survey>("\{{try up_to(text[brace + 1..], "}")}}")
   if survey == (Survey {}) { none } else { (number, survey) }
 }
 
@@ -49,11 +56,15 @@ fn find_author(text: Str) -> Text? {
   json.try_decode<Text>(try up_to(try values.last(), ",}"))
 }
 
-// The text before the first of these marks that isn't in quotes.
+// The text before the first of these marks that isn't in quotes or in braces.
 fn up_to(text: [u8], marks: [u8]) -> Str? {
-  var is_quoted = false, is_escaped = false
+  var is_quoted = false, is_escaped = false, depth = 0
   for at, byte in text {
-    if not is_quoted and marks.has(byte) { return text[..at].utf8() }
+    if not is_quoted {
+      if depth == 0 and marks.has(byte) { return text[..at].utf8() }
+      if byte == '{' { depth += 1 } else if byte == '}' { depth -= 1 }
+    }
+
     if byte == '"' and not is_escaped { is_quoted = not is_quoted }
     is_escaped = byte == '\\' and not is_escaped
   }
@@ -67,15 +78,27 @@ fn Surveys.admit(edit self, number: Int, survey: Survey) {
 
   if @by_slice.get(number) is some(rival) {
     if rival == survey { return }
-    minerals = Slice.grow(SliceNumber.of(number) else return).suite.minerals
-    if survey.fit(minerals) <= rival.fit(minerals) { return }
+    slice = Slice.grow(SliceNumber.of(number) else return)
+    if survey.fit(slice) <= rival.fit(slice) { return }
   }
 
   @by_slice[number] = survey
 }
 
-// Whether it names only these minerals, and then how much work it has.
-fn Survey.fit(self, minerals: [Mineral]) -> (Bool, Int) {
+// Whether it names only this slice's minerals, and then how much work it has. Notes from another
+// rock are mostly wrong, so they count as work only as far as the right ones outnumber the rest.
+fn Survey.fit(self, slice: Slice) -> (Bool, Int, Int) {
   named = @labels.values() + @order
-  (named.all(mineral => minerals.has(mineral)), named.size)
+  var lead = 0
+  for id, note in @notes {
+    wrong = if slice.rock.grains.get(id) is some(grain) {
+      note.wrong_count(grain)
+    } else {
+      note.size()
+    }
+
+    lead += note.size() - 2 * wrong
+  }
+
+  (named.all(mineral => slice.suite.minerals.has(mineral)), named.size + max(lead, 0), lead)
 }

@@ -1,17 +1,25 @@
 import json
 import ../rock/minerals { Mineral }
+import ./notes { Note }
 
-fn survey(labels: [(Int, Mineral)], order: [Mineral], title: Str) -> Survey {
-  Survey { labels: Map.of(labels, it => it), order, title }
+fn survey(
+  labels: [(Int, Mineral)],
+  order: [Mineral],
+  title: Str,
+  notes: [(Int, Note)] = [],
+) -> Survey {
+  Survey { labels: Map.of(labels, it => it), order, title, notes: Map.of(notes, it => it) }
 }
 
 // A slip can turn one of these numbers into another, and the titles look like parts of the text.
+// So do the notes, whose grains have the numbers of other entries.
 fn entries() -> List<(Int, Survey)> {
+  notes = [(2, Note { hue: :blue, stripes: :plain, dark_at: 30 }), (25, Note { dark_at: 2 })]
   [
-    (26, survey([(0, :tarnite), (7, :orielite)], [], `[2,{}] "author":"A"`)),
+    (26, survey([(0, :tarnite), (7, :orielite)], [], `[2,{}] "author":"A"`, notes: notes)),
     (2, survey([(7, :damaskite)], [:tansite, :damaskite], `é"}],[26,{`)),
     (25, survey([], [], `[2,{"title":"x"}]\`)),
-    (7, survey([(3, :tealine)], [], "author")),
+    (7, survey([(3, :tealine)], [], "author", notes: [(26, Note { stripes: :halves })])),
   ]
 }
 
@@ -86,6 +94,33 @@ test "an entry with another slice's number doesn't take its place, before it or 
     `[2,{"labels":[[1,"tarnite"],[2,"tarnite"],[3,"tarnite"],[7,"orielite"]]}]`,
   )
   expect_the_rest_is_read(place, `[2,{"title":"Ore"}]`)
+}
+
+test "notes keep their slice's place from a stray entry, and stray notes don't take another's" {
+  // These are right for grain 110 of slice 26.
+  noted = `{"notes":[[110,{"hue":"gold","stripes":"plain","dark_at":36}]]}`
+  (number, own, stray) = each(
+    (26, noted, `{"title":"Ore"}`),
+    (26, noted, `{"labels":[[1,"tarnite"]]}`),
+    (
+      26,
+      noted,
+      `{"notes":[[1,{"hue":"coral"}],[2,{"hue":"gold"}],[3,{"dark_at":5}],[999,{"dark_at":5}]]}`,
+    ),
+    (26, `{"labels":[[1,"tarnite"]],"notes":[[1,{"hue":"coral","dark_at":5}]]}`, `{"title":"Ore"}`),
+    (2, `{"title":"Ore"}`, noted),
+    (2, `{"labels":[[7,"damaskite"]]}`, noted),
+  )
+
+  (first, second) = each((own, stray), (stray, own))
+  text = `{"by_slice":[` + "[{number},{first}],[{number},{second}]]}"
+  expect not is_sound(text)
+    and Surveys.from_saved(text).by_slice[number] == json.decode<Survey>(own)
+}
+
+test "a note that the notebook couldn't have made is damage" {
+  note = each(`{"dark_at":46}`, `{"dark_at":-1}`, `{"hue":"teal"}`, `{"strpes":"plain"}`)
+  expect not is_sound(`{"by_slice":[[26,{"notes":[[110,` + note + `]]}]]}`)
 }
 
 test "text that was laid out by hand is read too" {
