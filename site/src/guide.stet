@@ -1,7 +1,7 @@
 // The field guide, from which grains are labeled.
 import widgets/toasts
 import ./bench
-import ./rock/minerals { Mineral }
+import ./rock/minerals { Hue, Mineral, Stripes }
 import ./rock/spectrum
 import ./survey
 
@@ -29,7 +29,7 @@ view Species(mineral: Mineral) {
     aria-pressed={survey.chosen_label == some(mineral)}
     on.click={label_chosen(mineral)}
   >
-    <Swatch mineral={mineral}/>
+    <Swatch hue={mineral.hue} stripes={mineral.stripes}/>
     <span class="words">
       <strong>{mineral.title}</strong>
       <small id="about-{mineral.name}">{mineral.description()}</small>
@@ -40,13 +40,13 @@ view Species(mineral: Mineral) {
   </button>
 }
 
-// A mineral at its brightest.
-pub view Swatch(mineral: Mineral) {
-  live color = spectrum.color_of(mineral.hue.delay)
+// A grain at its brightest.
+pub view Swatch(hue: Hue, stripes: Stripes) {
+  live color = spectrum.color_of(hue.delay)
 
   <svg class="swatch" viewBox="0 0 30 30" aria-hidden="true">
     <rect width="30" height="30" fill="rgb({@color.red} {@color.green} {@color.blue})"/>
-    match mineral.stripes {
+    match stripes {
       :plain => {}
       :halves => <path d="M 15 0 H 30 V 30 H 15 Z"/>
       :bands => <Bands/>

@@ -82,3 +82,30 @@ pub fn label(tab: BrowserTab, specimen: Specimen, id: Int, mineral: Mineral) {
   click_grain(tab, specimen, id)
   tab.click(mineral.title)
 }
+
+pub const measure_switch = "Measure it myself"
+
+// Opens the page as `open_bench` does, and turns the switch on.
+pub fn open_measuring(saved: Str? = none) -> BrowserTab {
+  tab = open_bench(saved: saved)
+  tab.click(measure_switch)
+  tab
+}
+
+// Chooses a grain by a click on the map, which reaches it wherever the view is.
+pub fn go_to(tab: BrowserTab, specimen: Specimen, id: Int) {
+  tab.click("Map")
+  at = specimen.hearts[id] * (tab.bounding_box(css("#map")).width / 512.0)
+  tab.point_at(css("#map"), at.x, at.y)
+  tab.pointer_down()
+  tab.pointer_up()
+  tab.click("Identify")
+}
+
+pub fn mark_at(tab: BrowserTab, degrees: Int) {
+  turn_to(tab, degrees)
+  tab.click("Mark it dark")
+}
+
+// The chosen grain's color and stripes, if they're noted, and then its angle.
+pub fn noted(tab: BrowserTab) -> Text { text_of(tab, ".choice[aria-pressed=true], .marked") }

@@ -45,7 +45,7 @@ pub view History() {
   >
     view row(mineral) {
       <span class="entry">
-        <Swatch mineral={mineral}/>
+        <Swatch hue={mineral.hue} stripes={mineral.stripes}/>
         <strong>{mineral.title}</strong>
         <small>"{mineral.symbol}"</small>
       </span>

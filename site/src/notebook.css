@@ -20,6 +20,9 @@
 .lean { margin: 0; font-size: 0.78rem; font-variant-numeric: tabular-nums; color: var(--brass) }
 .findings dd.muted { font-weight: 400; font-style: italic }
 
+.own { flex: 1; display: grid; gap: 0.3rem; min-width: 0 }
+.turn { display: flex; flex-wrap: wrap; align-items: center; justify-content: space-between; gap: 0.3rem }
+
 .light-curve { min-width: 0; width: min(7.4rem, 26vw); border-radius: 50%; background: #0b0a0a }
 .dial { fill: none; stroke: #4a4234; stroke-width: 0.6 }
 .petals { fill: currentColor }

@@ -1,16 +1,24 @@
-// The notebook, which fills in as the chosen grain is turned.
+// The notebook, which fills in as the chosen grain is turned, unless she's measuring it herself.
 import icons { Icon }
 import ./bench
+import ./measuring { NoteForm }
 import ./rock/angle { degree }
 import ./rock/grain { Grain }
 import ./rock/grid { Point }
 import ./rock/optics
 import ./rock/spectrum
+import ./study/notes { lean_of }
 import ./study/observation { Observation }
+import ./survey
 
 pub view Notebook() {
   <section class="notebook" aria-label="Notebook">
-    if bench.chosen is some(id) {
+    if bench.chosen is some(id) and survey.is_measuring {
+      <div class="own">
+        <NoteForm note={survey.chosen_note} on.jot={survey.jot(id, value)}/>
+        <div class="turn"><Lean grain={bench.slice.rock.grains[id]}/></div>
+      </div>
+    } else if bench.chosen is some(id) {
       <Entry grain={bench.slice.rock.grains[id]} observation={bench.observation}/>
     } else {
       <div class="invitation">
@@ -26,7 +34,6 @@ pub view Notebook() {
 
 view Entry(grain: Grain, observation: Observation) {
   live reading = grain.reading()
-  live lean = angle.whole_degrees(optics.cleavage_tilt(grain, bench.camera.stage))
   live has_color = observation.has_seen_color(grain)
   live has_dark = observation.has_seen_dark(grain)
 
@@ -52,17 +59,21 @@ view Entry(grain: Grain, observation: Observation) {
         hint="Turn until it's dark"
       />
     </dl>
-    <p class="lean">"Right now its lines lean {@lean}°."</p>
-    if bench.filters == :plain {
-      <button class="small" on.click={bench.set_filters(:crossed)}>
-        "Cross the filters to test it"
-      </button>
-    } else {
-      <button class="small" on.click={bench.turn_a_quarter()}>
-        <Icon name={icons.rotate_cw}/>"Give it a quarter turn"
-      </button>
-    }
+    <Lean grain={grain}/>
   </div>
+}
+
+view Lean(grain: Grain) {
+  <p class="lean">"Right now its lines lean {lean_of(grain, bench.camera.stage)}°."</p>
+  if bench.filters == :plain {
+    <button class="small" on.click={bench.set_filters(:crossed)}>
+      "Cross the filters to test it"
+    </button>
+  } else {
+    <button class="small" on.click={bench.turn_a_quarter()}>
+      <Icon name={icons.rotate_cw}/>"Give it a quarter turn"
+    </button>
+  }
 }
 
 view Finding(name: Str, is_known: Bool, answer: Str, hint: Str) {

@@ -6,6 +6,7 @@ import ./checking { Checking }
 import ./guide { Guide }
 import ./history { History }
 import ./map_panel { MapPanel }
+import ./measuring { Switch }
 import ./notebook { Notebook }
 import ./poster_dialog { PosterDialog }
 import ./replay { Replay }
@@ -60,6 +61,7 @@ pub view Panel() {
     <tabs.Panel id="work" class="panel-body">
       match @tab {
         :identify => {
+          <Switch/>
           <Notebook/>
           <Guide/>
           <Checking/>

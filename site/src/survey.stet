@@ -5,6 +5,7 @@ import ./bench
 import ./rock/minerals { Mineral }
 import ./rock/slice { SliceNumber }
 import ./study/labels { Labels, fill_in, take_off, usable }
+import ./study/notes { Jotting, Note }
 import ./study/order { is_order_of }
 import ./study/work { Survey, Surveys, is_sound }
 
@@ -16,10 +17,16 @@ live saved =
 
 live survey = @saved.value.by_slice.get(bench.slice.number) else Survey {}
 
+// The switch isn't work on any slice, so it's kept apart.
+live switch = storage.slot("measuring", false)
+
+pub live is_measuring = @switch.value
 pub live author = @saved.value.author
 pub live title = @survey.title
 pub live labels = usable(bench.slice, @survey.labels)
 pub live chosen_label = label_of_chosen()
+pub live notes = notes.usable(bench.slice, @survey.notes)
+pub live chosen_note = note_on_chosen() else Note {}
 
 // The order in which the person thinks that the minerals grew, once they've said.
 pub live order = if is_order_of(@survey.order, bench.slice.suite) {
@@ -74,6 +81,8 @@ fn label_count(number: Int) -> (SliceNumber, Int)? {
 
 fn label_of_chosen() -> Mineral? { @labels.get(try bench.chosen) }
 
+fn note_on_chosen() -> Note? { @notes.get(try bench.chosen) }
+
 fn change(make_change: pure fn(edit Survey)) {
   number = bench.slice.number
   save(it => make_change(edit it.by_slice.get_or_insert(number, Survey {})))
@@ -91,6 +100,10 @@ pub fn toggle_label(id: Size, mineral: Mineral) {
 pub fn add_labels(offered: Labels) { change(it => fill_in(edit it.labels, offered)) }
 
 pub fn remove_labels(seen: Labels) { change(it => take_off(edit it.labels, seen)) }
+
+pub fn jot(id: Size, jotting: Jotting) { change(it => notes.jot(edit it.notes, id, jotting)) }
+
+pub fn set_measuring(is_measuring: Bool) { @switch.set(is_measuring) }
 
 pub fn set_order(minerals: [Mineral]) { change(it => it.order = minerals) }
 

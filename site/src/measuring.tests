@@ -1,0 +1,143 @@
+import test_tabs { BrowserTab, css, wait }
+import ./helpers {
+  Specimen, go_to, mark_at, measure_switch, noted, open_bench, open_measuring, text_of, turn_to,
+}
+
+with test_tabs
+
+// "Next grain" chooses grain 110, which is black with the stage at 18 degrees.
+fn note_first_grain(tab: BrowserTab) {
+  for button in ["Next grain", "Gold", "No stripes"] { tab.click(button) }
+  mark_at(tab, 18)
+}
+
+fn open_slice(tab: BrowserTab, number: Int) {
+  tab.click(css(".specimen"))
+  tab.type("Slice number", "{number}")
+  tab.click("Open")
+  wait(50ms)
+}
+
+test "with the switch on the notebook has her notes, and no findings or curve" {
+  tab = open_bench()
+  expect not tab.is_checked(measure_switch)
+  for button in [measure_switch, "Next grain", "Give it a quarter turn"] { tab.click(button) }
+  expect text_of(tab, ".degrees") == "90°" and tab.is_visible("Right now its lines lean 18°.")
+  expect tab.count(css(".findings, .light-curve")) == 0 and noted(tab) == "None"
+  expect text_of(tab, ".choice")
+    == "Silver | Gold | Violet | Blue | Coral | Magenta | Green | "
+      + "No stripes | Two halves | Fine stripes | Tartan stripes"
+
+  for button in ["Gold", "No stripes"] { tab.click(button) }
+  turn_to(tab, 18)
+  tab.press("m")
+  expect noted(tab) == "Gold | No stripes | 36°" and text_of(tab, ".labeled").starts_with("0 of")
+
+  // With it off the findings are back, M does nothing, and her notes are kept.
+  tab.click(measure_switch)
+  expect text_of(tab, ".findings dd") == "Gold | No stripes | 36°"
+  expect tab.count(css(".light-curve")) == 1 and tab.count(css(".choice")) == 0
+  turn_to(tab, 5)
+  tab.press("m")
+  tab.click(measure_switch)
+  expect noted(tab) == "Gold | No stripes | 36°"
+}
+
+test "a mark takes the protractor's number, dark or not, but never in plain light" {
+  tab = open_measuring()
+  tab.press("m")
+  expect tab.is_visible("Click a grain first, and then mark it dark.")
+  tab.click("Next grain")
+  mark_at(tab, 60)
+  expect noted(tab) == "12°" and tab.is_visible("Right now its lines lean 12°.")
+
+  tab.click("Plain light")
+  turn_to(tab, 18)
+  tab.press("m")
+  expect noted(tab) == "12°" and tab.is_disabled("Mark it dark")
+}
+
+test "each note can be made in any order, changed and erased" {
+  tab = open_measuring()
+  tab.click("Next grain")
+  mark_at(tab, 0)
+  for button in ["Tartan stripes", "Coral"] { tab.click(button) }
+  expect noted(tab) == "Coral | Tartan stripes | 18°"
+  for button in ["Blue", "Two halves"] { tab.click(button) }
+  mark_at(tab, 1)
+  expect noted(tab) == "Blue | Two halves | 19°"
+
+  tab.click(each("Blue", "Erase the color"))
+  expect noted(tab) == "Two halves | 19°"
+  tab.click("Erase the angle")
+  expect noted(tab) == "Two halves | None"
+  tab.click(each("Two halves", "Erase the stripes"))
+  expect noted(tab) == "None"
+
+  // Nothing is left to list in the drawer.
+  tab.click(css(".specimen"))
+  expect tab.count(css("dialog .row button")) == 0
+}
+
+test "notes stay with their grain and slice, through a reload and whatever happens to labels" {
+  tab = open_measuring()
+  note_first_grain(tab)
+  tab.click("Next grain")
+  expect noted(tab) == "None"
+  open_slice(tab, 2)
+  go_to(tab, Specimen(number: 2), 110)
+  expect tab.is_checked(measure_switch) and noted(tab) == "None"
+
+  open_slice(tab, 26)
+  tab.reload()
+  tab.click("Next grain")
+  expect tab.is_checked(measure_switch) and noted(tab) == "Gold | No stripes | 36°"
+  for button in ["Tarnite", "Orielite", "Map", "Clear my labels", "Clear", "Identify"] {
+    tab.click(button)
+  }
+
+  expect text_of(tab, ".labeled").starts_with("0 of") and noted(tab) == "Gold | No stripes | 36°"
+}
+
+const damage_notice = "Some of your saved work couldn't be read."
+
+test "notes still open beside a damaged entry, with the usual notice" {
+  tab = open_measuring()
+  note_first_grain(tab)
+  damaged = each(`[2,{"labels":[[7,"quartz"]]}],`, `[2,{"notes":[[7,{"hue":"gold]]}],`)
+  sound = tab.stored(:local, "surveys") else panic("nothing was saved")
+  tab.store(
+    :local,
+    "surveys",
+    sound.replace(`"by_slice":[`, `"by_slice":[` + damaged),
+    is_heard: false,
+  )
+  tab.reload()
+  expect tab.screen().contains(damage_notice)
+  tab.press("n")
+  expect noted(tab) == "Gold | No stripes | 36°"
+}
+
+test "work from before there were notes opens whole, with the switch off and no notice" {
+  tab = open_bench(
+    saved: `{"by_slice":[[26,{"labels":[[110,"orielite"]],"order":[],"title":"Ore"}]],"author":"Mary"}`
+  )
+  expect not tab.is_checked(measure_switch) and not tab.screen().contains(damage_notice)
+  expect text_of(tab, ".tally") == "Or 1"
+  tab.click("Poster")
+  expect tab.value("Title") == "Ore" and tab.value("Your name") == "Mary"
+}
+
+test "a note spares those from another tab, even one that this tab hasn't heard of yet" {
+  (first, second) = (open_measuring(), open_bench())
+  for tab in [first, second] { tab.click("Next grain") }
+  first.click("Gold")
+  second.click("No stripes")
+  wait(50ms)
+  expect noted(first) == "Gold | No stripes | None" and noted(second) == noted(first)
+
+  unheard = `{"by_slice":[[26,{"notes":[[110,{"hue":"blue","dark_at":7}]]}]]}`
+  first.store(:local, "surveys", unheard, is_heard: false)
+  first.click("Two halves")
+  expect noted(first) == "Blue | Two halves | 7°"
+}
