@@ -22,9 +22,14 @@
 .species:hover { background: #ffffff0d }
 .species[aria-pressed="true"] { border-color: var(--brass); background: #d9b7741f }
 
-.words { flex: 1; display: grid; line-height: 1.25 }
+.words { flex: 1; display: grid; grid-template-columns: auto 1fr; align-items: baseline; line-height: 1.25 }
 .words strong { font: 500 1.05rem var(--font-heading) }
-.words small { color: var(--muted-foreground) }
+.words small { grid-column: 1 / -1; color: var(--muted-foreground) }
+
+/* The reason itself stays bright enough to read. */
+.dimmed :is(.swatch, strong, small) { opacity: 0.4 }
+.why { margin-left: 0.5rem; font-size: 0.75rem; font-style: italic; color: var(--muted-foreground) }
+.guide p { margin: 0; font-size: 0.9rem }
 
 .tally { font-size: 0.8rem; font-weight: 600; font-variant-numeric: tabular-nums; white-space: nowrap }
 .tally.unused { visibility: hidden }

@@ -3,7 +3,13 @@ import widgets/toasts
 import ./bench
 import ./rock/minerals { Hue, Mineral, Stripes }
 import ./rock/spectrum
+import ./rock/suite { Test }
+import ./study/notes { Note }
 import ./survey
+
+// The guide goes by her notes alone, and never looks at the grain.
+live note = if survey.is_measuring { survey.chosen_note } else { Note {} }
+live has_fit = bench.slice.suite.minerals.any(mineral => @note.rules_out(mineral) is none)
 
 pub fn label_chosen(mineral: Mineral) {
   id = bench.chosen else return toasts.show("Click a grain first, and then its name.")
@@ -15,23 +21,32 @@ pub view Guide() {
     <h2>
       if bench.chosen is none { "The minerals in this slice" } else { "Which mineral is it?" }
     </h2>
-    for mineral in bench.slice.suite.by_name() key mineral { <Species mineral={mineral}/> }
+    <div role="status">
+      if not @has_fit { <p class="wrong">"No mineral fits these notes."</p> }
+    </div>
+    for mineral in bench.slice.suite.by_name() key mineral {
+      <Species mineral={mineral} failed={@note.rules_out(mineral)}/>
+    }
   </section>
 }
 
-view Species(mineral: Mineral) {
+view Species(mineral: Mineral, failed: Test?) {
   live count = survey.labels.count((_, label) => label == mineral)
 
   <button
     class="plain species"
+    class.dimmed={failed is not none}
     aria-label={mineral.title}
-    aria-describedby="about-{mineral.name}"
+    aria-describedby="why-{mineral.name} about-{mineral.name}"
     aria-pressed={survey.chosen_label == some(mineral)}
     on.click={label_chosen(mineral)}
   >
     <Swatch hue={mineral.hue} stripes={mineral.stripes}/>
     <span class="words">
       <strong>{mineral.title}</strong>
+      <span class="why" id="why-{mineral.name}">
+        if failed is some(test) { "Ruled out by {test.noun}" }
+      </span>
       <small id="about-{mineral.name}">{mineral.description()}</small>
     </span>
     <span class="tally" class.unused={@count == 0} style.color={mineral.ink}>

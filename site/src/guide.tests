@@ -1,5 +1,8 @@
 import test_tabs { css, wait }
-import ./helpers { Specimen, brightness, click_grain, color_of, label, open_bench, text_of }
+import ./helpers {
+  Specimen, brightness, click_grain, color_of, dimmed, go_to, label, mark_at, measure_switch, noted,
+  open_bench, open_measuring, text_of,
+}
 import ./rock/grid { Point }
 import ./rock/slice { Slice }
 
@@ -124,4 +127,71 @@ test "a label is written on its grain, unless labels are hidden" {
   tab.click("Show my labels")
   wait(50ms)
   expect brightness(color_of(tab, beside)) > 120
+}
+
+const not_gold = "Ashlarine by color, Fernspar by color, Tarnite by color, Vesperine by color"
+const not_orielite = not_gold.replace("Tarnite", "Honeyspar by angle, Tarnite")
+const no_fit = "No mineral fits these notes."
+
+test "the guide dims what her notes rule out, by the first test that does" {
+  tab = open_measuring()
+  for button in ["Next grain", "Give it a quarter turn"] { tab.click(button) }
+  expect dimmed(tab) == ""
+  tab.click("Gold")
+  expect dimmed(tab) == not_gold
+  tab.click("No stripes")
+  mark_at(tab, 18)
+  expect dimmed(tab) == not_orielite and tab.count(css(".species[aria-pressed=true]")) == 0
+
+  tab.click("Fine stripes")
+  expect dimmed(tab)
+    == not_gold.replace("Tarnite", "Honeyspar by stripes, Orielite by stripes, Tarnite")
+  expect tab.is_visible(no_fit)
+
+  // Nothing is dimmed with the switch off, or for another grain.
+  tab.click(each(measure_switch, "Next grain"))
+  expect dimmed(tab) == "" and not tab.is_visible(no_fit)
+}
+
+test "an angle dims a mineral only if it's more than 6 degrees from the guide's" {
+  tab = open_measuring()
+  for button in ["Next grain", "Gold", "No stripes"] { tab.click(button) }
+  for stage in [21, 22, 23] {
+    mark_at(tab, stage)
+    expect noted(tab) == "Gold | No stripes | {stage + 18}°"
+    expect dimmed(tab) == not_orielite and not tab.is_visible(no_fit)
+  }
+
+  mark_at(tab, 24)
+  expect noted(tab).ends_with("42°") and tab.count(css(".dimmed")) == 6 and tab.is_visible(no_fit)
+  tab.click("Erase the angle")
+  expect dimmed(tab) == not_gold and not tab.is_visible(no_fit)
+}
+
+test "either half of a twin gives the angle, and a dimmed mineral can still be picked" {
+  tab = open_measuring()
+  go_to(tab, Specimen(), 124)
+  mark_at(tab, each(49, 25))
+  expect noted(tab) == "12°"
+  expect dimmed(tab)
+    == "Ashlarine by angle, Fernspar by angle, Honeyspar by angle, Orielite by angle, Tarnite by angle"
+  tab.click("Tarnite")
+  expect text_of(tab, ".tally") == "Tr 1"
+}
+
+test "with the same notes, the notebook and the guide are the same on a grain of any mineral" {
+  set_time_limit(2m)
+  specimen = Specimen()
+  tab = open_measuring()
+  var seen = Set<Text>()
+  for mineral in specimen.slice.suite.minerals {
+    go_to(tab, specimen, specimen.in_view(mineral)[0])
+    for button in ["Give it a quarter turn", "Gold", "No stripes"] { tab.click(button) }
+
+    // The present lean is the one thing that comes from the grain.
+    words = text_of(tab, ".notebook, .guide").replace(text_of(tab, ".lean"), "")
+    seen.add("{words} {tab.count(css(".notebook *, .guide *"))} {dimmed(tab)}")
+  }
+
+  expect seen.size == 1
 }

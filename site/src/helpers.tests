@@ -109,3 +109,9 @@ pub fn mark_at(tab: BrowserTab, degrees: Int) {
 
 // The chosen grain's color and stripes, if they're noted, and then its angle.
 pub fn noted(tab: BrowserTab) -> Text { text_of(tab, ".choice[aria-pressed=true], .marked") }
+
+// Each mineral that the guide dims, and the test that it gives for that.
+pub fn dimmed(tab: BrowserTab) -> Text {
+  words = tab.texts(css(".dimmed strong, .why")).filter(text => not text.is_empty())
+  words.join(", ").replace(", Ruled out by", " by")
+}

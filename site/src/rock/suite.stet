@@ -13,7 +13,11 @@ pub const reading_error = 3 * degree
 
 pub const tolerance = natural_spread + reading_error
 
-pub type Test = color | stripes | darkening
+pub table Test | noun: Str {
+  color | "color"
+  stripes | "stripes"
+  darkening | "angle"
+}
 
 // What the three tests say about one grain.
 pub data Reading { hue: Hue, stripes: Stripes, dark_at: Tilt }
