@@ -1,16 +1,50 @@
 // How far the labeling has come, and whether it's right.
 import ./bench
 import ./rock/angle
+import ./rock/suite { Test }
 import ./study/labels { Labels, Mistake, earned, mistakes, next_unlabeled, practice_needed }
+import ./study/notes { Notes }
+import ./study/review { earned_by_measuring, first_to_redo, to_redo, wrong_note_count }
 import ./survey
 
-// The labels as they were at the last check. The verdict stays only while they're the same.
-var checked: Labels? = none
+// What a check looks at, which includes the notes only while she's measuring.
+data Work { labels: Labels, notes: Notes? }
+
+live work = Work {
+  labels: survey.labels,
+  notes: if survey.is_measuring { survey.notes } else { none },
+}
+
+live has_notes = @work.notes is some(notes) and not notes.is_empty()
+live can_check = @has_notes or not survey.labels.is_empty()
+
+// The work as it was at the last check. The verdict stays only while it's the same.
+var checked: Work? = none
+
+// Nor does undoing a change to the switch, or to her measuring, bring the verdict back.
+task forget_verdict {
+  restart on if survey.is_measuring { some(@work) } else { none }
+
+  if @checked != some(@work) { @checked = none }
+}
 
 pub fn check() {
-  if survey.labels.is_empty() { return }
-  @checked = survey.labels
-  if mistakes(bench.slice, survey.labels).first() is some(mistake) { bench.visit(mistake.id) }
+  if not @can_check { return }
+  @checked = @work
+  if first_wrong() is some(id) { bench.visit(id) }
+}
+
+fn first_wrong() -> Size? {
+  if @work.notes is some(notes) { return first_to_redo(bench.slice, survey.labels, notes) }
+  mistakes(bench.slice, survey.labels).first()?.id
+}
+
+fn offer() -> Labels {
+  if @work.notes is some(notes) {
+    return earned_by_measuring(bench.slice, survey.labels, notes)
+  }
+
+  earned(bench.slice, survey.labels)
 }
 
 pub fn visit_next() {
@@ -18,7 +52,7 @@ pub fn visit_next() {
 }
 
 fn accept_earned() {
-  survey.add_labels(earned(bench.slice, survey.labels))
+  survey.add_labels(offer())
   check()
 }
 
@@ -27,7 +61,7 @@ pub view Checking() {
 
   <section class="checking" aria-label="Progress">
     <div class="verdict" role="status">
-      if @checked == some(survey.labels) { <Verdict/> }
+      if @checked == some(@work) { <Verdict/> }
     </div>
     <div class="progress">
       <progress aria-label="Grains labeled" max={@total} value={survey.labels.size}></progress>
@@ -35,20 +69,28 @@ pub view Checking() {
     </div>
     <div class="buttons">
       <button disabled={survey.labels.size == @total} on.click={visit_next()}>"Next grain"</button>
-      <button disabled={survey.labels.is_empty()} on.click={check()}>"Check my labels"</button>
+      <button disabled={not @can_check} on.click={check()}>"Check my labels"</button>
     </div>
   </section>
 }
 
 view Verdict() {
   live wrong = mistakes(bench.slice, survey.labels)
-  live more = earned(bench.slice, survey.labels).size
+  live wrong_notes = if @work.notes is some(notes) {
+    wrong_note_count(bench.slice, notes)
+  } else {
+    0
+  }
+
+  live more = offer().size
   live count = survey.labels.size
 
-  if not @wrong.is_empty() {
+  if not @wrong.is_empty() or @wrong_notes > 0 {
     <p class="wrong">
-      "{@wrong.size.with_noun("label is", "labels are")} wrong."
-      if @wrong.first_where(it => some(it.id) == bench.chosen) is some(mistake) {
+      {count_wrong(@wrong.size, @wrong_notes)}
+      if @work.notes is some(notes) {
+        if bench.chosen is some(id) { {advise(to_redo(bench.slice, survey.labels, notes, id))} }
+      } else if @wrong.first_where(it => some(it.id) == bench.chosen) is some(mistake) {
         " {explain(mistake)}"
       }
     </p>
@@ -56,8 +98,16 @@ view Verdict() {
     <p class="right">"Every grain has its right name. Your map is finished."</p>
   } else {
     <p class="right">
-      if @count == 1 { "Your label is right." } else { "All {@count} labels are right." }
-      if @more == 0 {
+      match @count {
+        0 => "Your notes are right."
+        1 => "Your label is right."
+        else => "All {@count} labels are right."
+      }
+      if @count > 0 and @has_notes { " So are your notes." }
+      if @more == 0 and survey.is_measuring {
+        " Name {practice_needed} grains of a mineral, each with its color, stripes and angle noted, "
+        "and the rest can be filled in."
+      } else if @more == 0 {
         " Name {practice_needed} grains of a mineral, and the rest can be filled in."
       }
     </p>
@@ -66,6 +116,21 @@ view Verdict() {
         "Label {@more} more like them"
       </button>
     }
+  }
+}
+
+fn count_wrong(labels: Int, notes: Int) -> Text {
+  counts = [(labels, "label"), (notes, "note")].filter(((count, _)) => count > 0)
+  counts.map(((count, noun)) => "{count.with_noun("{noun} is", "{noun}s are")} wrong.").join(" ")
+}
+
+// This isn't given the grain, so it can't give away an answer.
+fn advise(tests: [Test]) -> Text {
+  match tests.map(test => test.noun) {
+    [] => ""
+    [only] => " Test this grain's {only} again."
+    [first, second] => " Test this grain's {first} and {second} again."
+    else => " Test this grain's color, stripes and angle again."
   }
 }
 
