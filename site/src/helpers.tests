@@ -115,3 +115,12 @@ pub fn dimmed(tab: BrowserTab) -> Text {
   words = tab.texts(css(".dimmed strong, .why")).filter(text => not text.is_empty())
   words.join(", ").replace(", Ruled out by", " by")
 }
+
+// Labels 110 and 108 Orielite, with angles of 36 and 37 degrees. 107 has 38 degrees, and no label.
+pub fn measure_three_grains(tab: BrowserTab, specimen: Specimen) {
+  for (id, stage) in [(107, 79), (110, 18), (108, 53)] {
+    go_to(tab, specimen, id)
+    mark_at(tab, stage)
+    if id != 107 { tab.click("Orielite") }
+  }
+}

@@ -15,3 +15,5 @@ button { flex: none; align-self: end }
   border-radius: 0.2rem;
   vertical-align: -0.05rem;
 }
+
+.measured { display: block; margin: -0.15rem 0 0.2rem 1.35rem; color: var(--brass) }

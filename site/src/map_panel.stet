@@ -72,7 +72,7 @@ data Line { place: Int, mineral: Text, grains: Int, area: Int }
 Line is fields.Fields
 
 view Shares() {
-  live found = shares(bench.slice, survey.labels)
+  live found = shares(bench.slice, survey.labels, survey.notes)
   live lines = List.filled_by(@found.size, i => {
     Line { place: i, mineral: @found[i].title(), grains: @found[i].grains, area: @found[i].cells }
   })
@@ -100,4 +100,5 @@ view Shares() {
 view Key(share: Share) {
   <span class="ink" style.background-color={share.label?.ink else unlabeled_ink}></span>
   {share.title()}
+  if share.measured is not none { <small class="measured">{share.measurement()}</small> }
 }

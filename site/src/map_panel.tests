@@ -1,5 +1,7 @@
 import test_tabs { BrowserTab, TestColor, css, wait }
-import ./helpers { Specimen, label, open_bench, text_of }
+import ./helpers {
+  Specimen, label, measure_switch, measure_three_grains, open_bench, open_measuring, text_of,
+}
 import ./painting { Painting }
 import ./rock/grid { cell_count }
 import ./draw/polygon
@@ -108,4 +110,23 @@ test "the map stays sharp when a phone is turned on its side" {
   sideways = tab.bounding_box(css("#map")).width
   expect sideways > upright + 10.0
   expect (tab.attribute(css("#map"), "width")?.to_float() else 0.0).is_near(sideways, 1.0)
+}
+
+fn measured_rows(tab: BrowserTab) -> Text {
+  tab.click("Map")
+  rows = text_of(tab, ".shares :is(td, th):has(.measured)")
+  tab.click("Identify")
+  rows
+}
+
+test "the table gives the mean of her angles on the grains with each label" {
+  tab = open_measuring()
+  measure_three_grains(tab, Specimen())
+  expect measured_rows(tab) == "Orielite measured 37° on 2 grains"
+  tab.click("Honeyspar")
+  for _ in 0..2 {
+    expect measured_rows(tab)
+      == "Honeyspar measured 37° on 1 grain | Orielite measured 36° on 1 grain"
+    tab.click(measure_switch)
+  }
 }

@@ -18,7 +18,7 @@ fn compose() -> Poster {
   labeled = "{survey.labels.size} of {bench.slice.rock.grains.size} grains labeled"
   title = if survey.title.is_blank() { default_title } else { survey.title.trim() }
   credit = if survey.author.is_blank() { labeled } else { "{labeled} by {survey.author.trim()}" }
-  Poster(title, credit, bench.slice, survey.labels, survey.order)
+  Poster(title, credit, bench.slice, survey.labels, survey.notes, survey.order)
 }
 
 fn paint(pen: CanvasRenderingContext2D, content: Poster, camera: Camera) {
@@ -43,7 +43,11 @@ pub view PosterDialog(on.close) {
   live has_glass = bench.camera != bench.camera.filled()
   live framing = if @keeps_view { bench.camera } else { bench.camera.filled() }
   live content = compose()
-  live key = @content.key_lines().map(((name, percent)) => "{name} {percent}").join(", ")
+  live key = @content.key_lines()
+    .map(((name, percent, measurement)) => {
+      if measurement.is_empty() { "{name} {percent}" } else { "{name} {percent} {measurement}" }
+    })
+    .join(", ")
 
   task repaint {
     restart on @content, @framing

@@ -1,6 +1,9 @@
 import codec
 import test_tabs { BrowserTab, TestColor, TestFile, css, wait }
-import ./helpers { Specimen, brightness, difference, label, open_bench }
+import ./helpers {
+  Specimen, brightness, difference, label, measure_switch, measure_three_grains, open_bench,
+  open_measuring,
+}
 import ./painting { Painting, Scope, Setting, is_clouded }
 import ./rock/grid { Point }
 import ./rock/minerals { Mineral }
@@ -346,4 +349,29 @@ test "each line of the key is about one mineral, whose symbol and share move wit
 
     expect found == [1, 2, 3, 4, 5, 0]
   }
+}
+
+// Which of the key's seven lines have writing between the name and the share.
+fn measured_lines(print: Print) -> List<Int> {
+  [0, 1, 2, 3, 4, 5, 6].filter(line => {
+    (from, to) = print.writing(key_level(line) - 6, 720, 850)
+    to - from > 100
+  })
+}
+
+test "the poster and its download give her measured angles, each on its mineral's line" {
+  set_time_limit(3m)
+  tab = open_measuring()
+  measure_three_grains(tab, Specimen())
+  tab.click("Poster")
+  expect words_on(tab).ends_with(
+    "Honeyspar 0.0%, Orielite 5.1% measured 37° on 2 grains, Tarnite 0.0%, Vesperine 0.0%, Unlabeled 94.9%"
+  )
+  expect measured_lines(preview_of(tab)) == [3]
+  expect measured_lines(:file(Thumbnail.of(downloaded(tab).body))) == [3]
+
+  for button in ["Close", "Honeyspar", measure_switch, "Poster"] { tab.click(button) }
+  expect words_on(tab).contains("% measured 37° on 1 grain, Orielite")
+  expect words_on(tab).contains("% measured 36° on 1 grain, Tarnite")
+  expect measured_lines(preview_of(tab)) == [2, 3]
 }

@@ -5,6 +5,7 @@ import ../rock/minerals { Mineral }
 import ../rock/slice { Slice }
 import ../study/census { Share }
 import ../study/labels { Labels }
+import ../study/notes { Notes }
 import ../study/order { is_order_of }
 import ./camera { Camera }
 import ./eyepiece { rim_radius, view_radius }
@@ -44,6 +45,7 @@ pub fn Poster.new(
   credit: Str,
   slice: Slice,
   labels: Labels,
+  notes: Notes,
   order: List<Mineral>?,
 ) -> Poster {
   require if order is some(guess) { is_order_of(guess, slice.suite) }
@@ -58,12 +60,12 @@ pub fn Poster.new(
     }
 
   claim if order is some(guess) { result.begins_with(guess) }
-  claim every share in result.shares { census.shares(slice, labels).has(share) }
+  claim every share in result.shares { census.shares(slice, labels, notes).has(share) }
 
   // Whatever she has saved, the poster never misleads a reader about the rock.
   claim if result.key_heading() == "In order of growth" { result.begins_with(slice.suite.minerals) }
 
-  shares = census.shares(slice, labels)
+  shares = census.shares(slice, labels, notes)
   Poster {
     title,
     subtitle: "{slice.texture.title}, slice no. {slice.number}, between crossed filters",
@@ -94,16 +96,16 @@ fn arranged(shares: [Share], order: [Mineral]) -> List<Share> {
 
 pub fn Poster.key_heading(self) -> Str { @listing.heading }
 
-// The words of the key, each with its share of the area.
-pub fn Poster.key_lines(self) -> List<(Text, Text)> {
+// The words of the key, each with its share of the area and any angle that she measured.
+pub fn Poster.key_lines(self) -> List<(Text, Text, Text)> {
   claim result.size == @shares.size
   claim every i, share in @shares {
-    result[i].0.ends_with(share.title()) and result[i].1 == share.percent()
+    result[i].0.ends_with(share.title()) and result[i].1 == share.percent() and result[i].2 == share.measurement()
   }
 
   List.filled_by(@shares.size, i => {
     number = if @listing != :by_name and @shares[i].label is not none { "{i + 1}. " } else { "" }
-    ("{number}{@shares[i].title()}", @shares[i].percent())
+    ("{number}{@shares[i].title()}", @shares[i].percent(), @shares[i].measurement())
   })
 }
 
@@ -174,21 +176,22 @@ fn Poster.level(self, line: Int) -> F64 {
 fn Poster.paint_key(self, pen: CanvasRenderingContext2D) {
   claim write(text: @key_heading()) called
 
-  // Each line is about one mineral: its symbol, name, details and share are all at one level.
+  // Each line is about one mineral: its symbol, name, details, share and angle are all at one level.
   claim every i, share in @shares {
     write(text: share.label?.symbol else "", y: @level(i) + 5.0) called
       and write(text: @key_lines()[i].0, y: @level(i) - 1.0) called
       and write(text: details(share), y: @level(i) + 16.0) called
       and write(text: @key_lines()[i].1, y: @level(i) + 4.0) called
+      and write(text: @key_lines()[i].2, y: @level(i) - 2.0) called
   }
 
-  claim write.calls.size == 1 + 4 * @shares.size
+  claim write.calls.size == 1 + 5 * @shares.size
 
   (left, right) = (margin + map_size + 44.0, F64(width) - margin)
   pen.text_align = :left
   write(pen, @key_heading(), left, map_top + 15.0, "italic 20px {serif}", brass)
 
-  for i, (name, percent) in @key_lines() {
+  for i, (name, percent, measurement) in @key_lines() {
     (share, y) = (@shares[i], @level(i))
     pen.fill_style = share.label?.ink else mineral_map.unlabeled_ink
     pen.fill_rect(left, y - 17.0, 40, 34)
@@ -199,6 +202,7 @@ fn Poster.paint_key(self, pen: CanvasRenderingContext2D) {
     write(pen, details(share), left + 56.0, y + 16.0, "12px {sans}", faded)
     pen.text_align = :right
     write(pen, percent, right, y + 4.0, "21px {serif}", cream)
+    write(pen, measurement, right - 80.0, y - 2.0, "italic 13px {serif}", brass)
   }
 }
 
