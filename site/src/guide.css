@@ -27,7 +27,8 @@
 .words small { grid-column: 1 / -1; color: var(--muted-foreground) }
 
 /* The reason itself stays bright enough to read. */
-.dimmed :is(.swatch, strong, small) { opacity: 0.4 }
+.dimmed :is(.swatch, strong) { opacity: 0.4 }
+.dimmed small { opacity: 0.7 }
 .why { margin-left: 0.5rem; font-size: 0.75rem; font-style: italic; color: var(--muted-foreground) }
 .guide p { margin: 0; font-size: 0.9rem }
 
