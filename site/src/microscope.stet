@@ -71,6 +71,11 @@ fn paint_marks(pen: CanvasRenderingContext2D) {
   }
 
   if @shows_labels { marks.paint_labels(pen, bench.plate, @tagged, bench.camera) }
+
+  // The labels go over the protractor's arms, but under its number.
+  if bench.chosen is some(id) and bench.compared is none {
+    marks.paint_lean(pen, bench.plate.pieces[id], bench.camera)
+  }
 }
 
 pub view Microscope() {

@@ -139,3 +139,44 @@ test "a grain is marked with her label and not its true name, on the rock and on
   middle = (heart * (360.0 / 512.0) + Point { x: 70.0, y: 954.0 }) * unit
   expect first_letter(tab, css("#poster"), middle, 10.5 * 360.0 / 512.0 * unit, unit) == letter
 }
+
+// The middle of the protractor's number, 88 units from the heart and halfway between its arms.
+fn number_place(scope: Scope, specimen: Specimen, id: Int) -> Point {
+  lines = F64((specimen.slice.rock.grains[id].axis + 100 * scope.setting.degrees) % 18_000) / 100.0
+  between = 180.0 + (lines + (lines / 90.0).round() * 90.0) / 2.0
+  scope.setting.place_of(specimen.hearts[id]) + Point.toward(between.to_radians()) * 88.0
+}
+
+test "no tag hides any of the protractor's number, even one that's just where the number is" {
+  set_time_limit(3m)
+  specimen = Specimen()
+  var scope = whole_slice_labeled(specimen)
+  scope.turn_to(each(0, 18))
+  tab = scope.tab
+  tags = tagged(scope, specimen.hearts).map(id => scope.setting.place_of(specimen.hearts[id]))
+  crowded = List.filled_by(146, id => id).filter(id => {
+    tags.any(tag => (tag - number_place(scope, specimen, id)).length() < 6.0)
+  })
+
+  for id in crowded[..3] {
+    place = scope.setting.place_of(specimen.hearts[id])
+    tab.point_at(eyepiece, 360.0 + place.x, 360.0 + place.y)
+    tab.pointer_down()
+    tab.pointer_up()
+
+    // The number is the same with the labels shown and hidden.
+    corner = number_place(scope, specimen, id) - Point { x: 9.0, y: 4.0 }
+    [shown, hidden] = List.filled_by(2, _ => {
+      wait(50ms)
+      pixels = List.filled_by(
+        19 * 5,
+        i => scope.color_at(corner + Point { x: F64(i % 19), y: F64(i / 19 * 2) }),
+      )
+      tab.click("Show my labels")
+      pixels
+    }) else panic("there are two")
+
+    expect shown == hidden and shown.any(color => brightness(color) > 180)
+    expect shown.count(color => brightness(color) < 20) > 20
+  }
+}
