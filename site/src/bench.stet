@@ -3,6 +3,7 @@ import router
 import widgets/toasts
 import ./draw/camera { Camera }
 import ./draw/plate { Plate }
+import ./draw/polygon
 import ./motion { Tween }
 import ./rock/angle { Angle, degree, quarter_turn }
 import ./rock/grid { Point }
@@ -176,19 +177,21 @@ pub action glide(center: Point, reach: F64) {
   var tween = Tween(0.4)
   while await tween.next() is some(progress) {
     @camera = Camera(
-      center: start.center + (center - start.center) * progress,
-      reach: start.reach + (reach - start.reach) * progress,
+      center: start.center * (1.0 - progress) + center * progress,
+      reach: start.reach * (1.0 - progress) + reach * progress,
       stage: @camera.stage,
     )
   }
 }
 
-// Chooses a grain, and brings it into view if it isn't already.
+// Chooses a grain, and moves to it unless it's already in a view of nothing but rock. It's also
+// enough to be in a view that's wider than the slice, since she has zoomed out to see it all.
 pub fn visit(id: Size) {
   choose(id)
-  piece = @plate.pieces[id]
-  if destination().place_of(piece.heart).length() < 0.75 { return }
-  target = destination().framing(piece.heart, piece.radius)
+  (piece, view) = (@plate.pieces[id], destination())
+  is_in_view = view.place_of(piece.heart).length() < 0.75
+  if is_in_view and (not view.has_glass() or view.reach > grid.middle.x) { return }
+  target = view.framing(piece.heart, piece.radius)
   glide(target.center, target.reach)
 }
 
@@ -196,7 +199,10 @@ pub fn visit(id: Size) {
 pub fn compare(id: Size, neighbor: Size) {
   choose(id)
   @compared = neighbor
-  glide(@plate.pieces[id].heart, max(3.0 * @plate.pieces[id].radius, 90.0))
+  piece = @plate.pieces[id]
+  border = polygon.shared_border(piece.shape, @plate.pieces[neighbor].shape)
+  target = @camera.comparing(piece.heart, piece.radius, border)
+  glide(target.center, target.reach)
 }
 
 pub fn stop_comparing() { @compared = none }

@@ -1,6 +1,7 @@
 import random
 import test_tabs { BrowserTab, TestColor, becomes_true, role, wait }
-import ./helpers { eyepiece, open_bench, text_of }
+import ./helpers { Specimen, difference, eyepiece, go_to, open_bench, text_of }
+import ./rock/grid { Point }
 
 with test_tabs
 
@@ -14,6 +15,9 @@ fn open_gliding_bench() -> BrowserTab {
 
 test "zooming in on the way to the next grain still arrives at it" {
   tab = open_gliding_bench()
+
+  // The first grain is near an edge, so it's kept off center. The second goes under the crosshairs.
+  tab.click("Next grain")
   for _ in 0..3 {
     tab.click(role(:button, "Zoom in"))
     wait(1s)
@@ -60,4 +64,56 @@ test "presses that interrupt each other's glides end on the same view as they do
 
     expect colors_in_view(gliding) == colors
   }
+}
+
+// Bare glass is cream in plain light. The lens shades the outermost ring, but the poster knows of
+// even a sliver there.
+fn shows_glass(tab: BrowserTab) -> Bool {
+  tab.click("Plain light")
+  wait(1s)
+  cream = TestColor { r: 0xf1, g: 0xee, b: 0xe6, a: 255 }
+  ring = List.filled_by(36, i => Point.toward(F64(10 * i + 5).to_radians()) * 278.0)
+  creamy =
+    ring.count(at => difference(tab.color_at(eyepiece, 360.0 + at.x, 360.0 + at.y), cream) <= 1)
+  tab.click("Poster")
+  has_sliver = tab.is_visible("Keep my exact view")
+  tab.click("Close")
+  creamy > 1 or has_sliver
+}
+
+test "Next grain fills the view with rock, with a glide or without" {
+  set_time_limit(2m)
+  tab = if each(true, false) { open_gliding_bench() } else { open_bench() }
+  for _ in 0..6 {
+    tab.click("Next grain")
+    expect not shows_glass(tab)
+  }
+}
+
+test "the evidence for an order fills the view with rock" {
+  tab = open_bench(address: "/?slice=9999")
+  for button in ["History", "Check my order"] { tab.click(button) }
+  expect text_of(tab, ".ruling").starts_with("Not yet: Jaystone came before Fernspar.")
+  expect not shows_glass(tab)
+}
+
+test "the glass beside a grain at the very edge goes with the next grain, though that's in view" {
+  // Grain 143 is 6 cells from the bottom edge, and the crosshairs stop 75 cells from that.
+  (specimen, outer, beside) = (Specimen(), 143, Point { x: 129.0, y: 437.0 })
+  inner = List.filled_by(146, id => id).min_by(id => (specimen.hearts[id] - beside).length())
+    else panic("there are grains")
+  tab = open_bench()
+  go_to(tab, specimen, outer)
+  expect shows_glass(tab)
+  go_to(tab, specimen, inner)
+  expect not shows_glass(tab)
+}
+
+test "the page stays put for a grain that's in a view of rock, or of the whole slice" {
+  tab = open_bench()
+  if each(true, false) { tab.click("Show the whole slice") }
+  before = colors_in_view(tab)
+  go_to(tab, Specimen(), 124)
+  tab.press("escape")
+  expect colors_in_view(tab) == before
 }

@@ -40,7 +40,7 @@ fn download(content: Poster, camera: Camera) {
 
 pub view PosterDialog(on.close) {
   var keeps_view = false
-  live has_glass = bench.camera != bench.camera.filled()
+  live has_glass = bench.camera.has_glass()
   live framing = if @keeps_view { bench.camera } else { bench.camera.filled() }
   live content = compose()
   live key = @content.key_lines()

@@ -46,12 +46,34 @@ pub fn Camera.drag(edit self, from: Point, to: Point, scale: F64) {
   self = Camera(center: center, reach: zoomed.reach, stage: @stage)
 }
 
-// A camera that closes in on a grain with this heart and radius. Near the slice's edge it keeps it
-// off center, so that the view is mostly rock and not bare glass.
-pub fn Camera.framing(self, point: Point, radius: F64) -> Camera {
-  reach = max(min(@reach, 150.0), 1.6 * radius)
-  Camera(center: inset(point, 0.5 * reach), reach: reach, stage: @stage)
+// A camera that closes in on a grain with this heart and radius.
+pub fn Camera.framing(self, heart: Point, radius: F64) -> Camera {
+  @closing_in(heart, [], max(min(@reach, 150.0), 1.6 * radius))
 }
+
+// A camera that closes in on a grain, and keeps most of its border with a neighbor in view.
+pub fn Camera.comparing(self, heart: Point, radius: F64, border: [Point]) -> Camera {
+  @closing_in(heart, border, max(3.0 * radius, 90.0))
+}
+
+// A grain's heart can be this far from the middle of the view, and have its whole protractor in it.
+const roomy = 0.68
+
+// Near the slice's edge the grain is kept off center, and the view is zoomed in as far as it takes
+// to fill it with rock. If no zoom will do, it's just mostly rock.
+fn Camera.closing_in(self, heart: Point, border: [Point], widest: F64) -> Camera {
+  var reach = widest
+  while reach > least_reach - 1.0 {
+    view = Camera(center: heart, reach: reach, stage: @stage).filled()
+    seen = border.count(point => view.place_of(point).length() < 0.95)
+    if view.place_of(heart).length() <= roomy and 4 * seen >= 3 * border.size { return view }
+    reach -= 1.0
+  }
+
+  Camera(center: inset(heart, 0.5 * min(widest, most_reach)), reach: widest, stage: @stage)
+}
+
+pub fn Camera.has_glass(self) -> Bool { self != @filled() }
 
 // The nearest view that has no bare glass in it.
 pub fn Camera.filled(self) -> Camera {
@@ -84,6 +106,27 @@ test "a grain in the very corner is brought into view" {
   camera = Camera().framing(corner, each(4.0, 60.0, 200.0))
   expect 0.5 < camera.place_of(corner).length() < 0.75
 }
+
+test "rock fills the view of a grain, unless that would put its protractor out of sight" (
+  x: u16,
+  y: u16,
+  radius: u8,
+) {
+  heart = Point { x: F64(x % 513), y: F64(y % 513) }
+  camera = Camera(reach: each(least_reach, 100.0, most_reach)).framing(heart, F64(radius))
+
+  // Even at the closest zoom, the crosshairs have to be 28 cells from each edge.
+  gap = Point {
+    x: max((heart.x - 256.0).abs() - 228.0, 0.0),
+    y: max((heart.y - 256.0).abs() - 228.0, 0.0),
+  }
+
+  expect camera.has_glass() == (gap.length() / 28.0 > 0.68)
+  expect camera.place_of(heart).length() < if camera.has_glass() { 0.75 } else { 225.0 / 326.0 }
+}
+
+expect Camera().framing(Point { x: 200.0, y: 300.0 }, 40.0)
+  == Camera(center: Point { x: 200.0, y: 300.0 }, reach: 150.0)
 
 expect Camera(center: Point { x: 500.0, y: 200.0 }, reach: 90.0).filled().center
   == Point { x: 422.0, y: 200.0 }

@@ -103,3 +103,18 @@ pub fn clearance(shape: [Polygon], point: Point) -> F64 {
 
   nearest
 }
+
+// Points about a cell apart along the border between two shapes, which have the same corners there.
+pub fn shared_border(shape: [Polygon], other: [Polygon]) -> List<Point> {
+  var points = List<Point>()
+  for polygon in shape {
+    for i, from in polygon.points {
+      edge = Segment { from, to: polygon.after(i) }
+      if clearance(other, edge.at(0.5)) > 0.01 { continue }
+      steps = (edge.to - from).length().ceil().to_int_clamped()
+      for step in 0..steps { points.push(edge.at((F64(step) + 0.5) / F64(steps))) }
+    }
+  }
+
+  points
+}

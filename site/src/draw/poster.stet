@@ -100,7 +100,9 @@ pub fn Poster.key_heading(self) -> Str { @listing.heading }
 pub fn Poster.key_lines(self) -> List<(Text, Text, Text)> {
   claim result.size == @shares.size
   claim every i, share in @shares {
-    result[i].0.ends_with(share.title()) and result[i].1 == share.percent() and result[i].2 == share.measurement()
+    result[i].0.ends_with(share.title())
+      and result[i].1 == share.percent()
+      and result[i].2 == share.measurement()
   }
 
   List.filled_by(@shares.size, i => {
@@ -176,7 +178,8 @@ fn Poster.level(self, line: Int) -> F64 {
 fn Poster.paint_key(self, pen: CanvasRenderingContext2D) {
   claim write(text: @key_heading()) called
 
-  // Each line is about one mineral: its symbol, name, details, share and angle are all at one level.
+  // Each line is about one mineral: its symbol, name, details, share and angle are all at one
+  // level.
   claim every i, share in @shares {
     write(text: share.label?.symbol else "", y: @level(i) + 5.0) called
       and write(text: @key_lines()[i].0, y: @level(i) - 1.0) called

@@ -14,9 +14,9 @@ pub const reading_error = 3 * degree
 pub const tolerance = natural_spread + reading_error
 
 pub table Test | noun: Str {
-  color | "color"
-  stripes | "stripes"
-  darkening | "angle"
+  color        | "color"
+  stripes      | "stripes"
+  darkening    | "angle"
 }
 
 // What the three tests say about one grain.
