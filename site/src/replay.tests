@@ -1,5 +1,5 @@
 import test_tabs { TestColor, wait }
-import ./helpers { Specimen, color_of, open_bench, text_of }
+import ./helpers { Specimen, color_of, eyepiece, open_bench, text_of }
 import ./painting { Painting, Scope, is_clouded }
 import ./rock/grid { Point, cell_count }
 
@@ -76,4 +76,24 @@ test "the replay can be paused, and ends by itself" {
   tab.click("Go on")
   wait(1s)
   expect tab.is_visible("Watch it grow")
+}
+
+// The view is the evidence for Jaystone. These columns cross the top face of that grain, and the
+// upper face of a lath of Sloeite that's still growing. Both slope by about a cell in five.
+test "the melt's edge has no stair steps, on a finished face or a growing one" {
+  set_time_limit(2m)
+  tab = open_bench(address: "/?slice=9999")
+  for button in ["History", "Check my order"] { tab.click(button) }
+  tab.type("Time", "50")
+  wait(50ms)
+  for (left, top) in [(300, 438), (266, 242)] {
+    depths = List.filled_by(16, i => {
+      column = List.filled_by(20, y => tab.color_at(eyepiece, F64(left + 2 * i), F64(top + y)))
+      column.count(color => is_molten(color))
+    })
+
+    // A cell is over two pixels here, so a step would be a flat run and then a jump.
+    expect every i in 1..16 { 0 <= depths[i] - depths[i - 1] <= 1 }
+    expect every i in 3..16 { depths[i] > depths[i - 3] }
+  }
 }

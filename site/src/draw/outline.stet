@@ -10,7 +10,7 @@ const slack = 1.45
 const off_the_slice = -1
 
 // A place where four cells meet.
-data Corner { x: Int, y: Int }
+pub data Corner { x: Int, y: Int }
 
 // A step along a cell's edge, with that cell on its right. Each heading is a right turn from the
 // one before it.
@@ -59,7 +59,7 @@ fn polygon_of(edges: List<Edge>) -> Polygon {
 }
 
 // Each grain's loops, with every step of the grid.
-fn trace_loops(owners: [Int], grain_count: Size) -> List<List<List<Corner>>> {
+pub fn trace_loops(owners: [Int], grain_count: Size) -> List<List<List<Corner>>> {
   var loops = List.filled(grain_count, List<List<Corner>>())
   var is_traced = List.filled(cell_count, false)
   for cell, owner in owners {

@@ -61,7 +61,7 @@ fn piece_of(grain: Grain, figure: Figure) -> Piece {
   }
 }
 
-fn path_of(shape: [Polygon]) -> Path2D {
+pub fn path_of(shape: [Polygon]) -> Path2D {
   path = Path2D()
   for polygon in shape {
     path.move_to(polygon.points[0].x, polygon.points[0].y)
