@@ -1,5 +1,6 @@
-import test_tabs { BoundingBox, css, wait }
-import ./helpers { eyepiece, open_bench, text_of }
+import test_tabs { BoundingBox, css, open_blank_tab, wait }
+import ./helpers { dimmed, eyepiece, measure_switch, noted, open_bench, open_measuring, text_of }
+import ./rock/grid { Point }
 
 with test_tabs
 
@@ -106,4 +107,48 @@ test "on any phone held sideways, every control can be reached beside a large vi
     tab.hover(control)
     expect is_in_sight(tab.bounding_box(control), width, height)
   }
+}
+
+test "on a phone held either way a grain is measured by touch, with the whole view in sight" {
+  set_time_limit(3m)
+  (width, height) = each((390, 800), (667, 375), (568, 320))
+  tab = open_blank_tab()
+  tab.add_touch_screen()
+  tab.set_reduced_motion(true)
+  tab.resize(width, height)
+  tab.visit("/")
+  for control in [
+    measure_switch, "Next grain", "Give it a quarter turn", "Gold", "No stripes", "Mark it dark",
+    "Plain light", "Cross the filters to test it", "Orielite", "Check my labels", "Erase the angle",
+  ] {
+    // A finger takes the rim back from 90 degrees to 18.
+    if control == "Mark it dark" {
+      half = tab.bounding_box(eyepiece).width / 2.0
+      [from, to] = [0.0, -72.0].map(
+        degrees => Point { x: half, y: half } + Point.toward(degrees.to_radians()) * (0.95 * half)
+      ) else panic("there are two")
+      tab.finger_down(eyepiece, from.x, from.y)
+      tab.finger_move(eyepiece, to.x, to.y)
+      tab.finger_up()
+      expect text_of(tab, ".degrees") == "18°"
+    } else if control == "Erase the angle" {
+      expect noted(tab) == "Gold | No stripes | 36°" and tab.count(css(".dimmed")) == 5
+      expect dimmed(tab).contains("Honeyspar by angle")
+        and text_of(tab, ".verdict p").starts_with("Your label is right.")
+    }
+
+    // With no time to scroll, a tap on the same spot as the last would be half of a double tap.
+    wait(1s)
+    tab.tap(control)
+    expect is_in_sight(tab.bounding_box(eyepiece), width, height)
+    expect not tab.overflows_horizontally(css("html, .panel, .panel-body > *, .note, .species"))
+  }
+}
+
+test "random use breaks nothing while she's measuring" {
+  set_time_limit(3m)
+  tab = open_measuring()
+  tab.press("n")
+  tab.set_frame_rate(4)
+  tab.run_random_steps(60)
 }

@@ -26,6 +26,13 @@ pub view Help(on.close) {
           "Every grain has fine cleavage lines. When it goes dark, see how far they lean from the "
           "nearer crosshair. A grain may be up to 3° off the guide."
         </p>
+        <p>
+          <strong>"Measure it myself. "</strong>
+          "With this switch on, you take the notes. Pick a grain's color and stripes, turn it until "
+          "it's black, and mark it dark. The guide dims what your notes rule out. A check says which "
+          "tests to do again, and allows an angle to be 3° off. Three grains of a mineral, each rightly "
+          "measured and named, earn the rest. Your mean angles go on the map and the poster."
+        </p>
         <p class="muted">
           "Drag the slice to move it, and the rim to turn it. Scroll or pinch to zoom. With the focus "
           "on the slice, the arrows move it, + and − zoom, and Enter chooses a grain."

@@ -1,5 +1,5 @@
 import test_tabs { css, wait }
-import ./helpers { Specimen, open_bench, text_of }
+import ./helpers { Specimen, dimmed, measure_switch, noted, open_bench, text_of }
 
 with test_tabs
 
@@ -43,4 +43,33 @@ test "holding a number key labels the grain once" {
   tab.key_repeat("1")
   tab.key_up("1")
   expect text_of(tab, ".tally") == "As 1"
+}
+
+test "a grain can be measured by the keys alone" {
+  tab = open_bench()
+  tab.press("n")
+  tab.press_in(measure_switch, "space")
+
+  // Tab goes through the colors and then the stripes. Each row's Erase is passed over while it's
+  // blank.
+  for key in ["tab", "tab", "enter"] { tab.press(key) }
+  for _ in 0..6 { tab.press("tab") }
+  tab.press("space")
+  for _ in 0..18 { tab.press("d") }
+  tab.press("m")
+  expect noted(tab) == "Gold | No stripes | 36°" and dimmed(tab).contains("Honeyspar by angle")
+
+  for _ in 0..5 { tab.press("tab") }
+  expect tab.is_focused("Erase the angle")
+  for key in ["enter", "d"] { tab.press(key) }
+  expect noted(tab) == "Gold | No stripes | None"
+  tab.press_in("Mark it dark", "enter")
+  expect noted(tab) == "Gold | No stripes | 37°"
+}
+
+test "the help explains measuring, and lists its key" {
+  tab = open_bench()
+  tab.click("How it works")
+  expect text_of(tab, ".help strong").contains(measure_switch)
+  expect tab.is_visible("Mark it dark, if you're measuring")
 }
