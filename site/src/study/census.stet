@@ -71,28 +71,26 @@ fn share_of(label: Mineral?, areas: [Int], labels: Labels) -> Share {
 
 // The mean of her angles, right or wrong, on the grains with this label.
 fn mean_angle(mineral: Mineral, labels: Labels, notes: Notes) -> Measured? {
-  spec ids = notes.keys().filter(id => labels.get(id) == mineral and notes[id].dark_at is not none)
-  spec sum = ids.sum(id => notes[id].dark_at else 0)
-  claim (result is none) == ids.is_empty()
+  spec count = notes.keys().count(id => labels.get(id) == mineral and notes[id].dark_at is not none)
+  spec sum = notes.keys()
+    .sum(id => if labels.get(id) == mineral { Int(notes[id].dark_at else 0) } else { 0 })
+  claim (result is none) == (count == 0)
 
   // The exact mean is from half a degree below this, to less than half a degree above.
   claim if result is some(Measured { degrees, grains }) {
-    grains == ids.size and (2 * degrees - 1) * grains <= 2 * sum < (2 * degrees + 1) * grains
+    grains == count and (2 * degrees - 1) * grains <= 2 * sum < (2 * degrees + 1) * grains
   }
 
   var total = 0, grains = 0
-  for id, note in notes {
-    if labels.get(id) == mineral and note.dark_at is some(degrees) {
+  for id in notes.keys() {
+    if labels.get(id) == mineral and notes[id].dark_at is some(degrees) {
       total += degrees
       grains += 1
     }
   }
 
-  if grains == 0 {
-    none
-  } else {
-    Measured { degrees: (2 * total + grains) / (2 * grains), grains }
-  }
+  if grains == 0 { return none }
+  Measured { degrees: (2 * total + grains) / (2 * grains), grains }
 }
 
 test "a mean is rounded to the nearest degree, with halves going up" {

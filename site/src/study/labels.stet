@@ -117,6 +117,21 @@ pub fn earned(slice: Slice, labels: Labels) -> Labels {
     learned.has(mineral) == (right_count(slice, labels, mineral) >= 3)
   }
 
+  rest_of(slice, labels, learned)
+}
+
+// The true names of the unlabeled grains of these minerals.
+pub fn rest_of(slice: Slice, labels: Labels, learned: [Mineral]) -> Labels {
+  claim every id, mineral in result {
+    0 <= id < slice.rock.grains.size
+      and mineral == slice.rock.grains[id].mineral
+      and not labels.has(id)
+  }
+
+  claim every id, grain in slice.rock.grains {
+    labels.has(id) or result.has(id) == learned.has(grain.mineral)
+  }
+
   var more = Labels()
   for id, grain in slice.rock.grains {
     invariant every other, mineral in more {

@@ -2,11 +2,12 @@
 import ../rock/minerals { Mineral }
 import ../rock/slice { Slice }
 import ../rock/suite { Test }
-import ./labels { Labels, earned, objection }
+import ./labels { Labels, objection, practice_needed, rest_of }
 import ./notes { Note, Notes }
 
 pub fn wrong_note_count(slice: Slice, notes: Notes) -> Int {
-  claim result == notes.keys().sum(id => notes[id].wrong_count(slice.rock.grains[id]))
+  claim result == notes.keys()
+    .sum(id => Test.all.count(test => notes[id].is_wrong(test, slice.rock.grains[id])))
   claim (result == 0) == every id, note in notes { note.is_right(slice.rock.grains[id]) }
 
   notes.keys().sum(id => notes[id].wrong_count(slice.rock.grains[id]))
@@ -71,8 +72,22 @@ pub fn earned_by_measuring(slice: Slice, labels: Labels, notes: Notes) -> Labels
   }
 
   if first_to_redo(slice, labels, notes) is not none { return Labels() }
-  measured = labels.filter((id, _) => notes.get(id)?.size() == 3)
-  earned(slice, measured).filter((id, _) => not labels.has(id))
+  learned = slice.suite.minerals.filter(mineral => is_learned(slice, labels, notes, mineral))
+  prove every mineral in slice.suite.minerals {
+    learned.has(mineral) == (measured_count(slice, labels, notes, mineral) >= 3)
+  }
+
+  rest_of(slice, labels, learned)
+}
+
+fn is_learned(slice: Slice, labels: Labels, notes: Notes, mineral: Mineral) -> Bool {
+  claim result == (measured_count(slice, labels, notes, mineral) >= 3)
+
+  measured = labels.count((id, label) => {
+    label == mineral and notes.get(id)?.size() == 3 and to_redo(slice, labels, notes, id).is_empty()
+  })
+
+  measured >= practice_needed
 }
 
 // How many grains of a mineral have its label and three right notes.
