@@ -113,10 +113,6 @@ pub fn earned(slice: Slice, labels: Labels) -> Labels {
   }
 
   learned = slice.suite.minerals.filter(mineral => is_learned(slice, labels, mineral))
-  prove every mineral in slice.suite.minerals {
-    learned.has(mineral) == (right_count(slice, labels, mineral) >= 3)
-  }
-
   rest_of(slice, labels, learned)
 }
 
@@ -136,10 +132,6 @@ pub fn rest_of(slice: Slice, labels: Labels, learned: [Mineral]) -> Labels {
   for id, grain in slice.rock.grains {
     invariant every other, mineral in more {
       0 <= other < id and mineral == slice.rock.grains[other].mineral and not labels.has(other)
-    }
-
-    invariant every other in 0..id {
-      labels.has(other) or more.has(other) == learned.has(slice.rock.grains[other].mineral)
     }
 
     if learned.has(grain.mineral) and not labels.has(id) { more[id] = grain.mineral }

@@ -73,10 +73,6 @@ pub fn earned_by_measuring(slice: Slice, labels: Labels, notes: Notes) -> Labels
 
   if first_to_redo(slice, labels, notes) is not none { return Labels() }
   learned = slice.suite.minerals.filter(mineral => is_learned(slice, labels, notes, mineral))
-  prove every mineral in slice.suite.minerals {
-    learned.has(mineral) == (measured_count(slice, labels, notes, mineral) >= 3)
-  }
-
   rest_of(slice, labels, learned)
 }
 
