@@ -54,11 +54,21 @@ The proofs stop at the model of the rock and at the rules. What's painted from t
 - Only tested: that the six have five hues, that the hues look different, that the canvas shows each kind of stripes, and that its cleavage lines run along the axis.
 
 **With the switch on, the notebook and the guide never give away a grain's color, stripes, darkening angle or name.**
+- Proved: which test dims a mineral follows from the notes and the guide's entry alone (study/notes.stet).
+- Only tested: that the page shows nothing more. With the same notes, the notebook and the guide read the same on a grain of each mineral, apart from the present lean, and the verdicts have no answers in them (guide.tests and checking.tests).
 
 **Careful work is never punished.** An angle that's marked while any part of the grain is black is right. Right notes never dim the true mineral, and three right notes dim all the others.
+- Proved: all three, for every grain of every slice (study/notes.stet). That the button and M note the protractor's number, and that the guide dims by this rule, are only tested.
+
+**A check of your measuring finds just what's wrong, and filling in has to be earned.**
+- Proved: a note is wrong just when its color or stripes aren't the grain's, or its angle is more than 3° from the notebook's. Every wrong note is counted. A grain to go to is found just when some label or note is wrong, and it has a wrong one. The tests that are named are those of its wrong notes, and the first that its label fails (study/notes.stet and review.stet).
+- Proved: an unlabeled grain is offered, with its true name, just when no label or note is wrong and three grains of its mineral have their label and three right notes (study/review.stet).
+- Proved: a mineral's measured angle is the mean of the angles on the grains with its label, to the nearest degree with halves up, and its count is theirs. With no angles there's none (study/census.stet).
+- Proved: making or erasing a note changes no other, and of those that are read from storage, just the empty ones and those for a grain that the slice doesn't have are dropped (study/notes.stet).
+- Only tested: that the page passes these rules the right values and words their answers, when the verdict goes, and that notes and the switch are saved and outlast changes to labels.
 
 **The page's verdicts are fair.**
-- Proved: every wrong label is found, with a test that it fails, and no right one is. An unlabeled grain qualifies for filling in just when three labels of its mineral are right, and is given its true name. "Next grain" finds an unlabeled grain if there is one (study/labels.stet).
+- Proved: every wrong label is found, with a test that it fails, and no right one is. With the switch off, an unlabeled grain qualifies for filling in just when three labels of its mineral are right, and is given its true name. "Next grain" finds an unlabeled grain if there is one (study/labels.stet).
 - Proved: an order is accepted just when it's the slice's own, in which the grains began. When it isn't, the two minerals that are named really began the other way round from the guess, and any grains that are given as evidence are of those two, and touch (study/order.stet).
 - Proved: each mineral's count and area on the map are those of the grains with its label, and any unlabeled grains have a line of their own (study/census.stet).
 - Only tested: that the page passes these rules the right values and shows their answers, that evidence is always found, the rest of the notebook, the percentages, the map's picture and the gestures.
@@ -67,15 +77,15 @@ The proofs stop at the model of the rock and at the rules. What's painted from t
 - Proved: of the labels that are read from storage, just those for a grain or a mineral that the slice doesn't have are dropped. Filling in never replaces a saved label, and clearing takes off just those that it's given (study/labels.stet). That it's given the ones that were asked about is only tested.
 - Only tested: that eleven slices, with every texture and mineral, are cell for cell as published, and that all 9,999 have the same texture and minerals (rock/fingerprint.tests). slow/every_slice.sh compares every cell of them all, so run it after any change to rock/. Saving, and opening work that was saved earlier, are only tested too.
 
-**Damage to what's saved for one slice never costs the work on another.** Whenever some saved text can't be read, the page says so, and copies the whole text to the key "surveys.unread", or to "surveys.unread.2" and so on if that has another. The damaged entry itself may open blank. Until there's room for the copy, the page saves nothing, and says why. If damage gives two entries one number, the one that suits that rock's minerals better is opened, or the first if they suit it equally.
+**Damage to what's saved for one slice never costs the work on another.** Whenever some saved text can't be read, the page says so, and copies the whole text to the key "surveys.unread", or to "surveys.unread.2" and so on if that has another. The damaged entry itself may open blank. Until there's room for the copy, the page saves nothing, and says why. If damage gives two entries one number, the one whose labels, order and notes suit that rock better is opened, or the first if they suit it equally.
 - Only tested: all of this. The reading is tried with a slip at every character of an entry, with drawn heavier damage, and with the text cut at every length (study/work.tests).
 
 **The poster says "In order of growth" only over the true order,** whether or not you've checked it. Any other saved order is headed "My guess at the order", and with none it's "Minerals".
 - Proved: the heading is chosen in just that way, and the key lists the minerals in the saved order (draw/poster.stet). That the page passes it the saved order is only tested.
 
 **The poster has the view, the map and the key,** in the download as in the preview. The view is moved, and zoomed in if need be, until rock fills the circle. Whenever that changes it, the dialog says so and offers "Keep my exact view", which is off each time that it opens.
-- Proved: the title, the subtitle, the credit and the key's heading are each sent to be written, word for word. Each line of the key is about one mineral: its symbol, name, details and share are sent to be written at that line's level, and the key has no other words (draw/poster.stet). That rests on the experimental model too.
-- Only tested: which view it has, the colors of both views, the map and the key, in the preview and in the downloaded file, and that the title, the credit and the key's names and shares are there and of about the right length. No test reads their letters, but one sees that a mineral's symbol and share move with it in the download when the order changes.
+- Proved: the title, the subtitle, the credit and the key's heading are each sent to be written, word for word. Each line of the key is about one mineral: its symbol, name, details, share and measured angle are sent to be written at that line's level, and the key has no other words (draw/poster.stet). That rests on the experimental model too.
+- Only tested: which view it has, the colors of both views, the map and the key, in the preview and in the downloaded file, and that the title, the credit and the key's names, shares and measured angles are there and of about the right length. No test reads their letters, but one sees that a mineral's symbol and share move with it in the download when the order changes.
 
 **The eyepiece and the maps show your label, and never give away the true name.**
 - Proved: each tag and each symbol that's sent to be written is that of the label which was passed in for the grain that it's on (draw/marks.stet and mineral_map.stet). That rests on the experimental model too.
@@ -83,14 +93,16 @@ The proofs stop at the model of the rock and at the rules. What's painted from t
 
 **No two label tags in the eyepiece overlap.** Where they would at some angle of the stage, some are left off until you zoom in, but never the chosen grain's. The protractor's number is drawn over them all.
 - Proved: no two of the tags that are picked clash, the chosen grain's is picked, and any other is left off only if it clashes with one that is (draw/tags.stet). The picking isn't given the stage's angle, so turning can't change it.
-- Only tested: that tags which don't clash really don't overlap, that the canvas shows just those, and that they're as many as can be on the whole of slice 26, which is 124 of 146. Elsewhere a better choice might fit a few more.
+- Only tested: that tags which don't clash really don't overlap, that the canvas shows just those, that none hides the protractor's number, and that they're as many as can be on the whole of slice 26, which is 124 of 146. Elsewhere a better choice might fit a few more.
 
-**When the page moves to a grain, rock fills the view,** unless the grain is too near an edge to be examined that way.
+**When the page moves to a grain, rock fills the view,** unless the grain is too near an edge to be examined that way. The grain is kept off center, and the view is zoomed in if need be. "Too near" means that even the closest zoom would cut off its protractor, as it does within 9 cells of an edge, for about one grain in twenty. The evidence for an order must also keep three quarters of the two grains' border in view. The page stays put for a grain that's already in a view of nothing but rock, or in one that's wider than the slice.
+- Only tested (draw/camera.stet, camera.tests and bench.tests).
 
 **The replay's edges are smooth at any zoom.**
+- Only tested: that a flat face is drawn straight, and that no cell's middle is on the wrong side of the melt's edge (draw/shore.tests and replay.tests).
 
 **On a phone the view stays in sight.** Held sideways, it's beside the panel, and at least three quarters as tall as the window. That layout is for windows of up to 1024 by 512 pixels that are at least half again as wide as they're tall.
-- Only tested, at sizes from 568 by 320 to 932 by 430 (app.tests).
+- Only tested, at sizes from 568 by 320 to 932 by 430, as is measuring a grain by touch, held either way (app.tests).
 
 It's also proved that no gesture can take the crosshairs off the slice, or the zoom past its limits.
 
@@ -98,7 +110,7 @@ It's also proved that no gesture can take the crosshairs off the slice, or the z
 
 - A pocket that's too small to be a grain joins its youngest neighbor. So earlier minerals gain about 360 cells of a slice (0.14%) while the replay's caption names the last. At worst that's a third of a grain, on slice 9308.
 - Now and then a grain is a sliver, as on slice 308, or the evidence for an order shows little, as with Thriftine and Sloeite on slice 428.
-- The notebook records the chosen grain whenever the stage turns between crossed filters, even out of view. It forgets its findings on a reload or a change of slice.
+- The notebook records the chosen grain whenever the stage turns between crossed filters, even out of view or while you're measuring, so turning the switch off shows its findings. It forgets its findings on a reload or a change of slice.
 - A browser that's killed may lose its last minute of work.
 - Damage that leaves the saved text readable, such as one mineral's name or an unused slice's number in place of another, isn't noticed.
 
@@ -107,11 +119,12 @@ It's also proved that no gesture can take the crosshairs off the slice, or the z
 - A slice has six minerals in five hues, so one pair needs the stripes or the angle.
 - A slice is grown again if a grain is too small to examine, or if two of its minerals hardly touch, since their order couldn't be read. That's checked each time one is grown.
 - The darkening angle is measured from a grain's cleavage lines to the nearer crosshair, so it's from 0° to 45°.
+- While you're measuring, a wrong label sends you back to the first test that it fails, even if your note of that test is right.
 - The map and the poster show your labels and your order, even where they're wrong.
 - Saved labels refer to grains by number. A change to the catalog or to growth changes every slice, so it needs a new storage key in survey.stet, and new fingerprints.
 
 ## The code
 
-In site/src, rock/ has the minerals, growth and light, and study/ has the rules for the notebook, the labels, the order and saved work. Neither has any vars or views. draw/ turns a slice into pictures, and the files beside these folders are the page's state and views.
+In site/src, rock/ has the minerals, growth and light, and study/ has the rules for the notebook, the labels, your notes, the order and saved work. Neither has any vars or views. draw/ turns a slice into pictures, and the files beside these folders are the page's state and views.
 
 It uses Stet's look, icons, gestures, sortable, data_table, tabs, dialog, toasts, tooltips and shortcuts. It leaves out extra/zoomable, which moves markup in an upright frame, whereas this view turns and is repainted at each zoom. It leaves out extra/undo too, since a second click takes a label off, and clearing them all asks first.
