@@ -3,6 +3,7 @@
 A polarizing microscope in a web page. It grows a paper-thin slice of rock from invented minerals, and you turn it between two crossed filters, where gray grains blaze with color and go dark by turns.
 
 - **Look.** Drag the slice to move it and the rim to turn it, and scroll or pinch to zoom.
+- **Dim the lamp.** In a dark room, press the lamp under the view, or L. See below.
 - **Identify.** Click a grain and turn the stage. The notebook records its color, its stripes and the angle at which it goes dark, and you pick its name from the guide. "Check my labels" says which test a wrong one fails. Once three grains of a mineral are right, and no label is wrong, it offers to label the rest.
 - **Measure it myself.** With this switch on, you take the notes, and the page checks them. See below.
 - **Map.** Your labels color in a mineral map, with each mineral's share of the area, and its angle if you've measured that.
@@ -28,6 +29,17 @@ The switch is under Identify. It starts off, and is remembered across slices and
 - **Filling in is earned by measuring.** Only a grain with a right label and three right notes counts toward its mineral's three, and nothing is offered while any label or note is wrong. It adds labels, never notes.
 
 However the switch is set, the map's table and the poster's key give each mineral's measured angle. That's the mean of your angles, right or wrong, on the grains with that label, to the nearest degree, with halves rounded up. Notes are saved with their slice, and changing or clearing labels leaves them alone.
+
+## The lamp
+
+"Dim the lamp", or L, dims it, and another press brings it back to full. It starts at full, and is remembered across slices and reloads. A color's level is the greatest of its red, green and blue, from 0 to 255. With the lamp dimmed:
+
+- **The brightest things are about half as bright.** A silver or gold grain at its brightest, and bare glass in plain light, have a level from 110 to 140. No grain, glass or melt is above 140, and nothing is brighter than at full.
+- **Dark things stay as they are,** up to a level of 70. Halving those too would make a violet grain look black 5° from its angle, where a mark is wrong.
+- **Each grain keeps its hue,** and still brightens and darkens smoothly as the stage turns.
+- **Only what's on the stage is dimmed.** The rim, the crosshairs, the outlines, the protractor, the tags, the panel, the map and the poster stay as bright as they are.
+
+At full, the rock has just the colors that its light gives. The lamp never changes your labels, notes, order or poster.
 
 ## The rules
 
