@@ -49,12 +49,14 @@ body { background: #0d0c0b }
   flex-wrap: wrap;
   justify-content: center;
   align-items: center;
-  gap: 0.5rem 1.25rem;
+  gap: 0.5rem 0.75rem;
 }
 
 .turning { display: flex; align-items: center; gap: 0.5rem; flex: 1 1 9rem; max-width: 19rem }
 .tools { display: flex; gap: 0.15rem }
-.turning input { flex: 1; min-width: 0 }
+
+/* The slider gives way before the controls wrap, since a second row would shrink the view. */
+.turning input { flex: 1; width: 5.5rem; min-width: 0 }
 .degrees { width: 2.4rem; font-variant-numeric: tabular-nums; color: var(--brass) }
 
 .panel { display: flex; flex-direction: column; min-height: 0; border-left: 1px solid var(--border) }
@@ -109,7 +111,8 @@ dialog header { display: flex; justify-content: space-between; align-items: cent
   #eyepiece { box-shadow: none }
   .controls { gap: 0.25rem 0.5rem; justify-content: space-between; padding: 0.4rem 0.75rem }
   .controls .segmented button { padding-inline: 0.5rem }
-  .turning { order: 1; flex: 1 1 18rem; max-width: none }
+  .lamp, .turning { order: 1 }
+  .turning { flex: 1 1 15.5rem; max-width: none }
   .panel { border-left: 0 }
   .panel-body { overflow-y: visible }
 }

@@ -1,5 +1,6 @@
 // The slice that's on the bench, and how the microscope is set.
 import router
+import storage
 import widgets/toasts
 import ./draw/camera { Camera }
 import ./draw/plate { Plate }
@@ -20,6 +21,10 @@ pub var plate = Plate(@slice)
 pub var camera = Camera()
 pub var filters = Filters.crossed
 pub var is_spinning = motion.is_welcome()
+
+// Unlike the other settings, the lamp's is kept across slices and reloads.
+live dimmer = storage.slot("dimmed", false)
+pub live is_dimmed = @dimmer.value
 
 // Where the latest glide was bound.
 var glide_end = Camera()
@@ -113,6 +118,8 @@ pub fn set_filters(filters: Filters) {
   @filters = filters
   observe(@camera.stage)
 }
+
+pub fn toggle_lamp() { @dimmer.set(not @is_dimmed) }
 
 pub fn set_spinning(is_spinning: Bool) {
   turn_a_quarter.stop()

@@ -1,6 +1,6 @@
 // Steps that the page tests share. Each test grows its own copy of the slice, to know the answers.
 import json
-import test_tabs { BrowserTab, TestColor, css, open_blank_tab, wait }
+import test_tabs { BrowserTab, TestColor, css, open_blank_tab, role, wait }
 import ./bench { first_slice }
 import ./draw/artwork
 import ./rock/angle { degree }
@@ -81,6 +81,26 @@ pub fn click_grain(tab: BrowserTab, specimen: Specimen, id: Int, degrees: Int = 
 pub fn label(tab: BrowserTab, specimen: Specimen, id: Int, mineral: Mineral) {
   click_grain(tab, specimen, id)
   tab.click(mineral.title)
+}
+
+// The colors of an even grid of 24 by 24 pixels across a canvas.
+pub fn colors_on(tab: BrowserTab, canvas: Str) -> List<TestColor> {
+  box = tab.bounding_box(canvas)
+  List.filled_by(24 * 24, i => {
+    (across, down) = (F64(i % 24) + 0.5, F64(i / 24) + 0.5)
+    tab.color_at(canvas, box.width * across / 24.0, box.height * down / 24.0)
+  })
+}
+
+pub const lamp_button = role(:button, name: "Dim the lamp")
+
+pub fn toggle_lamp(tab: BrowserTab) {
+  tab.click(lamp_button)
+  wait(50ms)
+}
+
+pub fn is_lamp_dimmed(tab: BrowserTab) -> Bool {
+  tab.attribute(lamp_button, "aria-pressed") == some("true")
 }
 
 pub const measure_switch = "Measure it myself"

@@ -11,6 +11,7 @@ pub type Action =
   | turn(degrees: Int)
   | quarter_turn
   | swap_filters
+  | toggle_lamp
   | mark_dark
   | next_grain
   | label(Mineral)
@@ -23,6 +24,7 @@ pub live commands = [
   Command { id: Action.turn(1), label: "Turn a degree clockwise", keys: "d" },
   Command { id: Action.quarter_turn, label: "Give it a quarter turn", keys: "q" },
   Command { id: Action.swap_filters, label: "Slide the filter in or out", keys: "f" },
+  Command { id: Action.toggle_lamp, label: "Dim the lamp, or bring it back", keys: "l" },
   Command { id: Action.mark_dark, label: "Mark it dark, if you're measuring", keys: "m" },
   Command { id: Action.next_grain, label: "Go to the next unlabeled grain", keys: "n" },
   Command { id: Action.let_go, label: "Let go of the grain", keys: "escape" },
@@ -48,6 +50,7 @@ pub fn press(event: KeyEvent) {
     :turn(degrees) => bench.turn(degrees * degree)
     :quarter_turn => bench.turn_a_quarter()
     :swap_filters => bench.set_filters(if bench.filters == :plain { :crossed } else { :plain })
+    :toggle_lamp => bench.toggle_lamp()
     :mark_dark => measuring.mark_dark()
     :next_grain => checking.visit_next()
     :label(mineral) => guide.label_chosen(mineral)

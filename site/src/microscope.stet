@@ -34,6 +34,7 @@ task repaint {
     bench.slice.number,
     bench.camera,
     bench.filter_cover,
+    bench.is_dimmed,
     bench.chosen,
     bench.compared,
     survey.labels,
@@ -45,8 +46,12 @@ task repaint {
   pen.translate(rim_radius, rim_radius)
   pen.save()
   eyepiece.paint_rock(pen, bench.plate, bench.camera, bench.filter_cover)
-  if replay.solid is some(solid) { paint_melt(pen, solid) } else { paint_marks(pen) }
+  if replay.solid is some(solid) { paint_melt(pen, solid) }
   pen.restore()
+
+  // The lamp lights only what's on the stage, which is all that has been painted so far.
+  if bench.is_dimmed { eyepiece.dim(pen) }
+  if replay.solid is none { paint_marks(pen) }
   eyepiece.paint_lens(pen)
   eyepiece.paint_surround(pen)
   eyepiece.paint_rim(pen, bench.camera.stage)
@@ -100,6 +105,7 @@ pub view Microscope() {
       <FilterButton filters={:plain} label="Plain light"/>
       <FilterButton filters={:crossed} label="Crossed filters"/>
     </div>
+    <LampButton/>
     <Turning/>
     <Tools/>
   </div>
@@ -108,6 +114,18 @@ pub view Microscope() {
 view FilterButton(filters: Filters, label: Str) {
   <button aria-pressed={bench.filters == filters} on.click={bench.set_filters(filters)}>
     {label}
+  </button>
+}
+
+view LampButton() {
+  <button
+    class="ghost icon lamp"
+    aria-label="Dim the lamp"
+    data-tip="Dim the lamp"
+    aria-pressed={bench.is_dimmed}
+    on.click={bench.toggle_lamp()}
+  >
+    <Icon name={if bench.is_dimmed { icons.sun_dim } else { icons.sun }}/>
   </button>
 }
 

@@ -3,6 +3,7 @@
 import browser
 import ../rock/angle { Angle, degree }
 import ../rock/grid { Point }
+import ../rock/lamp
 import ../rock/optics { Filters }
 import ./camera { Camera }
 import ./plate { Plate, aim }
@@ -12,6 +13,7 @@ pub const rim_radius = 360.0
 pub const view_radius = 326.0
 
 const brass = "#d9b774"
+const hair_width = 2.0
 
 // The second filter slides in from the left, and `cover` is how much of the view it has crossed.
 pub fn paint_rock(pen: CanvasRenderingContext2D, plate: Plate, camera: Camera, cover: F64) {
@@ -38,6 +40,19 @@ fn paint_band(
   pen.restore()
 }
 
+// Dims what has been painted, on a canvas that the rim will fill. The crosshairs are see-through,
+// and would vanish against dimmed rock, so the pixels under them are left as they are.
+pub fn dim(pen: CanvasRenderingContext2D) {
+  width = pen.canvas.width
+  image = pen.get_image_data(0, 0, width, width)
+  image.data.update((edit pixels) => lamp.dim(edit pixels))
+
+  quarter = (F64(width) * (0.5 - hair_width / (4.0 * rim_radius))).round().to_int_clamped()
+  for left in [0, width - quarter] {
+    for top in [0, width - quarter] { pen.put_image_data(image, 0, 0, left, top, quarter, quarter) }
+  }
+}
+
 // Darkens the edge of the view, as a lens does, and draws the crosshairs.
 pub fn paint_lens(pen: CanvasRenderingContext2D) {
   shade = pen.create_radial_gradient(0, 0, view_radius * 0.86, 0, 0, view_radius)
@@ -49,7 +64,7 @@ pub fn paint_lens(pen: CanvasRenderingContext2D) {
   pen.stroke(circle(view_radius * 0.93))
 
   hairs = Path2D("M {-view_radius} 0 H {view_radius} M 0 {-view_radius} V {view_radius}")
-  stroke(pen, hairs, 2.0, "rgb(0 0 0 / 0.3)")
+  stroke(pen, hairs, hair_width, "rgb(0 0 0 / 0.3)")
   stroke(pen, hairs, 0.7, "rgb(255 255 255 / 0.6)")
 }
 

@@ -22,7 +22,9 @@ pub fn fresh(canvas: HTMLCanvasElement, units: F64) -> CanvasRenderingContext2D?
     canvas.height = pixels
   }
 
-  pen = try canvas.get_context("2d")
+  // Unless it's told this, Chromium stops using the GPU for a canvas once the lamp has read it
+  // back.
+  pen = try canvas.get_context("2d", will_read_frequently: false)
   pen.reset()
   pen.scale(F64(pixels) / units, F64(pixels) / units)
   pen
