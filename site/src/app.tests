@@ -1,5 +1,8 @@
 import test_tabs { BoundingBox, css, open_blank_tab, wait }
-import ./helpers { dimmed, eyepiece, measure_switch, noted, open_bench, open_measuring, text_of }
+import ./helpers {
+  brightness, dimmed, eyepiece, is_lamp_dimmed, lamp_button, measure_switch, noted, open_bench,
+  open_measuring, text_of,
+}
 import ./rock/grid { Point }
 
 with test_tabs
@@ -151,4 +154,26 @@ test "random use breaks nothing while she's measuring" {
   tab.press("n")
   tab.set_frame_rate(4)
   tab.run_random_steps(60)
+}
+
+test "on a phone held either way the lamp is dimmed by touch, and the view is as large as ever" {
+  (width, height, least) = each((390, 800, 372.0), (667, 375, 297.0))
+  tab = open_blank_tab()
+  tab.add_touch_screen()
+  tab.set_reduced_motion(true)
+  tab.resize(width, height)
+  tab.visit("/")
+  for button in ["Plain light", lamp_button] { tab.tap(button) }
+  wait(50ms)
+  view = tab.bounding_box(eyepiece)
+  expect is_lamp_dimmed(tab) and 70 < brightness(tab.color_at(eyepiece, 120.0, 120.0)) <= 140
+  expect view.width.round() >= least and is_in_sight(view, width, height)
+  expect not tab.overflows_horizontally(css("html, .controls"))
+}
+
+// This is about the narrowest window in which they fitted before there was a lamp.
+test "in a small desktop window the controls keep to one row, which leaves the view its height" {
+  tab = open_bench()
+  tab.resize(1040, 600)
+  expect tab.bounding_box(css(".controls")).height < 40.0
 }

@@ -33,6 +33,11 @@ pub view Help(on.close) {
           "tests to do again, and allows an angle to be 3° off. Three grains of a mineral, each rightly "
           "measured and named, earn the rest. Your mean angles go on the map and the poster."
         </p>
+        <p>
+          <strong>"Dim the lamp. "</strong>
+          "If the view glares, press the sun under it. Bright grains fall to about half, and each "
+          "still goes dark at the same angle. The map and the poster aren't dimmed."
+        </p>
         <p class="muted">
           "Drag the slice to move it, and the rim to turn it. Scroll or pinch to zoom. With the focus "
           "on the slice, the arrows move it, + and − zoom, and Enter chooses a grain."

@@ -45,6 +45,13 @@ pub fn open_bench(address: Str = "/", saved: Str? = none) -> BrowserTab {
   tab
 }
 
+pub fn open_slice(tab: BrowserTab, number: Int) {
+  tab.click(css(".specimen"))
+  tab.type("Slice number", "{number}")
+  tab.click("Open")
+  wait(50ms)
+}
+
 // Where a point of the slice is drawn, in pixels from the canvas's corner, if the slice hasn't been
 // moved or zoomed. The view then has a radius of 240 cells.
 pub fn pixel_of(tab: BrowserTab, point: Point, degrees: Int = 0) -> Point {

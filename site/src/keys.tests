@@ -1,5 +1,7 @@
 import test_tabs { css, wait }
-import ./helpers { Specimen, dimmed, measure_switch, noted, open_bench, text_of }
+import ./helpers {
+  Specimen, dimmed, is_lamp_dimmed, lamp_button, measure_switch, noted, open_bench, text_of,
+}
 
 with test_tabs
 
@@ -72,4 +74,25 @@ test "the help explains measuring, and lists its key" {
   tab.click("How it works")
   expect text_of(tab, ".help strong").contains(measure_switch)
   expect tab.is_visible("Mark it dark, if you're measuring")
+}
+
+test "the lamp works from its button by the keys, and holding L dims it once" {
+  tab = open_bench()
+  tab.focus("Crossed filters")
+  for key in ["tab", "enter"] { tab.press(key) }
+  expect tab.is_focused(lamp_button) and is_lamp_dimmed(tab)
+  tab.press("space")
+  expect not is_lamp_dimmed(tab)
+
+  tab.key_down("l")
+  tab.key_repeat("l")
+  tab.key_up("l")
+  expect is_lamp_dimmed(tab)
+}
+
+test "the help explains the lamp, and lists its key" {
+  tab = open_bench()
+  tab.click("How it works")
+  expect text_of(tab, ".help strong").contains("Dim the lamp")
+  expect tab.is_visible("Dim the lamp, or bring it back")
 }

@@ -1,6 +1,7 @@
 import test_tabs { BrowserTab, css, wait }
 import ./helpers {
-  Specimen, go_to, mark_at, measure_switch, noted, open_bench, open_measuring, text_of, turn_to,
+  Specimen, go_to, mark_at, measure_switch, noted, open_bench, open_measuring, open_slice, text_of,
+  turn_to,
 }
 
 with test_tabs
@@ -9,13 +10,6 @@ with test_tabs
 fn note_first_grain(tab: BrowserTab) {
   for button in ["Next grain", "Gold", "No stripes"] { tab.click(button) }
   mark_at(tab, 18)
-}
-
-fn open_slice(tab: BrowserTab, number: Int) {
-  tab.click(css(".specimen"))
-  tab.type("Slice number", "{number}")
-  tab.click("Open")
-  wait(50ms)
 }
 
 test "with the switch on the notebook has her notes, and no findings or curve" {

@@ -1,8 +1,8 @@
 import codec
 import test_tabs { BrowserTab, TestColor, TestFile, css, wait }
 import ./helpers {
-  Specimen, brightness, difference, label, measure_switch, measure_three_grains, open_bench,
-  open_measuring,
+  Specimen, brightness, click_grain, colors_on, difference, is_lamp_dimmed, toggle_lamp, turn_to,
+  label, measure_switch, measure_three_grains, open_bench, open_measuring,
 }
 import ./painting { Painting, Scope, Setting, is_clouded }
 import ./rock/grid { Point }
@@ -374,4 +374,30 @@ test "the poster and its download give her measured angles, each on its mineral'
   expect words_on(tab).contains("% measured 37° on 1 grain, Orielite")
   expect words_on(tab).contains("% measured 36° on 1 grain, Tarnite")
   expect measured_lines(preview_of(tab)) == [2, 3]
+}
+
+test "the poster is the same with the lamp dimmed, and an L in its title leaves the lamp alone" {
+  set_time_limit(3m)
+  tab = open_bench()
+  turn_to(tab, 63)
+  click_grain(tab, Specimen(), 110, degrees: 63)
+  for button in ["Orielite", "Poster"] { tab.click(button) }
+  wait(50ms)
+  (preview, file) = (colors_on(tab, css("#poster")), downloaded(tab).body)
+  tab.click("Close")
+
+  toggle_lamp(tab)
+  tab.click("Poster")
+  wait(50ms)
+  expect colors_on(tab, css("#poster")) == preview and downloaded(tab).body == file
+
+  // Two presses that got through would cancel out, so the lamp is looked at after each.
+  for key in "L o v e l y space l u l l".split(' ') {
+    tab.press_in("Title", key)
+    expect tab.stored(:local, "dimmed") == "true"
+  }
+
+  expect tab.value("Title") == "Lovely lull"
+  tab.click("Close")
+  expect is_lamp_dimmed(tab)
 }

@@ -1,5 +1,7 @@
 import test_tabs { css, open_blank_tab, wait }
-import ./helpers { eyepiece, open_bench, pixel_of, text_of }
+import ./helpers {
+  colors_on, eyepiece, is_lamp_dimmed, open_bench, open_slice, pixel_of, text_of, toggle_lamp,
+}
 import ./rock/grid { Point }
 
 with test_tabs
@@ -140,4 +142,47 @@ test "with no room for a copy, damaged text isn't saved over until there is" {
   tab.press("1")
   expect text_of(tab, ".tally") == "As 1"
   expect tab.stored(:local, "surveys.unread") == saved_with_quartz
+}
+
+test "the lamp's setting outlasts a change of slice and a reload" {
+  set_time_limit(2m)
+  tab = open_bench()
+  toggle_lamp(tab)
+  open_slice(tab, 2)
+  dimmed = colors_on(tab, eyepiece)
+  tab.reload()
+  wait(50ms)
+  expect is_lamp_dimmed(tab) and colors_on(tab, eyepiece) == dimmed
+
+  toggle_lamp(tab)
+  tab.reload()
+  wait(50ms)
+  expect not is_lamp_dimmed(tab) and colors_on(tab, eyepiece) != dimmed
+}
+
+test "work from before there was a lamp opens whole and at full, and dimming saves none of it" {
+  work = saved_earlier.replace(`"title"`, `"notes":[[7,{"dark_at":21}]],"title"`)
+  tab = open_bench(address: "/?slice=2", saved: work)
+  expect not is_lamp_dimmed(tab) and tab.count(css("[data-kind]")) == 0
+  expect text_of(tab, ".labeled") == "3 of 182 grains labeled"
+  toggle_lamp(tab)
+  expect tab.stored(:local, "surveys") == work
+  expect tab.stored_keys(:local).sorted() == ["dimmed", "surveys"]
+}
+
+test "two tabs share the lamp, and a press in either one changes it" {
+  (first, second) = (open_bench(), open_bench())
+  toggle_lamp(first)
+  expect is_lamp_dimmed(first) and is_lamp_dimmed(second)
+  toggle_lamp(second)
+  expect not is_lamp_dimmed(first) and not is_lamp_dimmed(second)
+}
+
+test "the lamp still dims when there's no room to save its setting" {
+  tab = open_bench()
+  tab.set_storage_full(true)
+  toggle_lamp(tab)
+  expect is_lamp_dimmed(tab)
+  toggle_lamp(tab)
+  expect not is_lamp_dimmed(tab)
 }
