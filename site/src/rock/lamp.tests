@@ -1,8 +1,4 @@
-import ./angle { degree }
-import ./grain { Grain }
 import ./minerals { Mineral }
-import ./optics { Part }
-import ./spectrum { Rgb }
 
 fn dimmed(color: Rgb) -> Rgb {
   var pixel = [u8(color.red), u8(color.green), u8(color.blue), 255]

@@ -2,9 +2,11 @@
 import json { Json }
 import ../rock/angle { Angle, degree }
 import ../rock/grain { Grain }
+import ../rock/lamp
 import ../rock/minerals { Hue, Mineral, Stripes }
 import ../rock/optics { Part }
 import ../rock/slice { Slice }
+import ../rock/spectrum { Rgb }
 import ../rock/suite { Test, reading_error, tolerance }
 
 // A number that the protractor can show.
@@ -129,6 +131,14 @@ pub proof fn a_mark_on_black_is_right(grain: Grain, part: Part, stage: Angle) {
   claim Note { dark_at: lean_of(grain, stage) }.is_right(grain)
 
   optics.brightness_follows_the_stage(grain, part, stage)
+}
+
+// The same goes for a part that looks black with the lamp dimmed.
+pub proof fn a_mark_on_dimmed_black_is_right(grain: Grain, part: Part, stage: Angle, seen: Rgb) {
+  require lamp.dims_to(optics.light(grain, part, :crossed, stage), seen) and seen.brightness() <= 20
+  claim Note { dark_at: lean_of(grain, stage) }.is_right(grain)
+
+  a_mark_on_black_is_right(grain, part, stage)
 }
 
 // Right notes never dim the true mineral, and three of them dim all the others.
