@@ -32,13 +32,6 @@ pub fn dim(edit pixels: [u8]) {
   }
 
   for pixel in 0..pixels.size / 4 {
-    invariant every done in 0..pixel {
-      dims_to(color_of(old pixels, done), color_of(pixels, done))
-        and pixels[4 * done + 3] == (old pixels)[4 * done + 3]
-    }
-
-    invariant every i in 4 * pixel..pixels.size { pixels[i] == (old pixels)[i] }
-
     at = 4 * pixel
     (red, green, blue) = (pixels[at], pixels[at + 1], pixels[at + 2])
     share = shares[max(red, max(green, blue))]
