@@ -3,7 +3,7 @@
 A polarizing microscope in a web page. It grows a paper-thin slice of rock from invented minerals, and you turn it between two crossed filters, where gray grains blaze with color and go dark by turns.
 
 - **Look.** Drag the slice to move it and the rim to turn it, and scroll or pinch to zoom.
-- **Dim the lamp.** In a dark room, press the lamp under the view, or L. See below.
+- **Dim the lamp.** In a dark room, press the sun under the view, or L. See below.
 - **Identify.** Click a grain and turn the stage. The notebook records its color, its stripes and the angle at which it goes dark, and you pick its name from the guide. "Check my labels" says which test a wrong one fails. Once three grains of a mineral are right, and no label is wrong, it offers to label the rest.
 - **Measure it myself.** With this switch on, you take the notes, and the page checks them. See below.
 - **Map.** Your labels color in a mineral map, with each mineral's share of the area, and its angle if you've measured that.
@@ -46,7 +46,7 @@ At full, the rock has just the colors that its light gives. The lamp never chang
 The proofs stop at the model of the rock and at the rules. What's painted from them is tested by reading pixels back, on a few slices, in Chromium.
 
 **Each grain looks exactly the same after every quarter turn between the crossed filters.**
-- Proved: every part of every grain is given the same color at any angle and a quarter turn later. Within any quarter turn it goes black, and 45° later it has the whole of its own color (rock/optics.stet). Black means that no channel is above 20 in 255. A tartan's stripes are painted see-through, so on the canvas they only darken, and it's the ground between them that goes black.
+- Proved: every part of every grain is given the same color at any angle and a quarter turn later. Within any quarter turn it goes black, and 45° later it has the whole of its own color, if the lamp is at full (rock/optics.stet). Black means that no channel is above 20 in 255. A tartan's stripes are painted see-through, so on the canvas they only darken, and it's the ground between them that goes black.
 - Only tested: that the canvas shows those colors and repeats, from the widest zoom to the closest, and that grains are gray in plain light (draw/plate.tests, against the model in painting.tests).
 
 **Every point belongs to one grain.**
@@ -70,7 +70,7 @@ The proofs stop at the model of the rock and at the rules. What's painted from t
 - Only tested: that the page shows nothing more. With the same notes, the notebook and the guide read the same on a grain of each mineral, apart from the present lean, and the verdicts have no answers in them (guide.tests and checking.tests).
 
 **Careful work is never punished.** An angle that's marked while any part of the grain is black is right. Right notes never dim the true mineral, and three right notes dim all the others.
-- Proved: all three, for every grain of every slice (study/notes.stet). That the button and M note the protractor's number, and that the guide dims by this rule, are only tested.
+- Proved: all three, for every grain of every slice, with the lamp at full or dimmed (study/notes.stet). That the button and M note the protractor's number, and that the guide dims by this rule, are only tested.
 
 **A check of your measuring finds just what's wrong, and filling in has to be earned.**
 - Proved: a note is wrong just when its color or stripes aren't the grain's, or its angle is more than 3° from the notebook's. Every wrong note is counted. A grain to go to is found just when some label or note is wrong, and it has a wrong one. The tests that are named are those of its wrong notes, and the first that its label fails (study/notes.stet and review.stet).
@@ -78,6 +78,11 @@ The proofs stop at the model of the rock and at the rules. What's painted from t
 - Proved: a mineral's measured angle is the mean of the angles on the grains with its label, to the nearest degree with halves up, and its count is theirs. With no angles there's none (study/census.stet).
 - Proved: making or erasing a note changes no other, and of those that are read from storage, just the empty ones and those for a grain that the slice doesn't have are dropped (study/notes.stet).
 - Only tested: that the page passes these rules the right values and words their answers, when the verdict goes, and that notes and the switch are saved and outlast changes to labels.
+
+**The dimmed lamp takes off the glare, and spoils no test.**
+- Proved: each pixel that's dimmed ends with a level of at most 140, and no channel brighter than it was. Each channel is within 1 of its old share of the level, which keeps the hue. A level of 190 or more, such as that of silver or gold at its brightest, ends at 110 or more, and a color of level 70 or less is unchanged. As a level rises, the dimmed one rises by no more, and by at least a third as much, rounded down (rock/lamp.stet).
+- Proved: a part of a grain is black just when it's black at full, and while one set of stripes is black, the other still has a level of at least 70 (rock/lamp.stet).
+- Only tested: that the rock, the glass and the melt are dimmed and nothing else is, that the eyepiece comes back as it was, the button, the key and touch, and that the setting is saved apart from your work (draw/eyepiece.tests, and the tests of the poster, the keys, the survey and the app). The canvases are compared at a few hundred points each, and the download byte for byte.
 
 **The page's verdicts are fair.**
 - Proved: every wrong label is found, with a test that it fails, and no right one is. With the switch off, an unlabeled grain qualifies for filling in just when three labels of its mineral are right, and is given its true name. "Next grain" finds an unlabeled grain if there is one (study/labels.stet).
@@ -123,6 +128,7 @@ It's also proved that no gesture can take the crosshairs off the slice, or the z
 - A pocket that's too small to be a grain joins its youngest neighbor. So earlier minerals gain about 360 cells of a slice (0.14%) while the replay's caption names the last. At worst that's a third of a grain, on slice 9308.
 - Now and then a grain is a sliver, as on slice 308, or the evidence for an order shows little, as with Thriftine and Sloeite on slice 428.
 - The notebook records the chosen grain whenever the stage turns between crossed filters, even out of view or while you're measuring, so turning the switch off shows its findings. It forgets its findings on a reload or a change of slice.
+- With the lamp dimmed, each frame is read back from the canvas and dimmed a pixel at a time. Without a GPU that adds about 4 ms on a phone-sized canvas, and 25 to 35 ms on the largest. It hasn't been timed with a GPU.
 - A browser that's killed may lose its last minute of work.
 - Damage that leaves the saved text readable, such as one mineral's name or an unused slice's number in place of another, isn't noticed.
 
@@ -132,6 +138,7 @@ It's also proved that no gesture can take the crosshairs off the slice, or the z
 - A slice is grown again if a grain is too small to examine, or if two of its minerals hardly touch, since their order couldn't be read. That's checked each time one is grown.
 - The darkening angle is measured from a grain's cleavage lines to the nearer crosshair, so it's from 0° to 45°.
 - While you're measuring, a wrong label sends you back to the first test that it fails, even if your note of that test is right.
+- The crosshairs are see-through, so the hairline of rock under them isn't dimmed. Otherwise they'd vanish in dimmed plain light.
 - The map and the poster show your labels and your order, even where they're wrong.
 - Saved labels refer to grains by number. A change to the catalog or to growth changes every slice, so it needs a new storage key in survey.stet, and new fingerprints.
 
