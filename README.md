@@ -43,10 +43,14 @@ At full, the rock has just the colors that its light gives. The lamp never chang
 
 ## The rules
 
-The proofs stop at the model of the rock and at the rules. What's painted from them is tested by reading pixels back, on a few slices, in Chromium.
+A slice is a grid of 512 by 512 *cells*. A *part* of a grain is one of its growth rings or sets of stripes. *Black* means a level of at most 20. Three gaps apply to all that follows:
+
+- **The proofs stop at the rock's model and the rules.** That the page gives them the right values and shows their answers is only tested. What's painted is tested by reading pixels back, on a few slices, in Chromium.
+- **A proved color is the grain's own.** The canvas adds clouding, lines and a shade round the edge of the view, so a spot on the screen can be darker or lighter.
+- **A proof about words on a canvas says only what's sent to be written,** and rests on Stet's experimental model of a page.
 
 **Each grain looks exactly the same after every quarter turn between the crossed filters.**
-- Proved: every part of every grain is given the same color at any angle and a quarter turn later. Within any quarter turn it goes black, and 45° later it has the whole of its own color, if the lamp is at full (rock/optics.stet). Black means that no channel is above 20 in 255. A tartan's stripes are painted see-through, so on the canvas they only darken, and it's the ground between them that goes black.
+- Proved: every part of every grain is given the same color at any angle and a quarter turn later. Within any quarter turn it goes black, and 45° later it has the whole of its own color, if the lamp is at full (rock/optics.stet). A tartan's stripes are painted see-through, so on the canvas they only darken, and it's the ground between them that goes black.
 - Only tested: that the canvas shows those colors and repeats, from the widest zoom to the closest, and that grains are gray in plain light (draw/plate.tests, against the model in painting.tests).
 
 **Every point belongs to one grain.**
@@ -55,62 +59,65 @@ The proofs stop at the model of the rock and at the rules. What's painted from t
 
 **Later crystals never displace earlier ones.**
 - Proved: no step of growth takes a cell from a grain, changes when a cell froze, or changes a grain that has begun (rock/melt.stet, front.stet and slice.stet).
-- Proved: every grain of an earlier mineral began before any grain of a later one. In the record that the replay draws from, the cells freeze one at a time with no gaps, and none before its grain began. The replay's caption names the latest mineral to have begun (rock/melt.stet and slice.stet).
+- Proved: every grain of an earlier mineral began before any grain of a later one. In the record that the replay draws from, the cells freeze one at a time, and none before its grain began. The mineral that's picked for the replay's caption is the latest to have begun (rock/melt.stet and slice.stet).
 - Only tested: that each mineral stops before the next begins, apart from the last pockets, that early ones come out neater, that each grain is in one piece, and that the replay's picture follows the record.
 
 **Minerals share a slice only if the tests can tell them apart.** The catalog has pairs that they can't.
 - Proved: six minerals are always chosen. Any two of them differ in hue, in stripes, or by more than 12° in darkening angle, and every grain is of one of them. No reading fits two, and a reading whose angle is up to 3° off still fits the true one (rock/suite.stet and grain.stet).
-- Proved: whenever any part of a grain is black, the tilt of its axis fits its true mineral, and at the very darkest it's the notebook's reading. While one set of stripes is black, the other has a channel of at least 70 (rock/optics.stet).
-- Proved: the notebook's test for giving the stripes and the angle passes only if the grain is black at an angle that it has recorded, and does pass once it has recorded the darkest degree of the grain's main part (study/observation.stet). Recording the angles is only tested. The protractor's number is the axis's tilt (draw/marks.stet), which rests on Stet's experimental model of a page.
+- Proved: whenever any part of a grain is black, the angle on the protractor fits its true mineral, and at the very darkest it's the notebook's angle. While one set of stripes is black, the other has a level of at least 70 (rock/optics.stet and draw/marks.stet).
+- Proved: the notebook gives the stripes and the angle only once it has recorded an angle at which part of the grain is black. It does give them once it has recorded the darkest degree, which for a striped grain is that of its main set of stripes (study/observation.stet). Recording the angles is only tested.
 - Checked each time that a slice is grown: every grain has at least 30 cells, and every two of the six minerals share a border. That every number ends with such a rock is only tested, by slow/every_slice.sh.
-- Only tested: that the six have five hues, that the hues look different, that the canvas shows each kind of stripes, and that its cleavage lines run along the axis.
+- Only tested: that the six have five hues, that the hues look different, that the canvas shows each kind of stripes, and that a grain's cleavage lines run the way that the protractor measures.
 
 **With the switch on, the notebook and the guide never give away a grain's color, stripes, darkening angle or name.**
 - Proved: which test dims a mineral follows from the notes and the guide's entry alone (study/notes.stet).
 - Only tested: that the page shows nothing more. With the same notes, the notebook and the guide read the same on a grain of each mineral, apart from the present lean, and the verdicts have no answers in them (guide.tests and checking.tests).
 
 **Careful work is never punished.** An angle that's marked while any part of the grain is black is right. Right notes never dim the true mineral, and three right notes dim all the others.
-- Proved: all three, for every grain of every slice, with the lamp at full or dimmed (study/notes.stet). That the button and M note the protractor's number, and that the guide dims by this rule, are only tested.
+- Proved: all three, going by the grain's own color, for every grain of every slice, with the lamp at full or dimmed (study/notes.stet).
+- Not covered: a grain that's black only on the screen. In the shade at the edge of the view, some of a violet grain can be black 4° from its angle, where a mark is wrong.
 
 **A check of your measuring finds just what's wrong, and filling in has to be earned.**
-- Proved: a note is wrong just when its color or stripes aren't the grain's, or its angle is more than 3° from the notebook's. Every wrong note is counted. A grain to go to is found just when some label or note is wrong, and it has a wrong one. The tests that are named are those of its wrong notes, and the first that its label fails (study/notes.stet and review.stet).
+- Proved: a note is wrong just when its color or stripes aren't the grain's, or its angle is more than 3° from the notebook's. Every wrong note is counted. If any label or note is wrong, the check picks a grain that has a wrong one, and otherwise it picks none. The tests that are named are those of its wrong notes, and the first that its label fails (study/notes.stet and review.stet).
 - Proved: an unlabeled grain is offered, with its true name, just when no label or note is wrong and three grains of its mineral have their label and three right notes (study/review.stet).
 - Proved: a mineral's measured angle is the mean of the angles on the grains with its label, to the nearest degree with halves up, and its count is theirs. With no angles there's none (study/census.stet).
-- Proved: making or erasing a note changes no other, and of those that are read from storage, just the empty ones and those for a grain that the slice doesn't have are dropped (study/notes.stet).
-- Only tested: that the page passes these rules the right values and words their answers, when the verdict goes, and that notes and the switch are saved and outlast changes to labels.
+- Proved: making or erasing a note changes no other. Once saved notes have been read, the only ones left out are those that are empty, or for a grain that the slice doesn't have (study/notes.stet).
+- Only tested: when the verdict goes, and that notes and the switch are saved and outlast changes to labels.
 
 **The dimmed lamp takes off the glare, and spoils no test.**
-- Proved: each pixel that's dimmed ends with a level of at most 140, and no channel brighter than it was. Each channel is within 1 of its old share of the level, which keeps the hue. A level of 190 or more, such as that of silver or gold at its brightest, ends at 110 or more, and a color of level 70 or less is unchanged. As a level rises, the dimmed one rises by no more, and by at least a third as much, rounded down (rock/lamp.stet).
+- Proved: each pixel that's dimmed ends with a level of at most 140, and no channel brighter than it was. Red, green and blue keep their proportions to within 1, so the hue stays. A level of 190 or more, such as that of silver or gold at its brightest, ends at 110 or more, and a color of level 70 or less is unchanged. As a grain brightens, its dimmed level rises no faster than at full, and at least a third as fast, rounded down (rock/lamp.stet).
 - Proved: a part of a grain is black just when it's black at full, and while one set of stripes is black, the other still has a level of at least 70 (rock/lamp.stet).
 - Only tested: that the rock, the glass and the melt are dimmed and nothing else is, that the eyepiece comes back as it was, the button, the key and touch, and that the setting is saved apart from your work (draw/eyepiece.tests, and the tests of the poster, the keys, the survey and the app). The canvases are compared at a few hundred points each, and the download byte for byte.
 
 **The page's verdicts are fair.**
-- Proved: every wrong label is found, with a test that it fails, and no right one is. With the switch off, an unlabeled grain qualifies for filling in just when three labels of its mineral are right, and is given its true name. "Next grain" finds an unlabeled grain if there is one (study/labels.stet).
+- Proved: every wrong label is found, with a test that it fails, and no right one is. "Next grain" finds an unlabeled grain if there is one (study/labels.stet).
+- Proved: with the switch off, an unlabeled grain qualifies for filling in just when three labels of its mineral are right, and is given its true name (study/labels.stet). That the offer then waits until no label is wrong isn't proved.
 - Proved: an order is accepted just when it's the slice's own, in which the grains began. When it isn't, the two minerals that are named really began the other way round from the guess, and any grains that are given as evidence are of those two, and touch (study/order.stet).
 - Proved: each mineral's count and area on the map are those of the grains with its label, and any unlabeled grains have a line of their own (study/census.stet).
-- Only tested: that the page passes these rules the right values and shows their answers, that evidence is always found, the rest of the notebook, the percentages, the map's picture and the gestures.
+- Only tested: that evidence is always found, the rest of the notebook, the percentages, the map's picture and the gestures.
 
 **A number always gives the same slice,** so saved labels stay on their grains and a link shows the same rock.
-- Proved: of the labels that are read from storage, just those for a grain or a mineral that the slice doesn't have are dropped. Filling in never replaces a saved label, and clearing takes off just those that it's given (study/labels.stet). That it's given the ones that were asked about is only tested.
+- Proved: once saved labels have been read, the only ones left out are those for a grain or a mineral that the slice doesn't have. Filling in never replaces a saved label. Clearing takes off just the labels that it's given (study/labels.stet).
 - Only tested: that eleven slices, with every texture and mineral, are cell for cell as published, and that all 9,999 have the same texture and minerals (rock/fingerprint.tests). slow/every_slice.sh compares every cell of them all, so run it after any change to rock/. Saving, and opening work that was saved earlier, are only tested too.
 
 **Damage to what's saved for one slice never costs the work on another.** Whenever some saved text can't be read, the page says so, and copies the whole text to the key "surveys.unread", or to "surveys.unread.2" and so on if that has another. The damaged entry itself may open blank. Until there's room for the copy, the page saves nothing, and says why. If damage gives two entries one number, the one whose labels, order and notes suit that rock better is opened, or the first if they suit it equally.
 - Only tested: all of this. The reading is tried with a slip at every character of an entry, with drawn heavier damage, and with the text cut at every length (study/work.tests).
 
 **The poster says "In order of growth" only over the true order,** whether or not you've checked it. Any other saved order is headed "My guess at the order", and with none it's "Minerals".
-- Proved: the heading is chosen in just that way, and the key lists the minerals in the saved order (draw/poster.stet). That the page passes it the saved order is only tested.
+- Proved: the heading is chosen in just that way, and the key's lines are listed in the saved order (draw/poster.stet).
+- Only tested: that the lines are numbered from 1 to 6, and run from the top down.
 
 **The poster has the view, the map and the key,** in the download as in the preview. The view is moved, and zoomed in if need be, until rock fills the circle. Whenever that changes it, the dialog says so and offers "Keep my exact view", which is off each time that it opens.
-- Proved: the title, the subtitle, the credit and the key's heading are each sent to be written, word for word. Each line of the key is about one mineral: its symbol, name, details, share and measured angle are sent to be written at that line's level, and the key has no other words (draw/poster.stet). That rests on the experimental model too.
-- Only tested: which view it has, the colors of both views, the map and the key, in the preview and in the downloaded file, and that the title, the credit and the key's names, shares and measured angles are there and of about the right length. No test reads their letters, but one sees that a mineral's symbol and share move with it in the download when the order changes.
+- Proved: the title, the subtitle and the credit are sent to be written. When the key is drawn, so is its heading, and each line is about one mineral: its symbol, name, details, share and measured angle all go on that line (draw/poster.stet). How these are worded isn't proved, and no test checks the wording of the subtitle or the details.
+- Only tested: that the key is drawn, which view the poster has, the colors of both views, the map and the key, in the preview and in the downloaded file, and that the title, the credit and the key's names, shares and measured angles are there and of about the right length. No test reads their letters, but one sees that a mineral's symbol and share move with it in the download when the order changes.
 
 **The eyepiece and the maps show your label, and never give away the true name.**
-- Proved: each tag and each symbol that's sent to be written is that of the label which was passed in for the grain that it's on (draw/marks.stet and mineral_map.stet). That rests on the experimental model too.
-- Only tested: that the page passes in your labels, and that they're drawn, by telling a T from an H on one grain in all three places.
+- Proved: each tag in the eyepiece, and each symbol on a map, gives the label of the grain that it's on (draw/marks.stet and mineral_map.stet).
+- Only tested: that they're drawn, by telling a T from an H on one grain in all three places.
 
 **No two label tags in the eyepiece overlap.** Where they would at some angle of the stage, some are left off until you zoom in, but never the chosen grain's. The protractor's number is drawn over them all.
-- Proved: no two of the tags that are picked clash, the chosen grain's is picked, and any other is left off only if it clashes with one that is (draw/tags.stet). The picking isn't given the stage's angle, so turning can't change it.
-- Only tested: that tags which don't clash really don't overlap, that the canvas shows just those, that none hides the protractor's number, and that they're as many as can be on the whole of slice 26, which is 124 of 146. Elsewhere a better choice might fit a few more.
+- Proved: no two tags that are kept are too close together. The chosen grain's is kept, and any other is left off only if it's too close to one that is (draw/tags.stet). The choice doesn't look at the stage's angle, so turning can't change it.
+- Only tested: that "too close" takes in every overlap, that the canvas shows just the tags that are kept, that none hides the protractor's number, and that they're as many as can be on the whole of slice 26, which is 124 of 146. Elsewhere a better choice might fit a few more.
 
 **When the page moves to a grain, rock fills the view,** unless the grain is too near an edge to be examined that way. The grain is kept off center, and the view is zoomed in if need be. "Too near" means that even the closest zoom would cut off its protractor, as it does within 9 cells of an edge, for about one grain in twenty. The evidence for an order must also keep three quarters of the two grains' border in view. The page stays put for a grain that's already in a view of nothing but rock, or in one that's wider than the slice.
 - Only tested (draw/camera.stet, camera.tests and bench.tests).
