@@ -1,5 +1,7 @@
-import test_tabs { TestColor, wait }
-import ./helpers { Specimen, color_of, eyepiece, open_bench, text_of }
+import test_tabs { BrowserTab, TestColor, wait }
+import ./helpers {
+  Specimen, color_of, eyepiece, go_to, noted, open_bench, open_measuring, text_of, turn_to,
+}
 import ./painting { Painting, Scope, is_clouded }
 import ./rock/grid { Point, cell_count }
 
@@ -96,4 +98,60 @@ test "the melt's edge has no stair steps, on a finished face or a growing one" {
     expect every i in 1..16 { 0 <= depths[i] - depths[i - 1] <= 1 }
     expect every i in 3..16 { depths[i] > depths[i - 3] }
   }
+}
+
+const melt_notice = "Labels and notes can't change while the melt is showing."
+
+// Grain 110 is Orielite at 36 degrees, and a mark would now make that 32.
+fn open_replay_of_measured_grain() -> BrowserTab {
+  tab = open_measuring()
+  tab.set_frame_rate(4)
+  for key in ["n", "4"] { tab.press(key) }
+  turn_to(tab, 18)
+  tab.press("m")
+  turn_to(tab, 40)
+  tab.click("History")
+  tab.type("Time", "5")
+  tab
+}
+
+fn work_on_chosen(tab: BrowserTab) -> Text {
+  tab.click("Identify")
+  "{text_of(tab, ".species[aria-pressed=true] strong")} at {noted(tab)}"
+}
+
+test "while the melt is showing, a number key or M changes nothing, and a notice says why" {
+  set_time_limit(2m)
+  tab = open_replay_of_measured_grain()
+  if each(false, true) { tab.click("Go on") }
+  tab.press(each("1", "4", "m"))
+  has_notice = tab.is_visible(melt_notice)
+
+  tab.reload()
+  go_to(tab, Specimen(), 110)
+  expect work_on_chosen(tab) == "Orielite at 36°"
+  expect has_notice
+}
+
+test "with no grain chosen, the notice is still about the melt" {
+  tab = open_measuring()
+  tab.click("History")
+  tab.type("Time", "99.9")
+  tab.press(each("1", "m"))
+  expect tab.is_visible(melt_notice) and not tab.screen().contains("Click a grain first")
+}
+
+test "the keys work again once the rock is back, by the slider or at the replay's end" {
+  tab = open_replay_of_measured_grain()
+  for key in ["1", "m"] { tab.press(key) }
+  if each(true, false) {
+    tab.type("Time", "100")
+  } else {
+    tab.type("Time", "96")
+    tab.press_in("Go on", "enter")
+    wait(2s)
+  }
+
+  for key in ["1", "m"] { tab.press(key) }
+  expect work_on_chosen(tab) == "Ashlarine at 32°"
 }
