@@ -8,6 +8,19 @@ import ./help { Help }
 import ./keys
 import ./microscope { Microscope }
 import ./panel { Panel }
+import ./replay
+import ./survey
+
+// Her labels and notes never change while the melt is showing. Only her order and the poster's
+// words can be saved then.
+claim before survey.save_grains(_) { replay.shows_melt returned false }
+
+claim never uses survey.save except [
+  survey.save_grains,
+  survey.set_order,
+  survey.set_title,
+  survey.set_author,
+]
 
 view Page() {
   <title>"A Slice of Stone, no. {bench.slice.number}"</title>

@@ -17,6 +17,9 @@ pub live solid = if @percent < 100.0 {
   none
 }
 
+// A claim can ask what this returned, and can't read `solid`.
+pub fn shows_melt() -> Bool { @solid is not none }
+
 task play {
   run while @is_playing
 

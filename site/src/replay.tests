@@ -155,3 +155,25 @@ test "the keys work again once the rock is back, by the slider or at the replay'
   for key in ["1", "m"] { tab.press(key) }
   expect work_on_chosen(tab) == "Ashlarine at 32°"
 }
+
+// No key here leaves History, which would bring the rock back.
+test "whatever she presses while the melt is showing, her labels and notes stay as they were" {
+  set_time_limit(2m)
+  tab = open_replay_of_measured_grain()
+  before = tab.stored(:local, "surveys")
+  if each(false, true) { tab.click("Go on") }
+  keys = "1 2 3 4 5 6 7 8 9 0 a b c d e f g h i j k l m n o p q r s t u v w x y z "
+    + "backspace delete space left up enter escape"
+
+  // The second round is on an unlabeled grain, and in the other light.
+  for round in 0..2 {
+    for key in keys.split(' ') {
+      tab.press_in(eyepiece, key)
+      expect (key, tab.stored(:local, "surveys")) == (key, before)
+    }
+
+    tab.press("n")
+  }
+
+  expect text_of(tab, ".caption").contains("is growing")
+}

@@ -88,20 +88,23 @@ fn change(make_change: pure fn(edit Survey)) {
   save(it => make_change(edit it.by_slice.get_or_insert(number, Survey {})))
 }
 
+// Labels and notes are saved through this, which is what the claims in app.stet go by.
+fn save_grains(make_change: pure fn(edit Survey)) { change(make_change) }
+
 // Naming a grain by the label that it already has takes the label off.
 pub fn toggle_label(id: Size, mineral: Mineral) {
   if @labels.get(id) == some(mineral) {
     remove_labels(Map.of([Int(id)], it => (it, mineral)))
   } else {
-    change(it => it.labels[id] = mineral)
+    save_grains(it => it.labels[id] = mineral)
   }
 }
 
-pub fn add_labels(offered: Labels) { change(it => fill_in(edit it.labels, offered)) }
+pub fn add_labels(offered: Labels) { save_grains(it => fill_in(edit it.labels, offered)) }
 
-pub fn remove_labels(seen: Labels) { change(it => take_off(edit it.labels, seen)) }
+pub fn remove_labels(seen: Labels) { save_grains(it => take_off(edit it.labels, seen)) }
 
-pub fn jot(id: Size, jotting: Jotting) { change(it => notes.jot(edit it.notes, id, jotting)) }
+pub fn jot(id: Size, jotting: Jotting) { save_grains(it => notes.jot(edit it.notes, id, jotting)) }
 
 pub fn set_measuring(is_measuring: Bool) { @switch.set(is_measuring) }
 
