@@ -122,6 +122,10 @@ A slice is a grid of 512 by 512 *cells*. A *part* of a grain is one of its growt
 **When the page moves to a grain, rock fills the view,** unless the grain is too near an edge to be examined that way. The grain is kept off center, and the view is zoomed in if need be. "Too near" means that even the closest zoom would cut off its protractor, as it does within 9 cells of an edge, for about one grain in twenty. The evidence for an order must also keep three quarters of the two grains' border in view. The page stays put for a grain that's already in a view of nothing but rock, or in one that's wider than the slice.
 - Only tested (draw/camera.stet, camera.tests and bench.tests).
 
+**Your labels and notes never change while the melt is showing,** playing or paused. A number key or M then gives a notice that says so. You can still change the order, and the poster's title and name.
+- Proved: whatever is pressed, nothing else is saved unless the page has just found that the melt isn't showing (app.stet).
+- Only tested: that it finds that rightly, the notice, and that the keys work again once the rock is back (replay.tests).
+
 **The replay's edges are smooth at any zoom.**
 - Only tested: that a flat face is drawn straight, and that no cell's middle is on the wrong side of the melt's edge (draw/shore.tests and replay.tests).
 

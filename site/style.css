@@ -12,8 +12,9 @@ body { background: #0d0c0b }
 /* The microscope fills the window, beside a panel of fixed width. */
 .bench { display: grid; grid-template-columns: minmax(0, 1fr) 25.5rem; height: 100dvh }
 
-/* A notice may stay, so it keeps clear of the buttons at the foot of the panel. */
+/* A notice may stay, so it keeps clear of the buttons or the replay at the foot of the panel. */
 .notices { --toasts-inset: auto 1rem 5.5rem auto }
+.bench:has(.replay) .notices { --toasts-inset: auto 1rem 9rem auto }
 
 .scope {
   position: relative;

@@ -6,6 +6,7 @@ import ./guide
 import ./measuring
 import ./rock/angle { degree }
 import ./rock/minerals { Mineral }
+import ./survey
 
 pub type Action =
   | turn(degrees: Int)
@@ -46,6 +47,9 @@ pub fn press(event: KeyEvent) {
 
   // Only turning goes on while a key is held. A label would flicker on and off.
   if event.repeat and wanted is not :turn(_) { return }
+
+  // The melt is the first reason to give, even if no grain is chosen.
+  if wanted is :label(_) | :mark_dark and not survey.allows_changes() { return }
   match wanted {
     :turn(degrees) => bench.turn(degrees * degree)
     :quarter_turn => bench.turn_a_quarter()

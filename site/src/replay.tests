@@ -1,4 +1,4 @@
-import test_tabs { BrowserTab, TestColor, wait }
+import test_tabs { BrowserTab, TestColor, css, wait }
 import ./helpers {
   Specimen, color_of, eyepiece, go_to, noted, open_bench, open_measuring, text_of, turn_to,
 }
@@ -131,6 +131,14 @@ test "while the melt is showing, a number key or M changes nothing, and a notice
   go_to(tab, Specimen(), 110)
   expect work_on_chosen(tab) == "Orielite at 36°"
   expect has_notice
+}
+
+test "the notice leaves the replay's caption and slider in reach" {
+  tab = open_replay_of_measured_grain()
+  tab.press("1")
+  wait(1s)
+  expect not tab.bounding_box(css(".notices [data-kind]"))
+    .overlaps(tab.bounding_box(css(".replay")))
 }
 
 test "with no grain chosen, the notice is still about the melt" {

@@ -2,6 +2,7 @@
 import storage
 import widgets/toasts
 import ./bench
+import ./replay
 import ./rock/minerals { Mineral }
 import ./rock/slice { SliceNumber }
 import ./study/labels { Labels, fill_in, take_off, usable }
@@ -88,6 +89,18 @@ fn change(make_change: pure fn(edit Survey)) {
   save(it => make_change(edit it.by_slice.get_or_insert(number, Survey {})))
 }
 
+// The melt hides her labels and notes, so a change to them would go unseen. If it's showing, this
+// tells her so and returns false.
+pub fn allows_changes() -> Bool {
+  if not replay.shows_melt() { return true }
+  toasts.show("Labels and notes can't change while the melt is showing.")
+  false
+}
+
+fn change_grains(make_change: pure fn(edit Survey)) {
+  if allows_changes() { save_grains(make_change) }
+}
+
 // Labels and notes are saved through this, which is what the claims in app.stet go by.
 fn save_grains(make_change: pure fn(edit Survey)) { change(make_change) }
 
@@ -96,15 +109,15 @@ pub fn toggle_label(id: Size, mineral: Mineral) {
   if @labels.get(id) == some(mineral) {
     remove_labels(Map.of([Int(id)], it => (it, mineral)))
   } else {
-    save_grains(it => it.labels[id] = mineral)
+    change_grains(it => it.labels[id] = mineral)
   }
 }
 
-pub fn add_labels(offered: Labels) { save_grains(it => fill_in(edit it.labels, offered)) }
+pub fn add_labels(offered: Labels) { change_grains(it => fill_in(edit it.labels, offered)) }
 
-pub fn remove_labels(seen: Labels) { save_grains(it => take_off(edit it.labels, seen)) }
+pub fn remove_labels(seen: Labels) { change_grains(it => take_off(edit it.labels, seen)) }
 
-pub fn jot(id: Size, jotting: Jotting) { save_grains(it => notes.jot(edit it.notes, id, jotting)) }
+pub fn jot(id: Size, jotting: Jotting) { change_grains(it => notes.jot(edit it.notes, id, jotting)) }
 
 pub fn set_measuring(is_measuring: Bool) { @switch.set(is_measuring) }
 
