@@ -1,6 +1,6 @@
 import random
 import test_tabs { BrowserTab, TestColor, becomes_true, role, wait }
-import ./helpers { Specimen, difference, eyepiece, go_to, open_bench, text_of }
+import ./helpers { Specimen, colors_on, difference, eyepiece, go_to, open_bench, text_of }
 import ./rock/grid { Point }
 
 with test_tabs
@@ -116,4 +116,49 @@ test "the page stays put for a grain that's in a view of rock, or of the whole s
   go_to(tab, Specimen(), 124)
   tab.press("escape")
   expect colors_in_view(tab) == before
+}
+
+// The ninth press of N goes to grain 116, which is far from the eighth.
+fn set_off_for_ninth_grain() -> BrowserTab {
+  tab = open_bench()
+  for _ in 0..8 { tab.press("n") }
+  tab.set_reduced_motion(false)
+  tab.set_frame_rate(20)
+  tab.press("n")
+  wait(100ms)
+  tab
+}
+
+fn view_at_rest(tab: BrowserTab) -> List<TestColor> {
+  wait(1s)
+  colors_on(tab, eyepiece)
+}
+
+test "pressing D on the way to the next grain is just like pressing it once there" {
+  set_time_limit(2m)
+  patient = set_off_for_ninth_grain()
+  wait(1s)
+  patient.press("d")
+  expected = view_at_rest(patient)
+
+  hasty = set_off_for_ninth_grain()
+  hasty.press("d")
+  has_arrived = view_at_rest(hasty) == expected
+  expect has_arrived and text_of(hasty, ".degrees") == "1°"
+  hasty.press("1")
+  expect (hasty.stored(:local, "surveys") else "").contains(`[[116,"ashlarine"]]`)
+}
+
+test "pressing A on the way to the evidence for an order is just like pressing it once there" {
+  set_time_limit(2m)
+  views = [1s, 100ms].map(delay => {
+    tab = open_gliding_bench()
+    for button in ["History", "Check my order"] { tab.click(button) }
+    wait(delay)
+    tab.press("a")
+    view_at_rest(tab)
+  })
+
+  has_arrived = views[1] == views[0]
+  expect has_arrived
 }
