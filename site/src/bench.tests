@@ -1,6 +1,8 @@
 import random
-import test_tabs { BrowserTab, TestColor, becomes_true, role, wait }
-import ./helpers { Specimen, colors_on, difference, eyepiece, go_to, open_bench, text_of }
+import test_tabs { BrowserTab, TestColor, becomes_true, css, role, wait }
+import ./helpers {
+  Specimen, colors_on, difference, drag_across, eyepiece, go_to, open_bench, text_of, turn_to,
+}
 import ./rock/grid { Point }
 
 with test_tabs
@@ -31,9 +33,13 @@ test "zooming in on the way to the next grain still arrives at it" {
   expect text_of(tab, ".species[aria-pressed=true] strong") == "Tarnite"
 }
 
+fn colors_now(tab: BrowserTab) -> List<TestColor> {
+  List.filled_by(12, i => tab.color_at(eyepiece, F64(190 + i % 4 * 110), F64(210 + i / 4 * 140)))
+}
+
 fn colors_in_view(tab: BrowserTab) -> List<TestColor> {
   wait(1s)
-  List.filled_by(12, i => tab.color_at(eyepiece, F64(190 + i % 4 * 110), F64(210 + i / 4 * 140)))
+  colors_now(tab)
 }
 
 test "presses that interrupt each other's glides end on the same view as they do with none" {
@@ -161,4 +167,89 @@ test "pressing A on the way to the evidence for an order is just like pressing i
 
   has_arrived = views[1] == views[0]
   expect has_arrived
+}
+
+type Journey = next_grain | map_click | wrong_label | evidence | next_grain_zoomed
+
+// Starts from the opening view, and leaves the page partway to a grain.
+fn set_off(tab: BrowserTab, journey: Journey) {
+  tab.set_reduced_motion(true)
+  tab.reload()
+  tab.set_reduced_motion(false)
+  match journey {
+    :next_grain => tab.click("Next grain")
+    :next_grain_zoomed => for button in ["Next grain", "Zoom in"] { tab.click(button) }
+    :wrong_label => tab.click("Check my labels")
+    :evidence => for button in ["History", "Check my order"] { tab.click(button) }
+    :map_click => {
+      tab.click("Map")
+      tab.point_at(css("#map"), 340.0, 40.0)
+      tab.pointer_down()
+      tab.pointer_up()
+    }
+  }
+
+  wait(200ms)
+}
+
+type Turn = key | slider | rim | rim_by_touch | quarter | spin
+
+fn turn_by(tab: BrowserTab, way: Turn) {
+  match way {
+    :key => tab.press("a")
+    :slider => tab.type("Stage angle", "7")
+    :rim => drag_across(tab, Point { x: 702.0, y: 360.0 }, Point { x: 697.0, y: 420.0 })
+    :rim_by_touch => {
+      tab.finger_down(eyepiece, 702.0, 360.0)
+      tab.finger_move(eyepiece, 697.0, 420.0)
+      tab.finger_up()
+    }
+    :quarter => tab.press("q")
+    :spin => tab.click("Keep turning")
+  }
+}
+
+test "wherever the page is going, it gets there, however she turns the stage" {
+  set_time_limit(3m)
+  journey = each(Journey.all)
+  tab = open_bench(saved: `{"by_slice":[[26,{"labels":[[116,"tarnite"]]}]]}`)
+  tab.set_frame_rate(10)
+  turn_to(tab, 30)
+  start = colors_in_view(tab)
+  set_off(tab, journey)
+  wait(1s)
+  turn_to(tab, 30)
+  end = colors_in_view(tab)
+  expect end != start
+
+  for way in Turn.all {
+    set_off(tab, journey)
+    turn_by(tab, way)
+    wait(600ms)
+    expect text_of(tab, ".degrees") != "0°"
+    turn_to(tab, 30)
+    expect (way, colors_in_view(tab) == end) == (way, true)
+  }
+}
+
+type Move = drag | pinch | scroll | arrow
+
+test "moving the rock takes over from the page, and the view stays where she leaves it" {
+  set_time_limit(2m)
+  tab = open_bench()
+  tab.set_frame_rate(10)
+  set_off(tab, :next_grain)
+  match each(Move.all) {
+    :drag => drag_across(tab, Point { x: 300.0, y: 300.0 }, Point { x: 330.0, y: 320.0 })
+    :pinch => {
+      tab.finger_down(eyepiece, 300.0, 300.0)
+      tab.finger_down(eyepiece, 400.0, 300.0, finger: 2)
+      tab.finger_move(eyepiece, 420.0, 300.0, finger: 2)
+    }
+    :scroll => tab.scroll_by(eyepiece, 0.0, 40.0)
+    :arrow => tab.press_in(eyepiece, "left")
+  }
+
+  left_at = colors_now(tab)
+  expect colors_in_view(tab) == left_at
 }

@@ -76,6 +76,14 @@ pub fn turn_to(tab: BrowserTab, degrees: Int) {
   wait(50ms)
 }
 
+pub fn drag_across(tab: BrowserTab, from: Point, to: Point) {
+  tab.point_at(eyepiece, from.x, from.y)
+  tab.pointer_down()
+  tab.point_at(eyepiece, to.x, to.y)
+  tab.pointer_up()
+  wait(50ms)
+}
+
 pub fn text_of(tab: BrowserTab, selector: Str) -> Text { tab.texts(css(selector)).join(" | ") }
 
 pub fn click_grain(tab: BrowserTab, specimen: Specimen, id: Int, degrees: Int = 0) {

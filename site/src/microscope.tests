@@ -1,6 +1,7 @@
 import test_tabs { BrowserTab, TestColor, open_blank_tab, open_tab, wait }
 import ./helpers {
-  Specimen, brightness, color_of, difference, eyepiece, open_bench, pixel_of, text_of, turn_to,
+  Specimen, brightness, color_of, difference, drag_across, eyepiece, open_bench, pixel_of, text_of,
+  turn_to,
 }
 import ./rock/angle
 import ./rock/grid { Point }
@@ -51,14 +52,6 @@ test "a grain is gray in plain light, and goes from its color to black between c
   expect gray.r > 120 and (gray.r - gray.b).abs() < 16
 }
 
-fn drag(tab: BrowserTab, from: Point, to: Point) {
-  tab.point_at(eyepiece, from.x, from.y)
-  tab.pointer_down()
-  tab.point_at(eyepiece, to.x, to.y)
-  tab.pointer_up()
-  wait(50ms)
-}
-
 // A place on the rim, at so many degrees clockwise from the top.
 fn on_rim(tab: BrowserTab, degrees: F64) -> Point {
   half = tab.bounding_box(eyepiece).width / 2.0
@@ -67,9 +60,9 @@ fn on_rim(tab: BrowserTab, degrees: F64) -> Point {
 
 test "dragging the rim turns the stage, either way and through zero" {
   tab = open_bench()
-  drag(tab, on_rim(tab, 80.0), on_rim(tab, 110.0))
+  drag_across(tab, on_rim(tab, 80.0), on_rim(tab, 110.0))
   expect text_of(tab, ".degrees") == "30°"
-  drag(tab, on_rim(tab, 20.0), on_rim(tab, -30.0))
+  drag_across(tab, on_rim(tab, 20.0), on_rim(tab, -30.0))
   expect text_of(tab, ".degrees") == "340°"
 }
 
@@ -79,7 +72,7 @@ test "dragging inside the view carries the slice along, even on a turned stage" 
 
   // These places keep clear of the crosshairs, which stay where they are.
   before = List.filled_by(6, i => tab.color_at(eyepiece, F64(175 + 40 * i), 300.0))
-  drag(tab, Point { x: 300.0, y: 300.0 }, Point { x: 340.0, y: 420.0 })
+  drag_across(tab, Point { x: 300.0, y: 300.0 }, Point { x: 340.0, y: 420.0 })
   for i, color in before {
     expect difference(color, tab.color_at(eyepiece, F64(215 + 40 * i), 420.0)) <= 12
   }

@@ -117,7 +117,9 @@ pub fn add_labels(offered: Labels) { change_grains(it => fill_in(edit it.labels,
 
 pub fn remove_labels(seen: Labels) { change_grains(it => take_off(edit it.labels, seen)) }
 
-pub fn jot(id: Size, jotting: Jotting) { change_grains(it => notes.jot(edit it.notes, id, jotting)) }
+pub fn jot(id: Size, jotting: Jotting) {
+  change_grains(it => notes.jot(edit it.notes, id, jotting))
+}
 
 pub fn set_measuring(is_measuring: Bool) { @switch.set(is_measuring) }
 
