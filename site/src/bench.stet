@@ -126,14 +126,15 @@ pub fn set_spinning(is_spinning: Bool) {
   @is_spinning = is_spinning
 }
 
-// A hand on the microscope stops whatever it was doing by itself.
+// Stops whatever the microscope was doing by itself.
 pub fn hold_still() {
   set_spinning(false)
   glide.stop()
 }
 
+// A glide goes on meanwhile, since it sets only the center and the reach.
 pub fn turn(hundredths: Int) {
-  hold_still()
+  set_spinning(false)
   rotate(hundredths)
 }
 

@@ -14,10 +14,11 @@ pub var is_over_rim = false
 
 pub fn press(event: PointerEvent) {
   if event.button != 0 or @grip is not none { return }
-  bench.hold_still()
   if @pointers.count() == 0 and is_on_rim(event) {
+    bench.set_spinning(false)
     @grip = Grip { pointer: event.id, bearing: bearing_of(event) }
   } else {
+    bench.hold_still()
     @pointers.press(event)
   }
 }
