@@ -1,5 +1,7 @@
 import test_tabs
-import ../helpers { brightness, difference, eyepiece, open_bench }
+import ../helpers {
+  Specimen, brightness, difference, dimmed, eyepiece, go_to, measure_switch, open_bench, text_of,
+}
 import ../painting { Painting, Scope, is_clouded, is_unmarked }
 import ../rock/minerals { Mineral }
 
@@ -116,6 +118,45 @@ test "when a grain goes dark, its stripes are the kind that the guide names" {
     :bands => expect crosswise >= 4 and lengthwise == 0
     :tartan => expect crosswise >= 4 and lengthwise >= 4
   }
+}
+
+// The most stripes that are met on any of several lines across a grain, black and lit by turns.
+fn stripes_seen(scope: Scope, painting: Painting, id: Int) -> Int {
+  figure = painting.figures[id]
+  along = Point.toward(angle.radians(painting.slice.rock.grains[id].axis))
+  counts = [-6.0, -4.0, -2.0, 0.0, 2.0, 4.0, 6.0].map(by => {
+    line =
+      List.filled_by(81, i => figure.heart + along * by + along.sideways() * (F64(i - 40) / 8.0))
+    inside = line.filter(point => {
+      polygon.contains(figure.outline, point) and polygon.clearance(figure.outline, point) > 0.2
+    })
+
+    levels = inside.map(point => brightness(scope.color_of(point)))
+    are_lit = levels.filter(level => level <= 28 or level >= 100).map(level => level >= 100)
+    List.filled_by(are_lit.size, i => i == 0 or are_lit[i] != are_lit[i - 1]).count(it => it)
+  })
+
+  counts.max() else 0
+}
+
+test "a sliver with fine stripes shows at least four, and that's a right note" {
+  set_time_limit(2m)
+  (number, id) = each((2669, 142), (663, 140), (19, 147))
+  painting = Painting(number)
+  (grain, heart) = (painting.slice.rock.grains[id], painting.figures[id].heart)
+  var scope = scope_on(number)
+  scope.center_on((grid.middle + heart) / 2.0)
+  scope.center_on(heart + Point { x: 9.0, y: 9.0 })
+  for _ in 0..5 { scope.zoom_in() }
+  scope.turn_to(darkest(grain))
+  expect stripes_seen(scope, painting, id) >= 4
+
+  tab = scope.tab
+  tab.click(measure_switch)
+  go_to(tab, Specimen(number: number), id)
+  for button in ["Fine stripes", "Check my labels"] { tab.click(button) }
+  expect text_of(tab, ".verdict p").starts_with("Your notes are right.")
+  expect dimmed(tab).contains("by stripes") and not dimmed(tab).contains(grain.mineral.title)
 }
 
 // Whether the canvas is darker at a point than it is a little to either side.
