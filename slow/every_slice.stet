@@ -3,6 +3,7 @@
 import parallel
 import ../site/src/draw/artwork { Figure }
 import ../site/src/draw/polygon { Polygon }
+import ../site/src/draw/striping
 import ../site/src/draw/tiling
 import ../site/src/rock/fingerprint
 import ../site/src/rock/grid { cell_count }
@@ -28,6 +29,12 @@ fn flaw(slice: Slice) -> Text? {
   number = slice.number
   figures = artwork.figures_of(slice)
   if not figures.all(is_well_drawn) { return "{number} has a grain that's badly drawn" }
+  for id, figure in figures {
+    if not striping.is_true_to(figure, slice.rock.grains[id]) {
+      return "{number} doesn't show the stripes of grain {id}"
+    }
+  }
+
   if figures.sum(figure => area(figure.outline)) != F64(cell_count) {
     return "{number} has outlines that don't add up to the slice"
   }

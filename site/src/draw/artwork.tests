@@ -1,4 +1,7 @@
 import ../rock/angle
+import ../rock/fingerprint
+import ../rock/minerals { Mineral }
+import ./striping
 
 fn area(shape: [Polygon]) -> F64 { shape.sum(polygon => polygon.area()) }
 
@@ -57,4 +60,49 @@ test "every grain has cleavage lines, which run along its axis and stay inside i
       expect polygon.contains(figure.outline, line.at(0.5))
     }
   }
+}
+
+// The first three have slivers with fine stripes, and 2753 has the thinnest of all.
+test "every grain shows the stripes that it's judged by" {
+  slice = Slice.grow(each(19, 663, 2669, 2753, 2, 7, 26))
+  for id, figure in figures_of(slice) {
+    expect (id, striping.is_true_to(figure, slice.rock.grains[id])) == (id, true)
+  }
+}
+
+// The smallest grain has 30 cells.
+test "so does a small grain of any mineral, however thin it is and however it lies" (
+  mineral: Mineral,
+  thickness: u8,
+  slant: u8,
+  seed: u16,
+) {
+  var rng = random.new(seed)
+  grain = Grain(mineral, 0, edit rng)
+  along = Point.toward(angle.radians(grain.axis + 100 * Int(slant)))
+  width = 3.0 + F64(thickness % 64) / 8.0
+  (side, end) = (along * max(30.0 / width, width), along.sideways() * width)
+  outline: List<Polygon> = [Polygon { points: [Point {}, side, side + end, end] }]
+  expect striping.is_true_to(figure_of(grain, outline, edit rng), grain)
+}
+
+fn fingerprint_of(figures: [Figure]) -> Text {
+  var facts = ""
+  for figure in figures {
+    corners = figure.patches.flat_map(patch => patch.shape).flat_map(polygon => polygon.points)
+    for point in corners + figure.cleavage.flat_map(line => [line.from, line.to]) {
+      facts.add("{(point.x * 997.0).round()} {(point.y * 997.0).round()} ")
+    }
+
+    for patch in figure.patches { facts.add("{patch.part.shading} ") }
+  }
+
+  fingerprint.of_bytes(facts)
+}
+
+test "apart from a sliver's stripes, each grain is drawn as it was published" {
+  expect fingerprint_of(figures_of(Slice.grow(26))) == "b287c26e9a53bc7d"
+  var figures = figures_of(Slice.grow(2669))
+  figures[142].patches.retain(patch => not patch.part.is_twin)
+  expect fingerprint_of(figures) == "df4e9e75c81bf429"
 }
