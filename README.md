@@ -69,6 +69,9 @@ A slice is a grid of 512 by 512 *cells*. A *part* of a grain is one of its growt
 - Checked each time that a slice is grown: every grain has at least 30 cells, and every two of the six minerals share a border. That every number ends with such a rock is only tested, by slow/every_slice.sh.
 - Only tested: that the six have five hues, that the hues look different, that the canvas shows each kind of stripes, and that a grain's cleavage lines run the way that the protractor measures.
 
+**Every grain shows the stripes that it's judged by.** One with fine stripes shows at least four, two of each set, each at least a third of a cell wide. A sliver that would have fewer is cut into five even ones. A tartan has both sets each way, though a thin one may have just one stripe of each along its length.
+- Only tested: the shapes of every grain of every slice, by slow/every_slice.sh (draw/striping.stet), and three slivers on the canvas (draw/plate.tests).
+
 **With the switch on, the notebook and the guide never give away a grain's color, stripes, darkening angle or name.**
 - Proved: which test dims a mineral follows from the notes and the guide's entry alone (study/notes.stet).
 - Only tested: that the page shows nothing more. With the same notes, the notebook and the guide read the same on a grain of each mineral, apart from the present lean, and the verdicts have no answers in them (guide.tests and checking.tests).
@@ -98,7 +101,7 @@ A slice is a grid of 512 by 512 *cells*. A *part* of a grain is one of its growt
 
 **A number always gives the same slice,** so saved labels stay on their grains and a link shows the same rock.
 - Proved: once saved labels have been read, the only ones left out are those for a grain or a mineral that the slice doesn't have. Filling in never replaces a saved label. Clearing takes off just the labels that it's given (study/labels.stet).
-- Only tested: that eleven slices, with every texture and mineral, are cell for cell as published, and that all 9,999 have the same texture and minerals (rock/fingerprint.tests). slow/every_slice.sh compares every cell of them all, so run it after any change to rock/. Saving, and opening work that was saved earlier, are only tested too.
+- Only tested: that eleven slices, with every texture and mineral, are cell for cell as published, and that all 9,999 have the same texture and minerals (rock/fingerprint.tests). slow/every_slice.sh compares every cell of them all, so run it after any change to rock/, or to the shapes in draw/. Saving, and opening work that was saved earlier, are only tested too.
 
 **Damage to what's saved for one slice never costs the work on another.** Whenever some saved text can't be read, the page says so, and copies the whole text to the key "surveys.unread", or to "surveys.unread.2" and so on if that has another. The damaged entry itself may open blank. Until there's room for the copy, the page saves nothing, and says why. If damage gives two entries one number, the one whose labels, order and notes suit that rock better is opened, or the first if they suit it equally.
 - Only tested: all of this. The reading is tried with a slip at every character of an entry, with drawn heavier damage, and with the text cut at every length (study/work.tests).

@@ -68,14 +68,22 @@ fn twins(grain: Grain, outline: [Polygon], heart: Point, edit rng: Rng) -> List<
   match grain.mineral.stripes {
     :plain => []
     :halves => [Patch { part, shape: polygon.strip(outline, heart, across, 0.0, F64.infinity()) }]
-    :bands => [Patch { part, shape: stripes(outline, heart, across, 3.6, edit rng) }]
+    :bands => [striped(outline, heart, fine_stripes(outline, heart, across, edit rng), 1.0)]
 
     // The two sets lie at different depths, so each shows through the other.
     :tartan => [
-      Patch { part, opacity: 0.6, shape: stripes(outline, heart, across, 2.8, edit rng) },
-      Patch { part, opacity: 0.6, shape: stripes(outline, heart, along, 3.2, edit rng) },
+      striped(outline, heart, stripes(outline, heart, across, 2.8, edit rng), 0.6),
+      striped(outline, heart, stripes(outline, heart, along, 3.2, edit rng), 0.6),
     ]
   }
+}
+
+// A stripe of a twin, which lies between two distances from its grain's heart in this direction.
+data Stripe { direction: Point, from: F64, to: F64 }
+
+fn striped(outline: [Polygon], heart: Point, twin: [Stripe], opacity: F64) -> Patch {
+  shape = twin.flat_map(it => polygon.strip(outline, heart, it.direction, it.from, it.to))
+  Patch { part: Part { is_twin: true }, opacity, shape }
 }
 
 // Stripes of uneven width, of which one always begins at the grain's heart.
@@ -85,19 +93,43 @@ fn stripes(
   across: Point,
   width: F64,
   edit rng: Rng,
-) -> List<Polygon> {
-  var found = List<Polygon>()
+) -> List<Stripe> {
+  var found = List<Stripe>()
   for direction in [across, -across] {
     end = polygon.extent(outline, heart, direction)
     var from = if direction == across { 0.0 } else { width * 0.7 }
     while from < end {
       to = from + width * (0.2 + rng.float())
-      found.append(polygon.strip(outline, heart, direction, from, to))
+      found.push(Stripe { direction, from, to })
       from = to + width * (0.3 + 1.3 * rng.float())
     }
   }
 
   found
+}
+
+// A sliver may have room for only two or three stripes, counting those between the twin's, and
+// could then pass for two halves. So it's cut into five even ones. Its uneven ones are still worked
+// out, which leaves the same random numbers for the rest of the slice.
+fn fine_stripes(outline: [Polygon], heart: Point, across: Point, edit rng: Rng) -> List<Stripe> {
+  uneven = stripes(outline, heart, across, 3.6, edit rng)
+  (low, high) = (-polygon.extent(outline, heart, -across), polygon.extent(outline, heart, across))
+  var edges: List<F64> = [low, high]
+  for stripe in uneven {
+    sign = if stripe.direction == across { 1.0 } else { -1.0 }
+    edges.extend([sign * stripe.from, (sign * stripe.to).clamp(low, high)])
+  }
+
+  edges.sort()
+  widths = List.filled_by(edges.size - 1, i => edges[i + 1] - edges[i])
+  if widths.count(width => width >= 1.0 / 3.0) >= 4 { return uneven }
+
+  fifth = (high - low) / 5.0
+  [1.0, 3.0].map(i => Stripe {
+    direction: across,
+    from: low + i * fifth,
+    to: low + (i + 1.0) * fifth,
+  })
 }
 
 // Broken hairlines along the crystal's length, from which its darkening angle is measured.
