@@ -1,0 +1,68 @@
+#!/usr/bin/env node
+// After the GPU is reset, the pictures come back by themselves, pixel for pixel.
+import assert from "node:assert/strict";
+import { sleep, withTab } from "./lib/chromium.mjs";
+
+const onGpu = [
+  "--enable-gpu", "--use-angle=swiftshader", "--enable-unsafe-swiftshader",
+  "--ignore-gpu-blocklist", "--enable-gpu-rasterization",
+
+  // Otherwise Chromium gives up on the GPU at its third crash, and then draws a little differently.
+  "--disable-gpu-process-crash-limit",
+];
+
+// A checksum of each canvas on the page, by its id. Reading a copy leaves the canvas on the GPU.
+function pictures(tab) {
+  return tab.run(() => Object.fromEntries([...document.querySelectorAll("canvas")].map(canvas => {
+    const pen = new OffscreenCanvas(canvas.width, canvas.height).getContext("2d");
+    pen.drawImage(canvas, 0, 0);
+    const pixels = pen.getImageData(0, 0, canvas.width, canvas.height).data;
+    return [canvas.id, pixels.reduce((sum, level) => (31 * sum + level) | 0, 0)];
+  })));
+}
+
+// Crashes the GPU's process, and returns when the browser has given back the eyepiece.
+async function resetGpu(tab) {
+  await tab.run(() => {
+    const eyepiece = document.querySelector("#eyepiece");
+    window.restored = new Promise(done => eyepiece.addEventListener("contextrestored", () => done()));
+  });
+
+  await tab.sendToBrowser("Browser.crashGpuProcess");
+  await tab.run(() => window.restored);
+}
+
+async function expectPictures(tab, expected, what) {
+  const deadline = Date.now() + 8000;
+  while (Date.now() < deadline && JSON.stringify(await pictures(tab)) !== JSON.stringify(expected)) await sleep(100);
+  assert.deepEqual(await pictures(tab), expected, what);
+}
+
+async function replayAt20(tab) {
+  await tab.click("History");
+  await tab.fill("Time", 20);
+}
+
+await withTab(onGpu, async tab => {
+  await tab.visit("/?slice=2");
+  await replayAt20(tab);
+  const otherMelt = await pictures(tab);
+
+  await tab.visit("/");
+  await replayAt20(tab);
+  const melt = await pictures(tab);
+  await tab.click("Map");
+  const rock = await pictures(tab);
+
+  await resetGpu(tab);
+  await expectPictures(tab, rock, "the eyepiece and the map should come back");
+  await replayAt20(tab);
+  await expectPictures(tab, melt, "the replay should have its melt");
+
+  // The page isn't loaded again for this.
+  await tab.click("No. 26");
+  await tab.fill("Slice number", 2);
+  await tab.click("Open");
+  await replayAt20(tab);
+  await expectPictures(tab, otherMelt, "another slice's replay should have its melt");
+});
