@@ -21,12 +21,15 @@ function pictures(tab) {
   })));
 }
 
-// Crashes the GPU's process, and returns when the browser has given back the eyepiece.
-async function resetGpu(tab) {
-  await tab.run(() => {
+// Crashes the GPU's process, and returns when the browser has given back the eyepiece. That takes
+// half a second, at the start of which she may press a button.
+async function resetGpu(tab, pressed = null) {
+  await tab.run(name => {
     const eyepiece = document.querySelector("#eyepiece");
+    const button = [...document.querySelectorAll("button")].find(it => it.textContent === name);
+    if (name) eyepiece.addEventListener("contextlost", () => button.click(), { once: true });
     window.restored = new Promise(done => eyepiece.addEventListener("contextrestored", () => done()));
-  });
+  }, pressed);
 
   await tab.sendToBrowser("Browser.crashGpuProcess");
   await tab.run(() => window.restored);
@@ -65,4 +68,34 @@ await withTab(onGpu, async tab => {
   await tab.click("Open");
   await replayAt20(tab);
   await expectPictures(tab, otherMelt, "another slice's replay should have its melt");
+});
+
+// Whatever is on the screen is compared with itself, so a canvas that's added later is covered too.
+await withTab(onGpu, async tab => {
+  async function expectNoChange(what) {
+    const before = await pictures(tab);
+    await resetGpu(tab);
+    await expectPictures(tab, before, `${what} should come back`);
+    return before;
+  }
+
+  await tab.visit("/");
+  for (const name of ["Next grain", "Orielite", "Dim the lamp"]) await tab.click(name);
+  for (const name of await tab.run(() => [...document.querySelectorAll("[role=tab]")].map(it => it.textContent))) {
+    await tab.click(name);
+    await expectNoChange(name);
+  }
+
+  await replayAt20(tab);
+  await expectNoChange("a paused replay");
+
+  await tab.click("Poster");
+  const file = await tab.download(() => tab.click("Download"));
+  const withPoster = await expectNoChange("the poster");
+  assert(file.equals(await tab.download(() => tab.click("Download"))), "a later download should be the same");
+  assert(file.equals(await tab.download(() => resetGpu(tab, "Download"))), "so should one during a reset");
+
+  await tab.click("Close");
+  await resetGpu(tab, "Poster");
+  await expectPictures(tab, withPoster, "a poster that's opened during a reset should be whole");
 });

@@ -2,7 +2,7 @@
 // reset the GPU, and force a theme's colors. The browser keeps real time here.
 import { spawn } from "node:child_process";
 import { once } from "node:events";
-import { existsSync, mkdtempSync, readFileSync, rmSync } from "node:fs";
+import { existsSync, mkdtempSync, readdirSync, readFileSync, rmSync } from "node:fs";
 import { createServer } from "node:http";
 import { tmpdir } from "node:os";
 import { extname, join } from "node:path";
@@ -20,7 +20,7 @@ export async function withTab(flags, steps) {
   try {
     const { targetId } = await send("Target.createTarget", { url: "about:blank" });
     const { sessionId } = await send("Target.attachToTarget", { targetId, flatten: true });
-    const tab = new Tab(send, sessionId, `http://127.0.0.1:${server.address().port}`);
+    const tab = new Tab(send, sessionId, `http://127.0.0.1:${server.address().port}`, profile);
     await tab.send("Emulation.setDeviceMetricsOverride", { width: 1280, height: 800, deviceScaleFactor: 1, mobile: false });
     await tab.setMedia({});
     await steps(tab);
@@ -68,10 +68,11 @@ function connect(browser) {
 }
 
 class Tab {
-  constructor(sendToBrowser, sessionId, origin) {
+  constructor(sendToBrowser, sessionId, origin, profile) {
     this.sendToBrowser = sendToBrowser;
     this.send = (method, params) => sendToBrowser(method, params, sessionId);
     this.origin = origin;
+    this.profile = profile;
   }
 
   setMedia(values) {
@@ -113,5 +114,17 @@ class Tab {
       field.dispatchEvent(new Event("input", { bubbles: true }));
     }, name, value);
     await this.settle();
+  }
+
+  // Takes the steps, and returns the bytes of the file that they download.
+  async download(steps) {
+    const folder = mkdtempSync(join(this.profile, "download-"));
+    await this.sendToBrowser("Browser.setDownloadBehavior", { behavior: "allow", downloadPath: folder });
+    await steps();
+    for (;;) {
+      const name = readdirSync(folder).find(it => it.startsWith("slice-of-stone") && !it.endsWith(".crdownload"));
+      if (name) return readFileSync(join(folder, name));
+      await this.settle();
+    }
   }
 }
