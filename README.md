@@ -17,6 +17,7 @@ It's written in Stet, whose pages are experimental, and it has been tried only i
     stet run --watch       # serves it at http://127.0.0.1:8080, with Node 22.15 or later
     stet prove             # proves the claims
     stet test              # runs the tests, of which the page's need Chromium
+    stet test --scripts    # also runs test/, which drives the built page through DevTools
     slow/every_slice.sh    # grows and checks all 9,999 slices, in about two minutes
 
 ## Measuring it yourself
@@ -134,6 +135,9 @@ A slice is a grid of 512 by 512 *cells*. A *part* of a grain is one of its growt
 
 **The replay's edges are smooth at any zoom.**
 - Only tested: that a flat face is drawn straight, and that no cell's middle is on the wrong side of the melt's edge (draw/shore.tests and replay.tests).
+
+**After a reset of the GPU, every picture comes back by itself,** once the browser can draw again. Later replays and downloads are as if there had been none.
+- Only tested, by crashing Chromium's GPU process: every canvas on every tab and the poster, pixel for pixel, and the download, byte for byte. The eyepiece, the map and the melt are also tried on an emulated GPU, and nothing on a real one (test/gpu_reset.mjs).
 
 **On a phone the view stays in sight.** Held sideways, it's beside the panel, and at least three quarters as tall as the window. That layout is for windows of up to 1024 by 512 pixels that are at least half again as wide as they're tall.
 - Only tested, at sizes from 568 by 320 to 932 by 430, as is measuring a grain by touch, held either way (app.tests).

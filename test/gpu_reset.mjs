@@ -3,12 +3,12 @@
 import assert from "node:assert/strict";
 import { sleep, withTab } from "./lib/chromium.mjs";
 
+// Without this, Chromium gives up on the GPU at its third crash.
+const noCrashLimit = "--disable-gpu-process-crash-limit";
+
 const onGpu = [
   "--enable-gpu", "--use-angle=swiftshader", "--enable-unsafe-swiftshader",
   "--ignore-gpu-blocklist", "--enable-gpu-rasterization",
-
-  // Otherwise Chromium gives up on the GPU at its third crash, and then draws a little differently.
-  "--disable-gpu-process-crash-limit",
 ];
 
 // A checksum of each canvas on the page, by its id. Reading a copy leaves the canvas on the GPU.
@@ -71,7 +71,9 @@ await withTab(onGpu, async tab => {
 });
 
 // Whatever is on the screen is compared with itself, so a canvas that's added later is covered too.
-await withTab(onGpu, async tab => {
+// These canvases are drawn in software, and a reset wipes them all the same. On a GPU the title's
+// large letters come out a level or two different from one process to the next.
+await withTab([noCrashLimit], async tab => {
   async function expectNoChange(what) {
     const before = await pictures(tab);
     await resetGpu(tab);

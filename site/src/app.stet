@@ -24,7 +24,7 @@ claim never uses survey.save except [
 
 view Page() {
   <title>"A Slice of Stone, no. {bench.slice.number}"</title>
-  <div class="bench dark" on.keydown={keys.press(event)}>
+  <div class="bench dark" on.mount={bench.watch_for_resets()} on.keydown={keys.press(event)}>
     <main class="scope">
       <Heading/>
       <Microscope/>

@@ -1,4 +1,5 @@
 // The slice that's on the bench, and how the microscope is set.
+import browser
 import router
 import storage
 import widgets/toasts
@@ -21,6 +22,10 @@ pub var plate = Plate(@slice)
 pub var camera = Camera()
 pub var filters = Filters.crossed
 pub var is_spinning = motion.is_welcome()
+
+// A reset of the GPU wipes every canvas, even one that isn't on the page. Whatever paints a canvas,
+// or keeps one, has to start again when this goes up.
+pub var restorations = 0
 
 // Unlike the other settings, the lamp's is kept across slices and reloads.
 live dimmer = storage.slot("dimmed", false)
@@ -74,6 +79,14 @@ task follow_address {
   @filters = :crossed
   @filter_cover = 0.0
   @is_spinning = motion.is_welcome()
+}
+
+// A canvas's event doesn't bubble, so it's caught on its way down.
+pub fn watch_for_resets() { document.on_contextrestored(_ => recover(), capture: true) }
+
+pub fn recover() {
+  @plate = Plate(@slice)
+  @restorations += 1
 }
 
 task slide_filter {

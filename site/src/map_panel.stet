@@ -15,6 +15,7 @@ pub view MapPanel() {
 
   task repaint {
     restart on @canvas_width,
+      bench.restorations,
       survey.labels,
       bench.slice.number,
       bench.chosen,

@@ -29,8 +29,15 @@ live tagged = tags.with_room(survey.labels, @hearts, @reach, bench.chosen)
 
 pub fn toggle_labels() { @shows_labels = not @shows_labels }
 
+task drop_wiped_magma {
+  restart on bench.restorations
+
+  @magma = none
+}
+
 task repaint {
   restart on @canvas_width,
+    bench.restorations,
     bench.slice.number,
     bench.camera,
     bench.filter_cover,

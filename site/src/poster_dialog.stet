@@ -29,6 +29,8 @@ fn paint(pen: CanvasRenderingContext2D, content: Poster, camera: Camera) {
 }
 
 fn download(content: Poster, camera: Camera) {
+  // She may press the button before the page's canvases have come back from a reset.
+  if bench.plate.is_wiped() { bench.recover() }
   name = "slice-of-stone-{bench.slice.number}.jpg"
   pen = sheet.blank(print_scale * poster.width, print_scale * poster.height)
   paint(pen, content, camera)
@@ -50,7 +52,7 @@ pub view PosterDialog(on.close) {
     .join(", ")
 
   task repaint {
-    restart on @content, @framing
+    restart on @content, @framing, bench.restorations
 
     await next_draw()
     paint(document.element("canvas#poster").get_context("2d") else return, @content, @framing)

@@ -72,6 +72,9 @@ pub fn path_of(shape: [Polygon]) -> Path2D {
   path
 }
 
+// A plate keeps a canvas, so a reset of the GPU spoils it. This is true while the reset lasts.
+pub fn Plate.is_wiped(self) -> Bool { @wear.is_wiped() }
+
 // The id of the grain that's drawn at this point.
 pub fn Plate.piece_at(self, point: Point) -> Size? {
   @pieces.find_where(piece => polygon.contains(piece.shape, point))

@@ -1,5 +1,6 @@
 // Whether a grain's picture shows the stripes that it's judged by. The tests and
-// slow/every_slice.sh ask this. It reads the finished shapes, and knows nothing of how they're made.
+// slow/every_slice.sh ask this. It reads the finished shapes, and knows nothing of how they're
+// made.
 import ../rock/angle
 import ../rock/grain { Grain }
 import ../rock/grid { Point }
@@ -22,7 +23,8 @@ pub fn is_true_to(figure: Figure, grain: Grain) -> Bool {
 
 fn fewer(counts: (Int, Int)) -> Int { min(counts.0, counts.1) }
 
-// How many stripes that run this way are at least a third of a cell wide, in the twin and out of it.
+// How many stripes that run this way are at least a third of a cell wide, in the twin and out of
+// it.
 fn shown(figure: Figure, twin: [Polygon], along: Point) -> (Int, Int) {
   across = along.sideways()
   corners = (figure.outline + twin).flat_map(polygon => polygon.points)

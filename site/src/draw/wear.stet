@@ -6,17 +6,22 @@ import random { Rng }
 import ../rock/grid { Point, side }
 import ./sheet
 
-pub type Wear { clouding: HTMLCanvasElement, cracks: Path2D, dust: Path2D }
+pub type Wear { clouding: CanvasRenderingContext2D, cracks: Path2D, dust: Path2D }
 
 pub fn Wear.new(seed: Int) -> Wear {
   var rng = random.stream(seed, 2)
   Wear { clouding: clouding(edit rng), cracks: cracks(edit rng), dust: dust(edit rng) }
 }
 
+// Not every browser can say, and that mustn't stop a download.
+pub fn Wear.is_wiped(self) -> Bool {
+  @clouding.is_context_lost() catch _ { false }
+}
+
 pub fn Wear.paint(self, pen: CanvasRenderingContext2D, hairline: F64) {
   pen.save()
   pen.global_composite_operation = :overlay
-  pen.draw_image(@clouding, 0, 0, side, side)
+  pen.draw_image(@clouding.canvas, 0, 0, side, side)
   pen.restore()
 
   sheet.stroke(pen, @cracks, hairline * 0.9, "rgb(20 12 16 / 0.4)")
@@ -25,7 +30,7 @@ pub fn Wear.paint(self, pen: CanvasRenderingContext2D, hairline: F64) {
 }
 
 // Random pictures, from a coarse one to a fine one, stretched over each other.
-fn clouding(edit rng: Rng) -> HTMLCanvasElement {
+fn clouding(edit rng: Rng) -> CanvasRenderingContext2D {
   pen = sheet.blank(2 * side, 2 * side)
   pen.image_smoothing_quality = :high
   for i, size in [18, 56, 150, 420] {
@@ -33,7 +38,7 @@ fn clouding(edit rng: Rng) -> HTMLCanvasElement {
     pen.draw_image(speckles(size, edit rng), 0, 0, 2 * side, 2 * side)
   }
 
-  pen.canvas
+  pen
 }
 
 // These average a middle gray, which changes nothing when it's overlaid.
