@@ -88,8 +88,13 @@ class Tab {
     return result.value;
   }
 
+  // Waits until the page has been drawn, and its colors have finished changing.
   settle() {
-    return this.run(() => new Promise(done => requestAnimationFrame(() => requestAnimationFrame(done))));
+    return this.run(async () => {
+      await new Promise(done => requestAnimationFrame(() => requestAnimationFrame(done)));
+      const fades = document.getAnimations().filter(it => it instanceof CSSTransition);
+      await Promise.allSettled(fades.map(it => it.finished));
+    });
   }
 
   async visit(address) {
@@ -114,6 +119,31 @@ class Tab {
       field.dispatchEvent(new Event("input", { bubbles: true }));
     }, name, value);
     await this.settle();
+  }
+
+  async pointAt(x, y) {
+    await this.send("Input.dispatchMouseEvent", { type: "mouseMoved", x, y });
+    await this.settle();
+  }
+
+  // The colors on the screen within a box, commonest first, each as [red, green, blue]. They're taken
+  // at three times the size, where a letter's strokes have the whole of their color.
+  async colorsIn({ x, y, width, height }) {
+    const { data } = await this.send("Page.captureScreenshot", { clip: { x, y, width, height, scale: 3 } });
+    return this.run(async data => {
+      const image = Object.assign(new Image(), { src: `data:image/png;base64,${data}` });
+      await image.decode();
+      const pen = new OffscreenCanvas(image.width, image.height).getContext("2d");
+      pen.drawImage(image, 0, 0);
+      const pixels = pen.getImageData(0, 0, image.width, image.height).data;
+      const counts = new Map();
+      for (let at = 0; at < pixels.length; at += 4) {
+        const color = pixels.subarray(at, at + 3).join();
+        counts.set(color, (counts.get(color) ?? 0) + 1);
+      }
+
+      return [...counts].sort((a, b) => b[1] - a[1]).map(([color]) => color.split(",").map(Number));
+    }, data);
   }
 
   // Takes the steps, and returns the bytes of the file that they download.
