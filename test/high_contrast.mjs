@@ -49,9 +49,30 @@ async function expectReadable(tab, selector, theme) {
   return read;
 }
 
+async function mainColors(tab, selector) {
+  const colors = [];
+  for (const { box } of await find(tab, selector)) colors.push((await tab.colorsIn(box))[0]);
+  return colors;
+}
+
 async function mainColor(tab, selector) {
-  const [{ box }] = await find(tab, selector);
-  return (await tab.colorsIn(box))[0];
+  return (await mainColors(tab, selector))[0];
+}
+
+function forceColors(tab, theme) {
+  return tab.setMedia({ "forced-colors": "active", "prefers-color-scheme": theme });
+}
+
+// Whatever the page marks as picked is tried, so a control that's added later is covered too.
+async function expectAllReadable(tab, theme) {
+  const swatches = "[aria-pressed=true]:not(.dimmed) .swatch, .choice .swatch, .ink";
+  await tab.setMedia({});
+  await tab.settle();
+  const ordinary = await mainColors(tab, swatches);
+  await forceColors(tab, theme);
+  const read = await expectReadable(tab, "[aria-pressed=true], [aria-selected=true]", theme);
+  assert.deepEqual(await mainColors(tab, swatches), ordinary, `swatches should keep their colors in the ${theme} theme`);
+  return read;
 }
 
 for (const theme of ["dark", "light"]) {
@@ -59,7 +80,7 @@ for (const theme of ["dark", "light"]) {
     await tab.visit("/");
     for (const name of ["Next grain", "Orielite", "Measure it myself", "Gold", "No stripes"]) await tab.click(name);
     const gold = await mainColor(tab, ".choice[aria-pressed=true] .swatch");
-    await tab.setMedia({ "forced-colors": "active", "prefers-color-scheme": theme });
+    await forceColors(tab, theme);
 
     assert.deepEqual(
       await expectReadable(tab, ".panel [aria-pressed=true]", theme),
@@ -74,6 +95,15 @@ for (const theme of ["dark", "light"]) {
 
     for (const kind of [".choice", ".species"]) {
       assert.deepEqual(await mainColor(tab, `${kind}[aria-pressed=true] .swatch`), gold);
+    }
+
+    // The picked mineral is now ruled out, and so dimmed.
+    for (const name of ["Blue", "Plain light"]) await tab.click(name);
+    assert((await expectAllReadable(tab, theme)).includes("Ruled out by color"));
+    assert.deepEqual(await mainColor(tab, ".dimmed[aria-pressed=true] .swatch"), gold);
+    for (const name of ["Map", "History"]) {
+      await tab.click(name);
+      assert((await expectAllReadable(tab, theme)).includes(name));
     }
   });
 }
