@@ -139,6 +139,9 @@ A slice is a grid of 512 by 512 *cells*. A *part* of a grain is one of its growt
 **After a reset of the GPU, every picture comes back by itself,** once the browser can draw again. Later replays and downloads are as if there had been none.
 - Only tested, by crashing Chromium's GPU process: every canvas on every tab and the poster, pixel for pixel, and the download, byte for byte. The eyepiece, the map and the melt are also tried on an emulated GPU, and nothing on a real one (test/gpu_reset.mjs).
 
+**In a high-contrast theme, what you've picked can be read.** It has the theme's highlight behind it, and its words have a contrast of at least 4.5 to 1, even on a mineral that's ruled out. Swatches keep their colors.
+- Only tested, by the screen's pixels, in the dark and light themes that Chromium emulates (test/high_contrast.mjs).
+
 **On a phone the view stays in sight.** Held sideways, it's beside the panel, and at least three quarters as tall as the window. That layout is for windows of up to 1024 by 512 pixels that are at least half again as wide as they're tall.
 - Only tested, at sizes from 568 by 320 to 932 by 430, as is measuring a grain by touch, held either way (app.tests).
 

@@ -37,3 +37,11 @@
 
 .swatch { flex: none; width: 2.1rem; height: 2.1rem; border-radius: 0.4rem }
 .swatch path { fill: #000; fill-opacity: 0.68 }
+
+/* In a high-contrast theme the look gives a pressed button HighlightText, and lets our colors through. */
+@media (forced-colors: active) {
+  .species[aria-pressed="true"] { border-color: Highlight; background: Highlight }
+
+  /* The tally's own color is set on the element. */
+  .species[aria-pressed="true"] :is(.swatch, strong, small, .why, .tally) { color: inherit !important; opacity: 1 }
+}

@@ -14,6 +14,7 @@ button { flex: none; align-self: end }
   margin-right: 0.55rem;
   border-radius: 0.2rem;
   vertical-align: -0.05rem;
+  forced-color-adjust: none;
 }
 
 .measured { display: block; margin: -0.15rem 0 0.2rem 1.35rem; color: var(--brass) }

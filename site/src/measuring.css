@@ -25,3 +25,8 @@
 .choice:hover { background: #ffffff0d }
 .choice[aria-pressed="true"] { border-color: var(--brass); background: #d9b7741f }
 .choice :global(.swatch) { width: 1.5rem; height: 1.5rem }
+
+/* As for the picked mineral in guide.css. */
+@media (forced-colors: active) {
+  .choice[aria-pressed="true"] { border-color: Highlight; background: Highlight }
+}
