@@ -77,9 +77,8 @@ A slice is a grid of 512 by 512 *cells*. A *part* of a grain is one of its growt
 - Proved: which test dims a mineral follows from the notes and the guide's entry alone (study/notes.stet).
 - Only tested: that the page shows nothing more. With the same notes, the notebook and the guide read the same on a grain of each mineral, apart from the present lean, and the verdicts have no answers in them (guide.tests and checking.tests).
 
-**Careful work is never punished.** An angle that's marked while any part of the grain is black is right. Right notes never dim the true mineral, and three right notes dim all the others.
-- Proved: all three, going by the grain's own color, for every grain of every slice, with the lamp at full or dimmed (study/notes.stet).
-- Not covered: a grain that's black only on the screen. In the shade at the edge of the view, some of a violet grain can be black 4° from its angle, where a mark is wrong.
+**Careful work is never punished.** An angle that's marked while any part of the grain is black, by its own color, is right. Right notes never dim the true mineral, and three right notes dim all the others.
+- Proved: all three, for every grain of every slice, with the lamp at full or dimmed (study/notes.stet).
 
 **A check of your measuring finds just what's wrong, and filling in has to be earned.**
 - Proved: a note is wrong just when its color or stripes aren't the grain's, or its angle is more than 3° from the notebook's. Every wrong note is counted. If any label or note is wrong, the check picks a grain that has a wrong one, and otherwise it picks none. The tests that are named are those of its wrong notes, and the first that its label fails (study/notes.stet and review.stet).
@@ -104,7 +103,7 @@ A slice is a grid of 512 by 512 *cells*. A *part* of a grain is one of its growt
 - Proved: once saved labels have been read, the only ones left out are those for a grain or a mineral that the slice doesn't have. Filling in never replaces a saved label. Clearing takes off just the labels that it's given (study/labels.stet).
 - Only tested: that eleven slices, with every texture and mineral, are cell for cell as published, and that all 9,999 have the same texture and minerals (rock/fingerprint.tests). slow/every_slice.sh compares every cell of them all, so run it after any change to rock/, or to the shapes in draw/. Saving, and opening work that was saved earlier, are only tested too.
 
-**Damage to what's saved for one slice never costs the work on another.** Whenever some saved text can't be read, the page says so, and copies the whole text to the key "surveys.unread", or to "surveys.unread.2" and so on if that has another. The damaged entry itself may open blank. Until there's room for the copy, the page saves nothing, and says why. If damage gives two entries one number, the one whose labels, order and notes suit that rock better is opened, or the first if they suit it equally.
+**Damage to what's saved for one slice never destroys the work on another.** Whenever some saved text can't be read, the page says so, and copies the whole text to the key "surveys.unread", or to "surveys.unread.2" and so on if that has another. The damaged entry itself may open blank. Until there's room for the copy, the page saves nothing, and says why. If damage gives two entries one number, the one whose labels, order and notes suit that rock better is opened, or the first if they suit it equally.
 - Only tested: all of this. The reading is tried with a slip at every character of an entry, with drawn heavier damage, and with the text cut at every length (study/work.tests).
 
 **The poster says "In order of growth" only over the true order,** whether or not you've checked it. Any other saved order is headed "My guess at the order", and with none it's "Minerals".
@@ -150,10 +149,14 @@ It's also proved that no gesture can take the crosshairs off the slice, or the z
 ## Limits
 
 - A pocket that's too small to be a grain joins its youngest neighbor. So earlier minerals gain about 360 cells of a slice (0.14%) while the replay's caption names the last. At worst that's a third of a grain, on slice 9308.
-- Now and then a grain is a sliver, as on slice 308, or the evidence for an order shows little, as with Thriftine and Sloeite on slice 428.
+- Now and then a grain is a sliver, as on slice 308.
+- The evidence for an order may not show what its caption says, as on slice 4799, where Damaskite and Tealine meet only at their tips.
+- A grain in the shade at the view's edge can look black too soon, so judge it nearer the middle. Some of a violet one can be black there 4° from its angle, and the allowance is 3°.
+- Dimmed, in plain light, the crosshairs can vanish on a small eyepiece, such as one of 350 pixels at a pixel ratio of 1.
 - The notebook records the chosen grain whenever the stage turns between crossed filters, even out of view or while you're measuring, so turning the switch off shows its findings. It forgets its findings on a reload or a change of slice.
 - With the lamp dimmed, each frame is read back from the canvas and dimmed a pixel at a time. Without a GPU that adds about 4 ms on a phone-sized canvas, and 25 to 35 ms on the largest. It hasn't been timed with a GPU.
 - A browser that's killed may lose its last minute of work.
+- Damage to a saved entry's number can hide another slice's work, which is then in the kept copy.
 - Damage that leaves the saved text readable, such as one mineral's name or an unused slice's number in place of another, isn't noticed.
 
 ## Choices where the brief was silent
@@ -162,7 +165,7 @@ It's also proved that no gesture can take the crosshairs off the slice, or the z
 - A slice is grown again if a grain is too small to examine, or if two of its minerals hardly touch, since their order couldn't be read. That's checked each time one is grown.
 - The darkening angle is measured from a grain's cleavage lines to the nearer crosshair, so it's from 0° to 45°.
 - While you're measuring, a wrong label sends you back to the first test that it fails, even if your note of that test is right.
-- The crosshairs are see-through, so the hairline of rock under them isn't dimmed. Otherwise they'd vanish in dimmed plain light.
+- The crosshairs are see-through, so the hairline of rock under them isn't dimmed, which helps them to stand out.
 - The map and the poster show your labels and your order, even where they're wrong.
 - Saved labels refer to grains by number. A change to the catalog or to growth changes every slice, so it needs a new storage key in survey.stet, and new fingerprints.
 
