@@ -70,7 +70,7 @@ A slice is a grid of 512 by 512 *cells*. A *part* of a grain is one of its growt
 - Checked each time that a slice is grown: every grain has at least 30 cells, and every two of the six minerals share a border. That every number ends with such a rock is only tested, by slow/every_slice.sh.
 - Only tested: that the six have five hues, that the hues look different, that the canvas shows each kind of stripes, and that a grain's cleavage lines run the way that the protractor measures.
 
-**Every grain shows the stripes that it's judged by.** One with fine stripes shows at least four, two of each set, each at least a third of a cell wide. A sliver that would have fewer is cut into five even ones. A tartan has both sets each way, though a thin one may have just one stripe of each along its length.
+**Every grain shows the stripes that it's judged by.** One with fine stripes shows at least four, two of each set, each at least a third of a cell wide. A sliver that would have fewer is cut into five even ones. A tartan always has stripes both ways, though a thin one may have just one along its length.
 - Only tested: the shapes of every grain of every slice, by slow/every_slice.sh (draw/striping.stet), and three slivers on the canvas (draw/plate.tests).
 
 **With the switch on, the notebook and the guide never give away a grain's color, stripes, darkening angle or name.**
@@ -122,15 +122,15 @@ A slice is a grid of 512 by 512 *cells*. A *part* of a grain is one of its growt
 - Proved: no two tags that are kept are too close together. The chosen grain's is kept, and any other is left off only if it's too close to one that is (draw/tags.stet). The choice doesn't look at the stage's angle, so turning can't change it.
 - Only tested: that "too close" takes in every overlap, that the canvas shows just the tags that are kept, that none hides the protractor's number, and that they're as many as can be on the whole of slice 26, which is 124 of 146. Elsewhere a better choice might fit a few more.
 
-**When the page goes to a grain, it gets there, however you turn the stage.** So does a move to the evidence for an order, or a zoom by the buttons. Dragging, pinching or scrolling the rock, or moving it by the arrow keys, takes over from the page.
+**When the page goes to a grain, it gets there, however you turn the stage.** So does a move to the evidence for an order, or a zoom by the buttons. Dragging, pinching or scrolling the rock, or moving it by the arrow keys, takes over from the page. A click on the rock, or opening the poster, also stops it.
 - Only tested: five ways of setting off, each with six ways of turning, and the four ways of taking over (bench.tests).
 
 **When the page moves to a grain, rock fills the view,** unless the grain is too near an edge to be examined that way. The grain is kept off center, and the view is zoomed in if need be. "Too near" means that even the closest zoom would cut off its protractor, as it does within 9 cells of an edge, for about one grain in twenty. The evidence for an order must also keep three quarters of the two grains' border in view. The page stays put for a grain that's already in a view of nothing but rock, or in one that's wider than the slice.
 - Only tested (draw/camera.stet, camera.tests and bench.tests).
 
 **Your labels and notes never change while the melt is showing,** playing or paused. A number key or M then gives a notice that says so. You can still change the order, and the poster's title and name.
-- Proved: whatever is pressed, nothing else is saved unless the page has just found that the melt isn't showing (app.stet).
-- Only tested: that it finds that rightly, the notice, and that the keys work again once the rock is back (replay.tests).
+- Proved: whatever is pressed, the function that saves your work is called only once the page has found that the melt isn't showing, or else to set the order, the title or the name (app.stet).
+- Only tested: that it finds that rightly, that no key changes what's stored meanwhile, the notice, and that the keys work again once the rock is back (replay.tests).
 
 **The replay's edges are smooth at any zoom.**
 - Only tested: that a flat face is drawn straight, and that no cell's middle is on the wrong side of the melt's edge (draw/shore.tests and replay.tests).

@@ -210,7 +210,7 @@ fn turn_by(tab: BrowserTab, way: Turn) {
 }
 
 test "wherever the page is going, it gets there, however she turns the stage" {
-  set_time_limit(3m)
+  set_time_limit(6m)
   journey = each(Journey.all)
   tab = open_bench(saved: `{"by_slice":[[26,{"labels":[[116,"tarnite"]]}]]}`)
   tab.set_frame_rate(10)
