@@ -153,6 +153,7 @@ It's also proved that no gesture can take the crosshairs off the slice, or the z
 - The evidence for an order may not show what its caption says, as on slice 4799, where Damaskite and Tealine meet only at their tips.
 - A grain in the shade at the view's edge can look black too soon, so judge it nearer the middle. Some of a violet one can be black there 4° from its angle, and the allowance is 3°.
 - Dimmed, in plain light, the crosshairs can vanish on a small eyepiece, such as one of 350 pixels at a pixel ratio of 1.
+- In a light high-contrast theme, the drag handles under History are almost invisible.
 - The notebook records the chosen grain whenever the stage turns between crossed filters, even out of view or while you're measuring, so turning the switch off shows its findings. It forgets its findings on a reload or a change of slice.
 - With the lamp dimmed, each frame is read back from the canvas and dimmed a pixel at a time. Without a GPU that adds about 4 ms on a phone-sized canvas, and 25 to 35 ms on the largest. It hasn't been timed with a GPU.
 - A browser that's killed may lose its last minute of work.
