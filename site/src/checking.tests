@@ -1,5 +1,7 @@
 import test_tabs { BrowserTab, css }
-import ./helpers { Specimen, go_to, mark_at, measure_switch, noted, open_measuring, text_of }
+import ./helpers {
+  Specimen, go_to, mark_at, measure_switch, noted, open_bench, open_measuring, text_of,
+}
 import ./study/work { Surveys }
 
 with test_tabs
@@ -103,4 +105,53 @@ test "a map isn't called finished while a note is wrong" {
   expect verdict_of(tab) == "1 note is wrong. Test this grain's color again."
   tab.click("Gold")
   expect verdict_of(tab) == "Every grain has its right name. Your map is finished."
+}
+
+test "undoing a change to a label brings the verdict back, but only with the switch off" {
+  is_measuring = each(false, true)
+  tab = if is_measuring { open_measuring() } else { open_bench() }
+  for key in ["n", "4"] { tab.press(key) }
+  needs = if is_measuring {
+    what_filling_needs
+  } else {
+    "Name 3 grains of a mineral, and the rest can be filled in."
+  }
+
+  verdict = verdict_of(tab)
+  expect verdict == "Your label is right. {needs}"
+  tab.press("4")
+  expect text_of(tab, ".verdict > *") == ""
+  tab.press("4")
+  expect text_of(tab, ".verdict > *") == if is_measuring { "" } else { verdict }
+}
+
+test "a verdict from with the switch off doesn't come back once it has been on" {
+  tab = open_bench()
+  for key in ["n", "4"] { tab.press(key) }
+  expect verdict_of(tab).starts_with("Your label is right.")
+  for _ in 0..2 { tab.click(measure_switch) }
+  expect text_of(tab, ".verdict > *") == ""
+}
+
+test "a check goes to the first wrong label that she made, or the lowest grain if she's measuring" {
+  tab = open_bench()
+  for key in ["n", "n", "5", "escape", "n", "1"] { tab.press(key) }
+  expect (tab.stored(:local, "surveys") else "").contains(`[[124,"tarnite"],[110,"ashlarine"]]`)
+  expect verdict_of(tab) == "2 labels are wrong. This grain is violet, but Tarnite is blue."
+  expect text_of(tab, ".species[aria-pressed=true] strong") == "Tarnite"
+  tab.click(measure_switch)
+  expect verdict_of(tab) == "2 labels are wrong. Test this grain's color again."
+  expect text_of(tab, ".species[aria-pressed=true] strong") == "Ashlarine"
+}
+
+test "with the switch off, nothing is offered until the wrong label is mended" {
+  (tab, specimen) = (open_bench(), Specimen())
+  for (id, name) in [(110, "Orielite"), (107, "Orielite"), (108, "Orielite"), (96, "Tarnite")] {
+    go_to(tab, specimen, id)
+    tab.click(name)
+  }
+
+  expect verdict_of(tab) == "1 label is wrong. This grain is gold, but Tarnite is blue."
+  tab.press("3")
+  expect verdict_of(tab) == "All 4 labels are right. | Label 11 more like them"
 }

@@ -4,6 +4,7 @@ import ./helpers {
 }
 import ./painting { Painting, Scope, is_clouded }
 import ./rock/grid { Point, cell_count }
+import ./study/work { Surveys }
 
 with test_tabs
 
@@ -184,4 +185,25 @@ test "whatever she presses while the melt is showing, her labels and notes stay 
   }
 
   expect text_of(tab, ".caption").contains("is growing")
+}
+
+test "the order, the title and her name are saved while the melt is showing, with no notice" {
+  tab = open_bench()
+  tab.click("History")
+  tab.type("Time", "5")
+  tab.press("m")
+  expect tab.is_visible(melt_notice)
+  wait(1m)
+
+  tab.press_in("Move Tarnite", "space")
+  for key in ["home", "space"] { tab.press(key) }
+  tab.click("Poster")
+  tab.type("Title", "Ore")
+  tab.type("Your name", "Mary")
+  tab.click("Close")
+  saved = Surveys.from_saved(tab.stored(:local, "surveys") else "")
+  expect saved.by_slice[26].order[0] == :tarnite
+  expect saved.by_slice[26].title == "Ore" and saved.author == "Mary"
+  expect tab.count(css(".notices [data-kind]")) == 0
+  expect text_of(tab, ".caption") == "Tarnite is growing. The melt is 5% solid."
 }
