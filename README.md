@@ -81,8 +81,8 @@ A slice is a grid of 512 by 512 *cells*. A *part* of a grain is one of its growt
 - Proved: all three, for every grain of every slice, with the lamp at full or dimmed (study/notes.stet).
 
 **A check of your measuring finds just what's wrong, and filling in has to be earned.**
-- Proved: a note is wrong just when its color or stripes aren't the grain's, or its angle is more than 3° from the notebook's. Every wrong note is counted. If any label or note is wrong, the check picks a grain that has a wrong one, and otherwise it picks none. The tests that are named are those of its wrong notes, and the first that its label fails (study/notes.stet and review.stet).
-- Proved: an unlabeled grain is offered, with its true name, just when no label or note is wrong and three grains of its mineral have their label and three right notes (study/review.stet).
+- Proved: a note is wrong just when its color or stripes aren't the grain's, or its angle is more than 3° from the notebook's. Every wrong note is counted. If any label or note is wrong, the check picks a grain that has a wrong one, and otherwise it picks none. The tests that are named are those of its wrong notes, and the first that its label fails (study/notes.stet and answers.stet).
+- Proved: an unlabeled grain is offered, with its true name, just when no label or note is wrong and three grains of its mineral have their label and three right notes (study/answers.stet).
 - Proved: a mineral's measured angle is the mean of the angles on the grains with its label, to the nearest degree with halves up, and its count is theirs. With no angles there's none (study/census.stet).
 - Proved: making or erasing a note changes no other. Once saved notes have been read, the only ones left out are those that are empty, or for a grain that the slice doesn't have (study/notes.stet).
 - Only tested: when the verdict goes, and that notes and the switch are saved and outlast changes to labels.
@@ -93,8 +93,8 @@ A slice is a grid of 512 by 512 *cells*. A *part* of a grain is one of its growt
 - Only tested: that the rock, the glass and the melt are dimmed and nothing else is, that the eyepiece comes back as it was, the button, the key and touch, and that the setting is saved apart from your work (draw/eyepiece.tests, and the tests of the poster, the keys, the survey and the app). The canvases are compared at a few hundred points each, and the download byte for byte.
 
 **The page's verdicts are fair.**
-- Proved: every wrong label is found, with a test that it fails, and no right one is. "Next grain" finds an unlabeled grain if there is one (study/labels.stet).
-- Proved: with the switch off, an unlabeled grain qualifies for filling in just when three labels of its mineral are right, and is given its true name (study/labels.stet). That the offer then waits until no label is wrong isn't proved.
+- Proved: every wrong label is found, with a test that it fails, and no right one is (study/answers.stet). "Next grain" finds an unlabeled grain if there is one (study/labels.stet).
+- Proved: with the switch off, an unlabeled grain qualifies for filling in just when no label is wrong and three of its mineral are right, and is given its true name (study/answers.stet).
 - Proved: an order is accepted just when it's the slice's own, in which the grains began. When it isn't, the two minerals that are named really began the other way round from the guess, and any grains that are given as evidence are of those two, and touch (study/order.stet).
 - Proved: each mineral's count and area on the map are those of the grains with its label, and any unlabeled grains have a line of their own (study/census.stet).
 - Only tested: that evidence is always found, the rest of the notebook, the percentages, the map's picture and the gestures.

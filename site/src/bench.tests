@@ -255,12 +255,12 @@ test "moving the rock takes over from the page, and the view stays where she lea
 }
 
 table Interruption | stops_the_stage: Bool {
-  scroll     | false
-  arrow      | false
-  zoom       | false
-  next_grain | false
-  turn_key   | true
-  poster     | true
+  scroll           | false
+  arrow            | false
+  zoom             | false
+  next_grain       | false
+  turn_key         | true
+  poster           | true
 }
 
 fn interrupt(tab: BrowserTab, interruption: Interruption) {

@@ -1,50 +1,30 @@
-// How far the labeling has come, and whether it's right.
+// How far the labeling has come, and the verdict on it. `Setting`, in study/answers.stet, lists
+// what the switch changes about a check.
 import ./bench
 import ./rock/angle
 import ./rock/suite { Test }
-import ./study/labels { Labels, Mistake, earned, mistakes, next_unlabeled, practice_needed }
-import ./study/notes { Notes }
-import ./study/review { earned_by_measuring, first_to_redo, to_redo, wrong_note_count }
+import ./study/answers { Answers, Mistake, Setting, practice_needed }
+import ./study/labels { next_unlabeled }
 import ./survey
 
-// What a check looks at, which includes the notes only while she's measuring.
-data Work { labels: Labels, notes: Notes? }
+live setting = if survey.is_measuring { Setting.on } else { Setting.off }
+live answers = Answers(@setting, survey.labels, survey.notes)
 
-live work = Work {
-  labels: survey.labels,
-  notes: if survey.is_measuring { survey.notes } else { none },
-}
+// Her answers at the last check. The verdict shows only while they're the same.
+var checked: Answers? = none
 
-live has_notes = @work.notes is some(notes) and not notes.is_empty()
-live can_check = @has_notes or not survey.labels.is_empty()
-
-// The work as it was at the last check. The verdict stays only while it's the same.
-var checked: Work? = none
-
-// Nor does undoing a change to the switch, or to her measuring, bring the verdict back.
+// A verdict that can't return is forgotten as soon as it goes. None outlasts a flip of the switch.
 task forget_verdict {
-  restart on if survey.is_measuring { some(@work) } else { none }
+  restart on @answers
 
-  if @checked != some(@work) { @checked = none }
+  can_return = @setting.verdict_returns and @checked?.setting == some(@setting)
+  if @checked != some(@answers) and not can_return { @checked = none }
 }
 
-pub fn check() {
-  if not @can_check { return }
-  @checked = @work
-  if first_wrong() is some(id) { bench.visit(id) }
-}
-
-fn first_wrong() -> Size? {
-  if @work.notes is some(notes) { return first_to_redo(bench.slice, survey.labels, notes) }
-  mistakes(bench.slice, survey.labels).first()?.id
-}
-
-fn offer() -> Labels {
-  if @work.notes is some(notes) {
-    return earned_by_measuring(bench.slice, survey.labels, notes)
-  }
-
-  earned(bench.slice, survey.labels)
+fn check() {
+  if @answers.is_empty() { return }
+  @checked = @answers
+  if @answers.first_wrong(bench.slice) is some(id) { bench.visit(id) }
 }
 
 pub fn visit_next() {
@@ -52,7 +32,7 @@ pub fn visit_next() {
 }
 
 fn accept_earned() {
-  survey.add_labels(offer())
+  survey.add_labels(@answers.earned(bench.slice))
   check()
 }
 
@@ -61,7 +41,7 @@ pub view Checking() {
 
   <section class="checking" aria-label="Progress">
     <div class="verdict" role="status">
-      if @checked == some(@work) { <Verdict/> }
+      if @checked == some(@answers) { <Verdict/> }
     </div>
     <div class="progress">
       <progress aria-label="Grains labeled" max={@total} value={survey.labels.size}></progress>
@@ -69,29 +49,26 @@ pub view Checking() {
     </div>
     <div class="buttons">
       <button disabled={survey.labels.size == @total} on.click={visit_next()}>"Next grain"</button>
-      <button disabled={not @can_check} on.click={check()}>"Check my labels"</button>
+      <button disabled={@answers.is_empty()} on.click={check()}>"Check my labels"</button>
     </div>
   </section>
 }
 
 view Verdict() {
-  live wrong = mistakes(bench.slice, survey.labels)
-  live wrong_notes = if @work.notes is some(notes) {
-    wrong_note_count(bench.slice, notes)
-  } else {
-    0
-  }
+  live wrong_labels = @answers.wrong_labels(bench.slice)
+  live wrong_notes = @answers.wrong_note_count(bench.slice)
+  live more = @answers.earned(bench.slice).size
+  live count = @answers.labels.size
 
-  live more = offer().size
-  live count = survey.labels.size
-
-  if not @wrong.is_empty() or @wrong_notes > 0 {
+  if not @wrong_labels.is_empty() or @wrong_notes > 0 {
     <p class="wrong">
-      {count_wrong(@wrong.size, @wrong_notes)}
-      if @work.notes is some(notes) {
-        if bench.chosen is some(id) { {advise(to_redo(bench.slice, survey.labels, notes, id))} }
-      } else if @wrong.first_where(it => some(it.id) == bench.chosen) is some(mistake) {
-        " {explain(mistake)}"
+      {count_wrong(@wrong_labels.size, @wrong_notes)}
+      if bench.chosen is some(id) {
+        if not @setting.gives_answer {
+          {advise(@answers.to_redo(bench.slice, id))}
+        } else if @wrong_labels.first_where(it => it.id == id) is some(mistake) {
+          " {explain(mistake)}"
+        }
       }
     </p>
   } else if @count == bench.slice.rock.grains.size {
@@ -103,12 +80,11 @@ view Verdict() {
         1 => "Your label is right."
         else => "All {@count} labels are right."
       }
-      if @count > 0 and @has_notes { " So are your notes." }
-      if @more == 0 and survey.is_measuring {
-        " Name {practice_needed} grains of a mineral, each with its color, stripes and angle noted, "
+      if @count > 0 and not @answers.notes.is_empty() { " So are your notes." }
+      if @more == 0 {
+        " Name {practice_needed} grains of a mineral, "
+        if @setting.notes_needed > 0 { "each with its color, stripes and angle noted, " }
         "and the rest can be filled in."
-      } else if @more == 0 {
-        " Name {practice_needed} grains of a mineral, and the rest can be filled in."
       }
     </p>
     if @more > 0 {
