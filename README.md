@@ -129,7 +129,7 @@ A slice is a grid of 512 by 512 *cells*. A *part* of a grain is one of its growt
 - Only tested (draw/camera.stet, camera.tests and bench.tests).
 
 **Your labels and notes never change while the melt is showing,** playing or paused. A number key or M then gives a notice that says so. You can still change the order, and the poster's title and name.
-- Proved: whatever is pressed, the function that saves your work is called only once the page has found that the melt isn't showing, or else to set the order, the title or the name (app.stet).
+- Proved: whatever is pressed, the function that saves your work is called only once the page has found that the melt isn't showing, or else to set the order, the title or the name (app.stet). Setting those changes no label or note (study/change.stet).
 - Only tested: that it finds that rightly, that no key changes what's stored meanwhile, the notice, and that the keys work again once the rock is back (replay.tests).
 
 **The replay's edges are smooth at any zoom.**
@@ -168,7 +168,7 @@ It's also proved that no gesture can take the crosshairs off the slice, or the z
 - While you're measuring, a wrong label sends you back to the first test that it fails, even if your note of that test is right.
 - The crosshairs are see-through, so the hairline of rock under them isn't dimmed, which helps them to stand out.
 - The map and the poster show your labels and your order, even where they're wrong.
-- Saved labels refer to grains by number. A change to the catalog or to growth changes every slice, so it needs a new storage key in survey.stet, and new fingerprints.
+- Saved labels refer to grains by number. A change to the catalog or to growth changes every slice, so it needs a new storage key in archive.stet, and new fingerprints.
 
 ## The code
 

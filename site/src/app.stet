@@ -2,6 +2,7 @@ import icons { Icon }
 import widgets/dialog
 import widgets/toasts
 import widgets/tooltips
+import ./archive
 import ./bench
 import ./drawer { Drawer }
 import ./help { Help }
@@ -13,14 +14,11 @@ import ./survey
 
 // Her labels and notes never change while the melt is showing. Only her order and the poster's
 // words can be saved then.
-claim before survey.save_grains(_) { replay.shows_melt returned false }
+claim before archive.save(_, change) {
+  change is :order(_) | :title(_) | :author(_) or replay.shows_melt returned false
+}
 
-claim never uses survey.save except [
-  survey.save_grains,
-  survey.set_order,
-  survey.set_title,
-  survey.set_author,
-]
+claim never uses archive.save except [survey.make]
 
 view Page() {
   <title>"A Slice of Stone, no. {bench.slice.number}"</title>

@@ -32,7 +32,7 @@ pub fn visit_next() {
 }
 
 fn accept_earned() {
-  survey.add_labels(@answers.earned(bench.slice))
+  survey.make(:add_labels(@answers.earned(bench.slice)))
   check()
 }
 

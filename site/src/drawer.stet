@@ -4,9 +4,9 @@ import icons { Icon }
 import router
 import widgets/dialog
 import widgets/toasts
+import ./archive
 import ./bench
 import ./rock/slice { SliceNumber, last_number }
-import ./survey
 
 pub fn open(number: SliceNumber) { router.push("?slice={number}") }
 
@@ -51,10 +51,10 @@ pub view Drawer(on.close) {
           <button class="primary" disabled={@wanted is none}>"Open"</button>
         </div>
       </form>
-      if not survey.begun.is_empty() {
+      if not archive.begun.is_empty() {
         <h3>"Slices that you've worked on"</h3>
         <div class="row">
-          for (number, count) in survey.begun key number {
+          for (number, count) in archive.begun key number {
             <button class="small" on.click={take_out(number)}>
               "No. {number} · {count.with_noun("label", "labels")}"
             </button>

@@ -12,7 +12,7 @@ live guess = survey.order else bench.slice.suite.by_name()
 fn reorder(move: sortable.Move<Mineral>) {
   var minerals = copy @guess
   move.apply(edit minerals, mineral => mineral)
-  survey.set_order(minerals)
+  survey.make(:order(minerals))
 }
 
 pub view History() {
@@ -22,7 +22,7 @@ pub view History() {
   fn check() {
     replay.finish()
     @checked = @guess
-    survey.set_order(@guess)
+    survey.make(:order(@guess))
     swap = first_swap(@guess, bench.slice.suite) else return
     (earlier, later) = best_evidence(bench.slice, swap) else return
     bench.compare(earlier, later)
@@ -61,7 +61,7 @@ view Ruling(swap: Swap?) {
   if swap is some(Swap { earlier, later }) {
     <p class="wrong">
       "Not yet: {earlier.title} came before {later.title}."
-      if bench.compared is not none and replay.solid is none {
+      if bench.compared is not none and not replay.shows_melt() {
         " See how the outlined grain keeps its flat faces, and the dashed one fits around it."
       }
     </p>

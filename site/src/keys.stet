@@ -4,6 +4,7 @@ import ./bench
 import ./checking
 import ./guide
 import ./measuring
+import ./replay
 import ./rock/angle { degree }
 import ./rock/minerals { Mineral }
 import ./survey
@@ -47,10 +48,9 @@ pub fn press(event: KeyEvent) {
 
   // Only turning goes on while a key is held. A label would flicker on and off.
   if event.repeat and wanted is not :turn(_) { return }
-
-  // The melt is the first reason to give, even if no grain is chosen.
-  if wanted is :label(_) | :mark_dark and not survey.allows_changes() { return }
   match wanted {
+    // The melt is the first reason to give, even if no grain is chosen or the switch is off.
+    :label(_) | :mark_dark if replay.shows_melt() => survey.show_melt_notice()
     :turn(degrees) => bench.turn(degrees * degree)
     :quarter_turn => bench.turn_a_quarter()
     :swap_filters => bench.set_filters(if bench.filters == :plain { :crossed } else { :plain })

@@ -64,7 +64,7 @@ fn ask_to_clear() {
   seen = survey.labels
   question = "Clear your {seen.size.with_noun("label", "labels")} from this slice?"
   if await dialog.confirm(question, accept: "Clear", is_destructive: true) {
-    survey.remove_labels(seen)
+    survey.make(:remove_labels(seen))
   }
 }
 

@@ -11,7 +11,7 @@ live can_mark = survey.is_measuring and bench.filters == :crossed
 pub fn mark_dark() {
   if not @can_mark { return }
   id = bench.chosen else return toasts.show("Click a grain first, and then mark it dark.")
-  survey.jot(id, :dark_at(lean_of(bench.slice.rock.grains[id], bench.camera.stage)))
+  survey.make(:note(id, :dark_at(lean_of(bench.slice.rock.grains[id], bench.camera.stage))))
 }
 
 pub view Switch() {

@@ -53,12 +53,12 @@ task repaint {
   pen.translate(rim_radius, rim_radius)
   pen.save()
   eyepiece.paint_rock(pen, bench.plate, bench.camera, bench.filter_cover)
-  if replay.solid is some(solid) { paint_melt(pen, solid) }
+  if replay.shows_melt() { paint_melt(pen, replay.solid) }
   pen.restore()
 
   // The lamp lights only what's on the stage, which is all that has been painted so far.
   if bench.is_dimmed { eyepiece.dim(pen) }
-  if replay.solid is none { paint_marks(pen) }
+  if not replay.shows_melt() { paint_marks(pen) }
   eyepiece.paint_lens(pen)
   eyepiece.paint_surround(pen)
   eyepiece.paint_rim(pen, bench.camera.stage)

@@ -15,7 +15,7 @@ pub view Notebook() {
   <section class="notebook" aria-label="Notebook">
     if bench.chosen is some(id) and survey.is_measuring {
       <div class="own">
-        <NoteForm note={survey.chosen_note} on.jot={survey.jot(id, value)}/>
+        <NoteForm note={survey.chosen_note} on.jot={survey.make(:note(id, value))}/>
         <div class="turn"><Lean grain={bench.slice.rock.grains[id]}/></div>
       </div>
     } else if bench.chosen is some(id) {

@@ -3,6 +3,7 @@ import browser
 import icons { Icon }
 import widgets/dialog
 import widgets/toasts
+import ./archive
 import ./bench
 import ./draw/camera { Camera }
 import ./draw/poster { Poster }
@@ -17,7 +18,7 @@ const print_scale = 3
 fn compose() -> Poster {
   labeled = "{survey.labels.size} of {bench.slice.rock.grains.size} grains labeled"
   title = if survey.title.is_blank() { default_title } else { survey.title.trim() }
-  credit = if survey.author.is_blank() { labeled } else { "{labeled} by {survey.author.trim()}" }
+  credit = if archive.author.is_blank() { labeled } else { "{labeled} by {archive.author.trim()}" }
   Poster(title, credit, bench.slice, survey.labels, survey.notes, survey.order)
 }
 
@@ -97,7 +98,7 @@ pub view PosterDialog(on.close) {
             maxlength="40"
             placeholder={default_title}
             value={survey.title}
-            on.input={survey.set_title(value)}
+            on.input={survey.make(:title(value))}
           />
         </label>
         <label>
@@ -105,8 +106,8 @@ pub view PosterDialog(on.close) {
           <input
             maxlength="40"
             autocomplete="name"
-            value={survey.author}
-            on.input={survey.set_author(value)}
+            value={archive.author}
+            on.input={survey.make(:author(value))}
           />
         </label>
         <div class="buttons">

@@ -10,21 +10,16 @@ const seconds_to_grow = 16.0
 var percent = 100.0
 var is_playing = false
 
-// How many cells have frozen, or none if the eyepiece shows the finished rock.
-pub live solid = if @percent < 100.0 {
-  some((@percent / 100.0 * F64(cell_count)).to_int_clamped(0, cell_count))
-} else {
-  none
-}
+// How many cells have frozen.
+pub live solid = (@percent / 100.0 * F64(cell_count)).to_int_clamped(0, cell_count)
 
-// A claim can ask what this returned, and can't read `solid`.
-pub fn shows_melt() -> Bool { @solid is not none }
+pub fn shows_melt() -> Bool { @solid < cell_count }
 
 task play {
   run while @is_playing
 
   var last_frame: F64? = none
-  while @percent < 100.0 {
+  while shows_melt() {
     seconds = await motion.next_step(edit last_frame)
     @percent = min(@percent + 100.0 * seconds / seconds_to_grow, 100.0)
   }
@@ -33,7 +28,7 @@ task play {
 }
 
 fn toggle() {
-  if @percent == 100.0 {
+  if not shows_melt() {
     @percent = 0.0
     bench.glide(grid.middle, F64(grid.side) / 2.0)
   }
@@ -51,8 +46,8 @@ pub fn finish() { scrub(100.0) }
 pub view Replay() {
   <section class="replay" aria-label="Replay">
     <p class="caption">
-      if @solid is some(count) {
-        "{bench.slice.growing_at(count).title} is growing. The melt is {@percent.floor().to_fixed(0)}% solid."
+      if shows_melt() {
+        "{bench.slice.growing_at(@solid).title} is growing. The melt is {@percent.floor().to_fixed(0)}% solid."
       } else {
         "Ready for the answer? Turn back time."
       }
@@ -68,7 +63,7 @@ pub view Replay() {
     />
     <button on.click={toggle()}>
       <Icon name={if @is_playing { icons.pause } else { icons.flame }}/>
-      if @is_playing { "Pause" } else if @solid is none { "Watch it grow" } else { "Go on" }
+      if @is_playing { "Pause" } else if shows_melt() { "Go on" } else { "Watch it grow" }
     </button>
   </section>
 }

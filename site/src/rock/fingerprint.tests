@@ -1,6 +1,6 @@
 // If one of these fails, people's saved labels would land on other grains, and their links would
-// show other rocks. Don't just record new fingerprints. Undo the change, or else give survey.stet a
-// new storage key too.
+// show other rocks. Don't just record new fingerprints. Undo the change, or else give archive.stet
+// a new storage key too.
 import random
 import ./minerals { Mineral }
 import ./slice { SliceNumber, Texture, last_number }
