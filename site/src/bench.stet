@@ -1,83 +1,47 @@
 // The slice that's on the bench, and how the microscope is set.
 import browser
-import router
-import storage
-import widgets/toasts
+import ./address
 import ./draw/camera { Camera }
 import ./draw/plate { Plate }
 import ./draw/polygon
+import ./lighting
 import ./motion { Tween }
-import ./rock/angle { Angle, degree, quarter_turn }
+import ./records
+import ./rock/angle { degree, quarter_turn }
 import ./rock/grid { Point }
-import ./rock/optics { Filters }
-import ./rock/slice { Slice, SliceNumber, last_number }
-import ./study/observation { Observation }
-
-pub const first_slice = 26
+import ./rock/slice { Slice }
 
 const spin_per_second = 9 * degree
 
-pub var slice = Slice.grow(number_in_address())
+pub var slice = Slice.grow(address.slice_number())
 pub var plate = Plate(@slice)
 pub var camera = Camera()
-pub var filters = Filters.crossed
 pub var is_spinning = motion.is_welcome()
 
 // A reset of the GPU wipes every canvas, even one that isn't on the page. Whatever paints a canvas,
 // or keeps one, has to start again when this goes up.
 pub var restorations = 0
 
-// Unlike the other settings, the lamp's is kept across slices and reloads.
-live dimmer = storage.slot("dimmed", false)
-pub live is_dimmed = @dimmer.value
-
 // Where the latest glide was bound.
 var glide_end = Camera()
 
-// The id of the grain that's being examined, and what has been seen of each grain while it was.
+// The id of the grain that's being examined.
 pub var chosen: Size? = none
-var observations = Map<Size, Observation>()
-pub live observation = observation_of_chosen() else Observation()
 
 // A neighbor of the chosen grain, which is outlined to show how the two meet.
 pub var compared: Size? = none
 
-// How far the second filter has slid across the view, from 0 to 1. The page opens with it on its
-// way in, so that the first thing anyone sees is gray rock catching fire.
-pub var filter_cover = 0.3
-
-// This is none if the address names a slice that doesn't exist.
-fn slice_asked_for() -> SliceNumber? {
-  name = router.query("slice") else ""
-  if name.is_empty() { first_slice } else { SliceNumber.of(try name.to_int()) }
-}
-
-fn number_in_address() -> SliceNumber { slice_asked_for() else first_slice }
-
-task report_missing_slice {
-  restart on router.query("slice")
-
-  if slice_asked_for() is not none { return }
-  range = "They run from 1 to {last_number.with_commas()}."
-  toasts.show(
-    "There's no such slice, so no. {first_slice} was opened. {range}",
-    kind: :warning,
-    duration: 15s,
-  )
-}
-
 task follow_address {
-  restart on number_in_address()
+  restart on address.slice_number()
 
-  if number_in_address() == @slice.number { return }
+  if address.slice_number() == @slice.number { return }
   hold_still()
   choose(none)
-  @observations = Map()
-  @slice = Slice.grow(number_in_address())
+  records.start_over()
+  @slice = Slice.grow(address.slice_number())
   @plate = Plate(@slice)
   @camera = Camera()
-  @filters = :crossed
-  @filter_cover = 0.0
+  lighting.start_over()
   @is_spinning = motion.is_welcome()
 }
 
@@ -87,16 +51,6 @@ pub fn watch_for_resets() { document.on_contextrestored(_ => recover(), capture:
 pub fn recover() {
   @plate = Plate(@slice)
   @restorations += 1
-}
-
-task slide_filter {
-  restart on @filters, @slice.number
-
-  (from, to) = (@filter_cover, if @filters == :crossed { 1.0 } else { 0.0 })
-  var tween = Tween(0.8)
-  while await tween.next() is some(progress) {
-    @filter_cover = from * (1.0 - progress) + to * progress
-  }
 }
 
 task spin {
@@ -109,30 +63,14 @@ task spin {
   }
 }
 
-fn observation_of_chosen() -> Observation? { @observations.get(try @chosen) }
-
-// Records what the chosen grain has shown since the stage was at this angle.
-fn observe(since: Angle) {
-  if @filters == :crossed and @chosen is some(id) {
-    @observations.get_or_insert(id, Observation()).watch(since, @camera.stage)
-  }
-}
-
 pub fn choose(id: Size?) {
   @chosen = id
   @compared = none
-  observe(@camera.stage)
+  records.observe(@camera.stage)
 }
 
 // A place is measured from the middle of the view, in units of its radius.
 pub fn choose_at(place: Point) { choose(@plate.piece_at(@camera.point_at(place))) }
-
-pub fn set_filters(filters: Filters) {
-  @filters = filters
-  observe(@camera.stage)
-}
-
-pub fn toggle_lamp() { @dimmer.set(not @is_dimmed) }
 
 pub fn set_spinning(is_spinning: Bool) {
   turn_a_quarter.stop()
@@ -154,7 +92,7 @@ pub fn turn(hundredths: Int) {
 fn rotate(hundredths: Int) {
   before = @camera.stage
   @camera.turn(hundredths)
-  observe(before)
+  records.observe(before)
 }
 
 pub action turn_a_quarter() {

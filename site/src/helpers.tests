@@ -1,7 +1,7 @@
 // Steps that the page tests share. Each test grows its own copy of the slice, to know the answers.
 import json
 import test_tabs { BrowserTab, TestColor, css, open_blank_tab, role, wait }
-import ./bench { first_slice }
+import ./address { first_slice }
 import ./draw/artwork
 import ./rock/angle { degree }
 import ./rock/grid { Point }

@@ -3,6 +3,7 @@ import widgets/shortcuts { Command }
 import ./bench
 import ./checking
 import ./guide
+import ./lighting
 import ./measuring
 import ./replay
 import ./rock/angle { degree }
@@ -53,8 +54,9 @@ pub fn press(event: KeyEvent) {
     :label(_) | :mark_dark if replay.shows_melt() => survey.show_melt_notice()
     :turn(degrees) => bench.turn(degrees * degree)
     :quarter_turn => bench.turn_a_quarter()
-    :swap_filters => bench.set_filters(if bench.filters == :plain { :crossed } else { :plain })
-    :toggle_lamp => bench.toggle_lamp()
+    :swap_filters =>
+      lighting.set_filters(if lighting.filters == :plain { :crossed } else { :plain })
+    :toggle_lamp => lighting.toggle_lamp()
     :mark_dark => measuring.mark_dark()
     :next_grain => checking.visit_next()
     :label(mineral) => guide.label_chosen(mineral)

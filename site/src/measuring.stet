@@ -2,11 +2,12 @@
 import widgets/toasts
 import ./bench
 import ./guide { Swatch }
+import ./lighting
 import ./rock/minerals { Hue, Stripes }
 import ./study/notes { Jotting, Note, lean_of }
 import ./survey
 
-live can_mark = survey.is_measuring and bench.filters == :crossed
+live can_mark = survey.is_measuring and lighting.filters == :crossed
 
 pub fn mark_dark() {
   if not @can_mark { return }

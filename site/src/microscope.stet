@@ -10,6 +10,7 @@ import ./draw/plate
 import ./draw/sheet
 import ./draw/tags
 import ./hands
+import ./lighting
 import ./replay
 import ./rock/angle { degree }
 import ./rock/grid
@@ -40,8 +41,8 @@ task repaint {
     bench.restorations,
     bench.slice.number,
     bench.camera,
-    bench.filter_cover,
-    bench.is_dimmed,
+    lighting.filter_cover,
+    lighting.is_dimmed,
     bench.chosen,
     bench.compared,
     survey.labels,
@@ -52,12 +53,12 @@ task repaint {
   pen = sheet.fresh(document.element("canvas#eyepiece"), 2.0 * rim_radius) else return
   pen.translate(rim_radius, rim_radius)
   pen.save()
-  eyepiece.paint_rock(pen, bench.plate, bench.camera, bench.filter_cover)
+  eyepiece.paint_rock(pen, bench.plate, bench.camera, lighting.filter_cover)
   if replay.shows_melt() { paint_melt(pen, replay.solid) }
   pen.restore()
 
   // The lamp lights only what's on the stage, which is all that has been painted so far.
-  if bench.is_dimmed { eyepiece.dim(pen) }
+  if lighting.is_dimmed { eyepiece.dim(pen) }
   if not replay.shows_melt() { paint_marks(pen) }
   eyepiece.paint_lens(pen)
   eyepiece.paint_surround(pen)
@@ -119,7 +120,7 @@ pub view Microscope() {
 }
 
 view FilterButton(filters: Filters, label: Str) {
-  <button aria-pressed={bench.filters == filters} on.click={bench.set_filters(filters)}>
+  <button aria-pressed={lighting.filters == filters} on.click={lighting.set_filters(filters)}>
     {label}
   </button>
 }
@@ -129,10 +130,10 @@ view LampButton() {
     class="ghost icon lamp"
     aria-label="Dim the lamp"
     data-tip="Dim the lamp"
-    aria-pressed={bench.is_dimmed}
-    on.click={bench.toggle_lamp()}
+    aria-pressed={lighting.is_dimmed}
+    on.click={lighting.toggle_lamp()}
   >
-    <Icon name={if bench.is_dimmed { icons.sun_dim } else { icons.sun }}/>
+    <Icon name={if lighting.is_dimmed { icons.sun_dim } else { icons.sun }}/>
   </button>
 }
 

@@ -1,7 +1,9 @@
 // The notebook, which fills in as the chosen grain is turned, unless she's measuring it herself.
 import icons { Icon }
 import ./bench
+import ./lighting
 import ./measuring { NoteForm }
+import ./records
 import ./rock/angle { degree }
 import ./rock/grain { Grain }
 import ./rock/grid { Point }
@@ -19,7 +21,7 @@ pub view Notebook() {
         <div class="turn"><Lean grain={bench.slice.rock.grains[id]}/></div>
       </div>
     } else if bench.chosen is some(id) {
-      <Entry grain={bench.slice.rock.grains[id]} observation={bench.observation}/>
+      <Entry grain={bench.slice.rock.grains[id]} observation={records.of_chosen}/>
     } else {
       <div class="invitation">
         <h2>"Click any grain"</h2>
@@ -65,8 +67,8 @@ view Entry(grain: Grain, observation: Observation) {
 
 view Lean(grain: Grain) {
   <p class="lean">"Right now its lines lean {lean_of(grain, bench.camera.stage)}°."</p>
-  if bench.filters == :plain {
-    <button class="small" on.click={bench.set_filters(:crossed)}>
+  if lighting.filters == :plain {
+    <button class="small" on.click={lighting.set_filters(:crossed)}>
       "Cross the filters to test it"
     </button>
   } else {
