@@ -123,10 +123,10 @@ A slice is a grid of 512 by 512 *cells*. A *part* of a grain is one of its growt
 - Only tested: that "too close" takes in every overlap, that the canvas shows just the tags that are kept, that none hides the protractor's number, and that they're as many as can be on the whole of slice 26, which is 124 of 146. Elsewhere a better choice might fit a few more.
 
 **When the page goes to a grain, it gets there, however you turn the stage.** So does a move to the evidence for an order, or a zoom by the buttons. Dragging, pinching or scrolling the rock, or moving it by the arrow keys, takes over from the page. A click on the rock, or opening the poster, also stops it.
-- Only tested: five ways of setting off, each with six ways of turning, and the four ways of taking over (bench.tests).
+- Only tested: five ways of setting off, each with six ways of turning, and the four ways of taking over (viewpoint.tests).
 
 **When the page moves to a grain, rock fills the view,** unless the grain is too near an edge to be examined that way. The grain is kept off center, and the view is zoomed in if need be. "Too near" means that even the closest zoom would cut off its protractor, as it does within 9 cells of an edge, for about one grain in twenty. The evidence for an order must also keep three quarters of the two grains' border in view. The page stays put for a grain that's already in a view of nothing but rock, or in one that's wider than the slice.
-- Only tested (draw/camera.stet, camera.tests and bench.tests).
+- Only tested (draw/camera.stet, camera.tests and viewpoint.tests).
 
 **Your labels and notes never change while the melt is showing,** playing or paused. A number key or M then gives a notice that says so. You can still change the order, and the poster's title and name.
 - Proved: whatever is pressed, the function that saves your work is called only once the page has found that the melt isn't showing, or else to set the order, the title or the name (app.stet). Setting those changes no label or note (study/change.stet).

@@ -6,6 +6,7 @@ import ./rock/suite { Test }
 import ./study/answers { Answers, Mistake, Setting, practice_needed }
 import ./study/labels { next_unlabeled }
 import ./survey
+import ./viewpoint
 
 live setting = if survey.is_measuring { Setting.on } else { Setting.off }
 live answers = Answers(@setting, survey.labels, survey.notes)
@@ -24,11 +25,11 @@ task forget_verdict {
 fn check() {
   if @answers.is_empty() { return }
   @checked = @answers
-  if @answers.first_wrong(bench.slice) is some(id) { bench.visit(id) }
+  if @answers.first_wrong(bench.slice) is some(id) { viewpoint.visit(id) }
 }
 
 pub fn visit_next() {
-  bench.visit(next_unlabeled(bench.slice, survey.labels, bench.chosen) else return)
+  viewpoint.visit(next_unlabeled(bench.slice, survey.labels, bench.chosen) else return)
 }
 
 fn accept_earned() {

@@ -4,6 +4,8 @@ import ./bench
 import ./draw/eyepiece { rim_radius, view_radius }
 import ./rock/angle { Angle }
 import ./rock/grid { Point }
+import ./turning
+import ./viewpoint
 
 // The pointer that has hold of the rim, and the direction in which it was last seen.
 data Grip { pointer: Int, bearing: Angle }
@@ -15,10 +17,11 @@ pub var is_over_rim = false
 pub fn press(event: PointerEvent) {
   if event.button != 0 or @grip is not none { return }
   if @pointers.count() == 0 and is_on_rim(event) {
-    bench.set_spinning(false)
+    turning.stop()
     @grip = Grip { pointer: event.id, bearing: bearing_of(event) }
   } else {
-    bench.hold_still()
+    turning.stop()
+    viewpoint.stop_gliding()
     @pointers.press(event)
   }
 }
@@ -26,7 +29,7 @@ pub fn press(event: PointerEvent) {
 pub fn move(event: PointerEvent) {
   if @grip is some(grip) {
     if grip.pointer != event.id { return }
-    bench.turn(angle.turn_between(grip.bearing, bearing_of(event)))
+    turning.turn_by_hand(angle.turn_between(grip.bearing, bearing_of(event)))
     @grip = Grip { pointer: event.id, bearing: bearing_of(event) }
     return
   }
@@ -37,7 +40,7 @@ pub fn move(event: PointerEvent) {
 
 pub fn lift(event: PointerEvent) {
   let_go_of_rim(event)
-  if @pointers.lift(event) { bench.choose_at(place_of(event)) }
+  if @pointers.lift(event) { choose_at(place_of(event)) }
 }
 
 pub fn cancel(event: PointerEvent) {
@@ -51,11 +54,16 @@ pub fn roll(event: PointerEvent) {
 }
 
 pub fn press_key(event: KeyEvent) {
-  if event.key == "Enter" { return bench.choose_at(Point {}) }
+  if event.key == "Enter" { return choose_at(Point {}) }
   width = 2.0 * rim_radius
   motion = gestures.key(event, width, width) else return
   event.prevent_default()
   follow(motion, width)
+}
+
+// A place is measured from the middle of the view, in units of its radius.
+fn choose_at(place: Point) {
+  bench.choose(bench.plate.piece_at(viewpoint.camera.point_at(place)))
 }
 
 fn let_go_of_rim(event: PointerEvent) {
@@ -64,7 +72,7 @@ fn let_go_of_rim(event: PointerEvent) {
 
 fn follow(motion: Motion, width: F64) {
   from = place_at(motion.x - motion.dx, motion.y - motion.dy, width)
-  bench.drag(from, place_at(motion.x, motion.y, width), motion.scale)
+  viewpoint.move_by_hand(from, place_at(motion.x, motion.y, width), motion.scale)
 }
 
 // Converts from pixels on a canvas of this width to the camera's places.

@@ -159,3 +159,11 @@ pub fn measure_three_grains(tab: BrowserTab, specimen: Specimen) {
     if id != 107 { tab.click("Orielite") }
   }
 }
+
+// Opens the page with its animations on, but with the stage at rest.
+pub fn open_gliding_bench() -> BrowserTab {
+  tab = open_bench()
+  tab.set_reduced_motion(false)
+  tab.set_frame_rate(10)
+  tab
+}

@@ -6,6 +6,7 @@ import ./replay
 import ./rock/minerals { Mineral }
 import ./study/order { Swap, best_evidence, first_swap }
 import ./survey
+import ./viewpoint
 
 live guess = survey.order else bench.slice.suite.by_name()
 
@@ -25,7 +26,7 @@ pub view History() {
     survey.make(:order(@guess))
     swap = first_swap(@guess, bench.slice.suite) else return
     (earlier, later) = best_evidence(bench.slice, swap) else return
-    bench.compare(earlier, later)
+    viewpoint.visit_pair(earlier, later)
   }
 
   <section class="lesson">

@@ -9,6 +9,7 @@ import ./replay
 import ./rock/angle { degree }
 import ./rock/minerals { Mineral }
 import ./survey
+import ./turning
 
 pub type Action =
   | turn(degrees: Int)
@@ -52,8 +53,8 @@ pub fn press(event: KeyEvent) {
   match wanted {
     // The melt is the first reason to give, even if no grain is chosen or the switch is off.
     :label(_) | :mark_dark if replay.shows_melt() => survey.show_melt_notice()
-    :turn(degrees) => bench.turn(degrees * degree)
-    :quarter_turn => bench.turn_a_quarter()
+    :turn(degrees) => turning.turn_by_hand(degrees * degree)
+    :quarter_turn => turning.turn_a_quarter()
     :swap_filters =>
       lighting.set_filters(if lighting.filters == :plain { :crossed } else { :plain })
     :toggle_lamp => lighting.toggle_lamp()

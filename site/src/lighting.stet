@@ -4,6 +4,7 @@ import ./bench
 import ./motion { Tween }
 import ./records
 import ./rock/optics { Filters }
+import ./turning
 
 pub var filters = Filters.crossed
 
@@ -19,7 +20,7 @@ pub fn toggle_lamp() { @dimmer.set(not @is_dimmed) }
 
 pub fn set_filters(filters: Filters) {
   @filters = filters
-  records.observe(bench.camera.stage)
+  records.observe(turning.stage)
 }
 
 // A new slice is seen in gray, until the filter has slid across it.

@@ -9,6 +9,7 @@ import ./draw/sheet
 import ./rock/grid { Point, side }
 import ./study/census { Share, shares }
 import ./survey
+import ./viewpoint
 
 pub view MapPanel() {
   var canvas_width = 0
@@ -19,8 +20,8 @@ pub view MapPanel() {
       survey.labels,
       bench.slice.number,
       bench.chosen,
-      bench.camera.center,
-      bench.camera.reach
+      viewpoint.camera.center,
+      viewpoint.camera.reach
 
     await next_draw()
     paint(sheet.fresh(document.element("canvas#map"), F64(side)) else return)
@@ -50,14 +51,15 @@ fn paint(pen: CanvasRenderingContext2D) {
   }
 
   // The circle shows what's in the eyepiece.
-  in_view = sheet.circle(bench.camera.reach, x: bench.camera.center.x, y: bench.camera.center.y)
+  in_view =
+    sheet.circle(viewpoint.camera.reach, x: viewpoint.camera.center.x, y: viewpoint.camera.center.y)
   sheet.stroke(pen, in_view, 3.5, "rgb(0 0 0 / 0.4)")
   sheet.stroke(pen, in_view, 1.5, "#fff3d6")
 }
 
 fn visit(event: PointerEvent) {
   point = Point { x: event.x, y: event.y } * (F64(side) / event.width)
-  bench.visit(bench.plate.piece_at(point) else return)
+  viewpoint.visit(bench.plate.piece_at(point) else return)
 }
 
 fn ask_to_clear() {

@@ -6,13 +6,14 @@ import ./lighting
 import ./rock/minerals { Hue, Stripes }
 import ./study/notes { Jotting, Note, lean_of }
 import ./survey
+import ./turning
 
 live can_mark = survey.is_measuring and lighting.filters == :crossed
 
 pub fn mark_dark() {
   if not @can_mark { return }
   id = bench.chosen else return toasts.show("Click a grain first, and then mark it dark.")
-  survey.make(:note(id, :dark_at(lean_of(bench.slice.rock.grains[id], bench.camera.stage))))
+  survey.make(:note(id, :dark_at(lean_of(bench.slice.rock.grains[id], turning.stage))))
 }
 
 pub view Switch() {

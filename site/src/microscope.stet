@@ -16,6 +16,8 @@ import ./rock/angle { degree }
 import ./rock/grid
 import ./rock/optics { Filters }
 import ./survey
+import ./turning
+import ./viewpoint
 
 var canvas_width = 0
 var shows_labels = true
@@ -24,7 +26,7 @@ var shows_labels = true
 var magma: Magma? = none
 
 // The reach stands alone, so that the tags aren't chosen again at each frame of a turn.
-live reach = bench.camera.reach
+live reach = viewpoint.camera.reach
 live hearts = bench.plate.pieces.map(piece => piece.heart)
 live tagged = tags.with_room(survey.labels, @hearts, @reach, bench.chosen)
 
@@ -40,7 +42,7 @@ task repaint {
   restart on @canvas_width,
     bench.restorations,
     bench.slice.number,
-    bench.camera,
+    viewpoint.camera,
     lighting.filter_cover,
     lighting.is_dimmed,
     bench.chosen,
@@ -53,7 +55,7 @@ task repaint {
   pen = sheet.fresh(document.element("canvas#eyepiece"), 2.0 * rim_radius) else return
   pen.translate(rim_radius, rim_radius)
   pen.save()
-  eyepiece.paint_rock(pen, bench.plate, bench.camera, lighting.filter_cover)
+  eyepiece.paint_rock(pen, bench.plate, viewpoint.camera, lighting.filter_cover)
   if replay.shows_melt() { paint_melt(pen, replay.solid) }
   pen.restore()
 
@@ -62,32 +64,34 @@ task repaint {
   if not replay.shows_melt() { paint_marks(pen) }
   eyepiece.paint_lens(pen)
   eyepiece.paint_surround(pen)
-  eyepiece.paint_rim(pen, bench.camera.stage)
+  eyepiece.paint_rim(pen, turning.stage)
 }
 
 fn paint_melt(pen: CanvasRenderingContext2D, solid: Int) {
   if @magma is none { @magma = Magma() }
-  plate.aim(pen, bench.camera, view_radius)
+  plate.aim(pen, viewpoint.camera, view_radius)
   if @magma is some(magma) { magma.paint(pen, bench.slice.rock.ranks, solid) }
 }
 
 fn paint_marks(pen: CanvasRenderingContext2D) {
   if bench.compared is some(id) {
-    marks.paint_outline(pen, bench.plate.pieces[id], bench.camera, is_dashed: true)
+    marks.paint_outline(pen, bench.plate.pieces[id], viewpoint.camera, is_dashed: true)
   }
 
   if bench.chosen is some(id) {
-    marks.paint_outline(pen, bench.plate.pieces[id], bench.camera)
+    marks.paint_outline(pen, bench.plate.pieces[id], viewpoint.camera)
     if bench.compared is none {
-      marks.paint_protractor(pen, bench.plate.pieces[id], bench.camera)
+      marks.paint_protractor(pen, bench.plate.pieces[id], viewpoint.camera)
     }
   }
 
-  if @shows_labels { marks.paint_labels(pen, bench.plate, @tagged, bench.camera) }
+  if @shows_labels {
+    marks.paint_labels(pen, bench.plate, @tagged, viewpoint.camera)
+  }
 
   // The labels go over the protractor's arms, but under its number.
   if bench.chosen is some(id) and bench.compared is none {
-    marks.paint_lean(pen, bench.plate.pieces[id], bench.camera)
+    marks.paint_lean(pen, bench.plate.pieces[id], viewpoint.camera)
   }
 }
 
@@ -138,17 +142,17 @@ view LampButton() {
 }
 
 view Turning() {
-  live degrees = angle.whole_degrees(bench.camera.stage)
-  live label = if bench.is_spinning { "Stop turning" } else { "Keep turning" }
+  live degrees = angle.whole_degrees(turning.stage)
+  live label = if turning.is_spinning { "Stop turning" } else { "Keep turning" }
 
   <div class="turning">
     <button
       class="ghost icon"
       aria-label={@label}
       data-tip={@label}
-      on.click={bench.set_spinning(not bench.is_spinning)}
+      on.click={turning.toggle_spin()}
     >
-      <Icon name={if bench.is_spinning { icons.pause } else { icons.play }}/>
+      <Icon name={if turning.is_spinning { icons.pause } else { icons.play }}/>
     </button>
     <input
       type="range"
@@ -156,7 +160,7 @@ view Turning() {
       min="0"
       max="359"
       value={@degrees}
-      on.input={bench.turn(value * degree - bench.camera.stage)}
+      on.input={turning.turn_by_hand(value * degree - turning.stage)}
     />
     <span class="degrees">"{@degrees}°"</span>
   </div>
@@ -168,8 +172,8 @@ view Tools() {
       class="ghost icon"
       aria-label="Zoom out"
       data-tip="Zoom out"
-      disabled={bench.camera.reach == most_reach}
-      on.click={bench.zoom(0.625)}
+      disabled={viewpoint.camera.reach == most_reach}
+      on.click={viewpoint.zoom(0.625)}
     >
       <Icon name={icons.zoom_out}/>
     </button>
@@ -177,8 +181,8 @@ view Tools() {
       class="ghost icon"
       aria-label="Zoom in"
       data-tip="Zoom in"
-      disabled={bench.camera.reach == least_reach}
-      on.click={bench.zoom(1.6)}
+      disabled={viewpoint.camera.reach == least_reach}
+      on.click={viewpoint.zoom(1.6)}
     >
       <Icon name={icons.zoom_in}/>
     </button>
@@ -186,7 +190,7 @@ view Tools() {
       class="ghost icon"
       aria-label="Show the whole slice"
       data-tip="Show the whole slice"
-      on.click={bench.glide(grid.middle, most_reach)}
+      on.click={viewpoint.glide(grid.middle, most_reach)}
     >
       <Icon name={icons.scan}/>
     </button>

@@ -12,6 +12,7 @@ import ./rock/spectrum
 import ./study/notes { lean_of }
 import ./study/observation { Observation }
 import ./survey
+import ./turning
 
 pub view Notebook() {
   <section class="notebook" aria-label="Notebook">
@@ -66,13 +67,13 @@ view Entry(grain: Grain, observation: Observation) {
 }
 
 view Lean(grain: Grain) {
-  <p class="lean">"Right now its lines lean {lean_of(grain, bench.camera.stage)}°."</p>
+  <p class="lean">"Right now its lines lean {lean_of(grain, turning.stage)}°."</p>
   if lighting.filters == :plain {
     <button class="small" on.click={lighting.set_filters(:crossed)}>
       "Cross the filters to test it"
     </button>
   } else {
-    <button class="small" on.click={bench.turn_a_quarter()}>
+    <button class="small" on.click={turning.turn_a_quarter()}>
       <Icon name={icons.rotate_cw}/>"Give it a quarter turn"
     </button>
   }
@@ -90,7 +91,7 @@ const curve_radius = 46.0
 // The grain's brightness at each angle of the stage, which makes a flower with four equal petals.
 view LightCurve(grain: Grain, observation: Observation) {
   live color = spectrum.color_of(grain.mineral.hue.delay + grain.extra_delay)
-  live now = curve_point(grain, false, bench.camera.stage)
+  live now = curve_point(grain, false, turning.stage)
 
   <svg
     class="light-curve"
@@ -106,11 +107,7 @@ view LightCurve(grain: Grain, observation: Observation) {
       }
       <path class="petals" d={petals(grain, false, observation)}/>
     </g>
-    <path
-      class="needle"
-      d="M 0 0 V -48"
-      transform="rotate({F64(bench.camera.stage) / F64(degree)})"
-    />
+    <path class="needle" d="M 0 0 V -48" transform="rotate({F64(turning.stage) / F64(degree)})"/>
     <circle class="now" cx={@now.x} cy={@now.y} r="2.6"/>
   </svg>
 }

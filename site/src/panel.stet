@@ -10,6 +10,8 @@ import ./measuring { Switch }
 import ./notebook { Notebook }
 import ./poster_dialog { PosterDialog }
 import ./replay { Replay }
+import ./turning
+import ./viewpoint
 
 pub table Tab | title: Str {
   identify    | "Identify"
@@ -28,7 +30,8 @@ task begin_each_slice {
 }
 
 pub fn show_poster() {
-  bench.hold_still()
+  turning.stop()
+  viewpoint.stop_gliding()
   @shows_poster = true
 }
 

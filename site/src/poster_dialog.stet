@@ -9,6 +9,7 @@ import ./draw/camera { Camera }
 import ./draw/poster { Poster }
 import ./draw/sheet
 import ./survey
+import ./viewpoint
 
 const default_title = "A Slice of Stone"
 
@@ -43,8 +44,8 @@ fn download(content: Poster, camera: Camera) {
 
 pub view PosterDialog(on.close) {
   var keeps_view = false
-  live has_glass = bench.camera.has_glass()
-  live framing = if @keeps_view { bench.camera } else { bench.camera.filled() }
+  live has_glass = viewpoint.camera.has_glass()
+  live framing = if @keeps_view { viewpoint.camera } else { viewpoint.camera.filled() }
   live content = compose()
   live key = @content.key_lines()
     .map(((name, percent, measurement)) => {

@@ -3,6 +3,7 @@ import ./bench
 import ./lighting
 import ./rock/angle { Angle }
 import ./study/observation { Observation }
+import ./turning
 
 var observations = Map<Size, Observation>()
 pub live of_chosen = observation_of_chosen() else Observation()
@@ -12,7 +13,7 @@ fn observation_of_chosen() -> Observation? { @observations.get(try bench.chosen)
 // Records what the chosen grain has shown since the stage was at this angle.
 pub fn observe(since: Angle) {
   if lighting.filters == :crossed and bench.chosen is some(id) {
-    @observations.get_or_insert(id, Observation()).watch(since, bench.camera.stage)
+    @observations.get_or_insert(id, Observation()).watch(since, turning.stage)
   }
 }
 

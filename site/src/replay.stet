@@ -3,6 +3,7 @@ import icons { Icon }
 import ./bench
 import ./motion
 import ./rock/grid { cell_count }
+import ./viewpoint
 
 const seconds_to_grow = 16.0
 
@@ -30,7 +31,7 @@ task play {
 fn toggle() {
   if not shows_melt() {
     @percent = 0.0
-    bench.glide(grid.middle, F64(grid.side) / 2.0)
+    viewpoint.glide(grid.middle, F64(grid.side) / 2.0)
   }
 
   @is_playing = not @is_playing

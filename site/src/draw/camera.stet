@@ -36,8 +36,6 @@ pub fn Camera.place_of(self, point: Point) -> Point {
   (point - @center).turned(angle.radians(@stage)) / @reach
 }
 
-pub fn Camera.turn(edit self, hundredths: Int) { @stage = angle.wrap(@stage + hundredths) }
-
 // Magnifies by `scale`, and moves the slice so that what was at one place is now at another.
 pub fn Camera.drag(edit self, from: Point, to: Point, scale: F64) {
   held = @point_at(from)
