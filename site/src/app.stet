@@ -9,6 +9,7 @@ import ./help { Help }
 import ./keys
 import ./microscope { Microscope }
 import ./panel { Panel }
+import ./pictures
 import ./replay
 import ./survey
 
@@ -22,7 +23,7 @@ claim never uses archive.save except [survey.make]
 
 view Page() {
   <title>"A Slice of Stone, no. {bench.slice.number}"</title>
-  <div class="bench dark" on.mount={bench.watch_for_resets()} on.keydown={keys.press(event)}>
+  <div class="bench dark" on.mount={pictures.watch_for_resets()} on.keydown={keys.press(event)}>
     <main class="scope">
       <Heading/>
       <Microscope/>

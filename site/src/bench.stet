@@ -1,19 +1,10 @@
 // The slice that's on the bench, and which of its grains is chosen.
-import browser
 import ./address
-import ./draw/plate { Plate }
-import ./lighting
 import ./records
-import ./rock/slice { Slice }
+import ./rock/slice { Slice, SliceNumber }
 import ./turning
-import ./viewpoint
 
 pub var slice = Slice.grow(address.slice_number())
-pub var plate = Plate(@slice)
-
-// A reset of the GPU wipes every canvas, even one that isn't on the page. Whatever paints a canvas,
-// or keeps one, has to start again when this goes up.
-pub var restorations = 0
 
 // The id of the grain that's being examined.
 pub var chosen: Size? = none
@@ -21,25 +12,9 @@ pub var chosen: Size? = none
 // A neighbor of the chosen grain, which is outlined to show how the two meet.
 pub var compared: Size? = none
 
-task follow_address {
-  restart on address.slice_number()
-
-  if address.slice_number() == @slice.number { return }
+pub fn put_on(number: SliceNumber) {
   choose(none)
-  @slice = Slice.grow(address.slice_number())
-  @plate = Plate(@slice)
-  records.start_over()
-  lighting.start_over()
-  turning.start_over()
-  viewpoint.start_over()
-}
-
-// A canvas's event doesn't bubble, so it's caught on its way down.
-pub fn watch_for_resets() { document.on_contextrestored(_ => recover(), capture: true) }
-
-pub fn recover() {
-  @plate = Plate(@slice)
-  @restorations += 1
+  @slice = Slice.grow(number)
 }
 
 pub fn choose(id: Size?) {

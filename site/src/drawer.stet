@@ -4,15 +4,33 @@ import icons { Icon }
 import router
 import widgets/dialog
 import widgets/toasts
+import ./address
 import ./archive
 import ./bench
+import ./lighting
+import ./pictures
+import ./records
 import ./rock/slice { SliceNumber, last_number }
+import ./turning
+import ./viewpoint
 
 pub fn open(number: SliceNumber) { router.push("?slice={number}") }
 
 pub fn open_any() {
   // This is any number but the present one.
   open((bench.slice.number + Random.below(last_number - 1)) % last_number + 1)
+}
+
+task follow_address {
+  restart on address.slice_number()
+
+  if address.slice_number() == bench.slice.number { return }
+  bench.put_on(address.slice_number())
+  pictures.start_over()
+  records.start_over()
+  lighting.start_over()
+  turning.start_over()
+  viewpoint.start_over()
 }
 
 fn copy_link() {

@@ -2,6 +2,7 @@
 import extra/gestures { Motion }
 import ./bench
 import ./draw/eyepiece { rim_radius, view_radius }
+import ./pictures
 import ./rock/angle { Angle }
 import ./rock/grid { Point }
 import ./turning
@@ -63,7 +64,7 @@ pub fn press_key(event: KeyEvent) {
 
 // A place is measured from the middle of the view, in units of its radius.
 fn choose_at(place: Point) {
-  bench.choose(bench.plate.piece_at(viewpoint.camera.point_at(place)))
+  bench.choose(pictures.plate.piece_at(viewpoint.camera.point_at(place)))
 }
 
 fn let_go_of_rim(event: PointerEvent) {

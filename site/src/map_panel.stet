@@ -6,6 +6,7 @@ import widgets/dialog
 import ./bench
 import ./draw/mineral_map { unlabeled_ink }
 import ./draw/sheet
+import ./pictures
 import ./rock/grid { Point, side }
 import ./study/census { Share, shares }
 import ./survey
@@ -16,9 +17,8 @@ pub view MapPanel() {
 
   task repaint {
     restart on @canvas_width,
-      bench.restorations,
+      pictures.edition,
       survey.labels,
-      bench.slice.number,
       bench.chosen,
       viewpoint.camera.center,
       viewpoint.camera.reach
@@ -45,9 +45,9 @@ pub view MapPanel() {
 }
 
 fn paint(pen: CanvasRenderingContext2D) {
-  mineral_map.paint(pen, bench.plate, survey.labels, 13.0)
+  mineral_map.paint(pen, pictures.plate, survey.labels, 13.0)
   if bench.chosen is some(id) {
-    sheet.stroke(pen, bench.plate.pieces[id].outline, 3.0, "#fff")
+    sheet.stroke(pen, pictures.plate.pieces[id].outline, 3.0, "#fff")
   }
 
   // The circle shows what's in the eyepiece.
@@ -59,7 +59,7 @@ fn paint(pen: CanvasRenderingContext2D) {
 
 fn visit(event: PointerEvent) {
   point = Point { x: event.x, y: event.y } * (F64(side) / event.width)
-  viewpoint.visit(bench.plate.piece_at(point) else return)
+  viewpoint.visit(pictures.plate.piece_at(point) else return)
 }
 
 fn ask_to_clear() {

@@ -4,13 +4,13 @@ import icons { Icon }
 import ./bench
 import ./draw/camera { least_reach, most_reach }
 import ./draw/eyepiece { rim_radius, view_radius }
-import ./draw/magma { Magma }
 import ./draw/marks
 import ./draw/plate
 import ./draw/sheet
 import ./draw/tags
 import ./hands
 import ./lighting
+import ./pictures
 import ./replay
 import ./rock/angle { degree }
 import ./rock/grid
@@ -22,26 +22,16 @@ import ./viewpoint
 var canvas_width = 0
 var shows_labels = true
 
-// This is made for the first replay, so that it doesn't hold up the page.
-var magma: Magma? = none
-
 // The reach stands alone, so that the tags aren't chosen again at each frame of a turn.
 live reach = viewpoint.camera.reach
-live hearts = bench.plate.pieces.map(piece => piece.heart)
+live hearts = pictures.plate.pieces.map(piece => piece.heart)
 live tagged = tags.with_room(survey.labels, @hearts, @reach, bench.chosen)
 
 pub fn toggle_labels() { @shows_labels = not @shows_labels }
 
-task drop_wiped_magma {
-  restart on bench.restorations
-
-  @magma = none
-}
-
 task repaint {
   restart on @canvas_width,
-    bench.restorations,
-    bench.slice.number,
+    pictures.edition,
     viewpoint.camera,
     lighting.filter_cover,
     lighting.is_dimmed,
@@ -55,8 +45,12 @@ task repaint {
   pen = sheet.fresh(document.element("canvas#eyepiece"), 2.0 * rim_radius) else return
   pen.translate(rim_radius, rim_radius)
   pen.save()
-  eyepiece.paint_rock(pen, bench.plate, viewpoint.camera, lighting.filter_cover)
-  if replay.shows_melt() { paint_melt(pen, replay.solid) }
+  eyepiece.paint_rock(pen, pictures.plate, viewpoint.camera, lighting.filter_cover)
+  if replay.shows_melt() {
+    plate.aim(pen, viewpoint.camera, view_radius)
+    pictures.paint_melt(pen, replay.solid)
+  }
+
   pen.restore()
 
   // The lamp lights only what's on the stage, which is all that has been painted so far.
@@ -67,31 +61,25 @@ task repaint {
   eyepiece.paint_rim(pen, turning.stage)
 }
 
-fn paint_melt(pen: CanvasRenderingContext2D, solid: Int) {
-  if @magma is none { @magma = Magma() }
-  plate.aim(pen, viewpoint.camera, view_radius)
-  if @magma is some(magma) { magma.paint(pen, bench.slice.rock.ranks, solid) }
-}
-
 fn paint_marks(pen: CanvasRenderingContext2D) {
   if bench.compared is some(id) {
-    marks.paint_outline(pen, bench.plate.pieces[id], viewpoint.camera, is_dashed: true)
+    marks.paint_outline(pen, pictures.plate.pieces[id], viewpoint.camera, is_dashed: true)
   }
 
   if bench.chosen is some(id) {
-    marks.paint_outline(pen, bench.plate.pieces[id], viewpoint.camera)
+    marks.paint_outline(pen, pictures.plate.pieces[id], viewpoint.camera)
     if bench.compared is none {
-      marks.paint_protractor(pen, bench.plate.pieces[id], viewpoint.camera)
+      marks.paint_protractor(pen, pictures.plate.pieces[id], viewpoint.camera)
     }
   }
 
   if @shows_labels {
-    marks.paint_labels(pen, bench.plate, @tagged, viewpoint.camera)
+    marks.paint_labels(pen, pictures.plate, @tagged, viewpoint.camera)
   }
 
   // The labels go over the protractor's arms, but under its number.
   if bench.chosen is some(id) and bench.compared is none {
-    marks.paint_lean(pen, bench.plate.pieces[id], viewpoint.camera)
+    marks.paint_lean(pen, pictures.plate.pieces[id], viewpoint.camera)
   }
 }
 

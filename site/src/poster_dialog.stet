@@ -6,8 +6,10 @@ import widgets/toasts
 import ./archive
 import ./bench
 import ./draw/camera { Camera }
+import ./draw/plate { Plate }
 import ./draw/poster { Poster }
 import ./draw/sheet
+import ./pictures
 import ./survey
 import ./viewpoint
 
@@ -23,19 +25,18 @@ fn compose() -> Poster {
   Poster(title, credit, bench.slice, survey.labels, survey.notes, survey.order)
 }
 
-fn paint(pen: CanvasRenderingContext2D, content: Poster, camera: Camera) {
+fn paint(pen: CanvasRenderingContext2D, content: Poster, plate: Plate, camera: Camera) {
   scale = F64(pen.canvas.width) / F64(poster.width)
   pen.reset()
   pen.scale(scale, scale)
-  content.paint(pen, bench.plate, camera, survey.labels)
+  content.paint(pen, plate, camera, survey.labels)
 }
 
 fn download(content: Poster, camera: Camera) {
-  // She may press the button before the page's canvases have come back from a reset.
-  if bench.plate.is_wiped() { bench.recover() }
+  plate = pictures.intact_plate()
   name = "slice-of-stone-{bench.slice.number}.jpg"
   pen = sheet.blank(print_scale * poster.width, print_scale * poster.height)
-  paint(pen, content, camera)
+  paint(pen, content, plate, camera)
   picture = await pen.canvas.blob("image/jpeg")
     else return toasts.show("This browser couldn't make the picture.", kind: :error)
 
@@ -54,10 +55,11 @@ pub view PosterDialog(on.close) {
     .join(", ")
 
   task repaint {
-    restart on @content, @framing, bench.restorations
+    restart on @content, @framing, pictures.edition
 
     await next_draw()
-    paint(document.element("canvas#poster").get_context("2d") else return, @content, @framing)
+    pen = document.element("canvas#poster").get_context("2d") else return
+    paint(pen, @content, pictures.plate, @framing)
   }
 
   <dialog.Dialog class="poster-dialog" aria-label="Your poster" on.close={on.close()}>

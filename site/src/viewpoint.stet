@@ -4,6 +4,7 @@ import ./bench
 import ./draw/camera { Camera }
 import ./draw/polygon
 import ./motion { Tween }
+import ./pictures
 import ./rock/grid { Point }
 import ./turning
 
@@ -60,7 +61,7 @@ fn destination() -> Camera {
 pub fn zoom(scale: F64) {
   var target = destination()
   place = if bench.chosen is some(id) {
-    target.place_of(bench.plate.pieces[id].heart)
+    target.place_of(pictures.plate.pieces[id].heart)
   } else {
     Point {}
   }
@@ -78,7 +79,7 @@ const well_in_view = 0.75
 // enough to be in a view that's wider than the slice, since she has zoomed out to see it all.
 pub fn visit(id: Size) {
   bench.choose(id)
-  (piece, view) = (bench.plate.pieces[id], destination())
+  (piece, view) = (pictures.plate.pieces[id], destination())
   is_in_view = view.place_of(piece.heart).length() < well_in_view
   if is_in_view and (not view.has_glass() or view.reach > grid.middle.x) { return }
   target = view.framing(piece.heart, piece.radius)
@@ -88,8 +89,8 @@ pub fn visit(id: Size) {
 // Chooses a grain, and closes in on it and a neighbor.
 pub fn visit_pair(id: Size, neighbor: Size) {
   bench.compare(id, neighbor)
-  piece = bench.plate.pieces[id]
-  border = polygon.shared_border(piece.shape, bench.plate.pieces[neighbor].shape)
+  piece = pictures.plate.pieces[id]
+  border = polygon.shared_border(piece.shape, pictures.plate.pieces[neighbor].shape)
   target = @camera.comparing(piece.heart, piece.radius, border)
   glide(target.center, target.reach)
 }
