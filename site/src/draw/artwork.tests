@@ -17,8 +17,7 @@ test "just the striped minerals have twins, and even their smallest grains show 
   slice = Slice.grow(each(1, 2, 3, 4))
   for id, figure in figures_of(slice) {
     twins = figure.patches.filter(patch => patch.part.is_twin)
-    stripes = slice.rock.grains[id].mineral.stripes
-    expect twins.size == match stripes {
+    expect twins.size == match slice.rock.grains[id].mineral.stripes {
       :plain => 0
       :halves | :bands => 1
       :tartan => 2
