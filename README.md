@@ -56,7 +56,7 @@ A slice is a grid of 512 by 512 *cells*. A *part* of a grain is one of its growt
 
 **Every point belongs to one grain.**
 - Proved: each cell of a finished slice has a grain (rock/slice.stet). A cell has room for only one.
-- Only tested: that the smooth outlines which are drawn and clicked leave no gaps, don't overlap, and stray from the cells by at most a cell and a half, and that a click chooses the grain under it. slow/every_slice.sh looks for gaps and overlaps in every slice (draw/tiling.stet).
+- Only tested: that the smooth outlines which are drawn and clicked leave no gaps, don't overlap, and stray from the cells by at most a cell and a half, and that a click chooses the grain under it. slow/every_slice.sh looks for gaps and overlaps in every slice (for_tests/tiling.stet).
 
 **Later crystals never displace earlier ones.**
 - Proved: no step of growth takes a cell from a grain, changes when a cell froze, or changes a grain that has begun (rock/melt.stet, front.stet and slice.stet).
@@ -71,7 +71,7 @@ A slice is a grid of 512 by 512 *cells*. A *part* of a grain is one of its growt
 - Only tested: that the six have five hues, that the hues look different, that the canvas shows each kind of stripes, and that a grain's cleavage lines run the way that the protractor measures.
 
 **Every grain shows the stripes that it's judged by.** One with fine stripes shows at least four, two of each set, each at least a third of a cell wide. A sliver that would have fewer is cut into five even ones. A tartan always has stripes both ways, though a thin one may have just one along its length.
-- Only tested: the shapes of every grain of every slice, by slow/every_slice.sh (draw/striping.stet), and three slivers on the canvas (draw/plate.tests).
+- Only tested: the shapes of every grain of every slice, by slow/every_slice.sh (for_tests/striping.stet), and three slivers on the canvas (draw/plate.tests).
 
 **With the switch on, the notebook and the guide never give away a grain's color, stripes, darkening angle or name.**
 - Proved: which test dims a mineral follows from the notes and the guide's entry alone (study/notes.stet).
@@ -101,7 +101,7 @@ A slice is a grid of 512 by 512 *cells*. A *part* of a grain is one of its growt
 
 **A number always gives the same slice,** so saved labels stay on their grains and a link shows the same rock.
 - Proved: once saved labels have been read, the only ones left out are those for a grain or a mineral that the slice doesn't have. Filling in never replaces a saved label. Clearing takes off just the labels that it's given (study/labels.stet).
-- Only tested: that eleven slices, with every texture and mineral, are cell for cell as published, and that all 9,999 have the same texture and minerals (rock/fingerprint.tests). slow/every_slice.sh compares every cell of them all, so run it after any change to rock/, or to the shapes in draw/. Saving, and opening work that was saved earlier, are only tested too.
+- Only tested: that eleven slices, with every texture and mineral, are cell for cell as published, and that all 9,999 have the same texture and minerals (for_tests/fingerprint.tests). slow/every_slice.sh compares every cell of them all, so run it after any change to rock/, or to the shapes in draw/. Saving, and opening work that was saved earlier, are only tested too.
 
 **Damage to what's saved for one slice never destroys the work on another.** Whenever some saved text can't be read, the page says so, and copies the whole text to the key "surveys.unread", or to "surveys.unread.2" and so on if that has another. The damaged entry itself may open blank. Until there's room for the copy, the page saves nothing, and says why. If damage gives two entries one number, the one whose labels, order and notes suit that rock better is opened, or the first if they suit it equally.
 - Only tested: all of this. The reading is tried with a slip at every character of an entry, with drawn heavier damage, and with the text cut at every length (study/work.tests).

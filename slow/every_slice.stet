@@ -3,14 +3,15 @@
 import parallel
 import ../site/src/draw/artwork { Figure }
 import ../site/src/draw/polygon { Polygon }
-import ../site/src/draw/striping
-import ../site/src/draw/tiling
-import ../site/src/rock/fingerprint
+import ../site/src/for_tests/fingerprint
+import ../site/src/for_tests/striping
+import ../site/src/for_tests/tiling
 import ../site/src/rock/grid { cell_count }
 import ../site/src/rock/slice { Slice, SliceNumber, last_number }
 import ../site/src/study/order { Swap, best_evidence }
 
-// The fingerprint of all the slices' fingerprints. See rock/fingerprint.tests before changing it.
+// The fingerprint of all the slices' fingerprints. See for_tests/fingerprint.tests before changing
+// it.
 const published = "a2b0b6dfe7965c37"
 
 data Report { fingerprint: Text, flaw: Text? }

@@ -5,7 +5,7 @@ import ./rock/slice { SliceNumber }
 import ./study/change { Change }
 import ./study/work { Survey, Surveys, is_sound }
 
-// Labels refer to grains by id, so this key stands for the slices in rock/fingerprint.tests.
+// Labels refer to grains by id, so this key stands for the slices in for_tests/fingerprint.tests.
 const storage_key = "surveys"
 
 live saved =

@@ -1,7 +1,7 @@
+import ../for_tests/fingerprint
+import ../for_tests/striping
 import ../rock/angle
-import ../rock/fingerprint
 import ../rock/minerals { Mineral }
-import ./striping
 
 fn area(shape: [Polygon]) -> F64 { shape.sum(polygon => polygon.area()) }
 

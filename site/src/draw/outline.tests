@@ -1,6 +1,6 @@
 import random
+import ../for_tests/tiling
 import ../rock/slice { Slice, SliceNumber }
-import ./tiling
 
 test "an island is a loop of its own, and a hole in its host" {
   owners = List.filled_by(cell_count, cell => {

@@ -2,9 +2,9 @@
 // show other rocks. Don't just record new fingerprints. Undo the change, or else give archive.stet
 // a new storage key too.
 import random
-import ./minerals { Mineral }
-import ./slice { SliceNumber, Texture, last_number }
-import ./suite { Suite }
+import ../rock/minerals { Mineral }
+import ../rock/slice { SliceNumber, Texture, last_number }
+import ../rock/suite { Suite }
 
 const published: List<(SliceNumber, Text)> = [
   (1, "f54faa5e80402165"),

@@ -1,7 +1,7 @@
 // Whether outlines give every point of a slice to one grain. The tests and slow/every_slice.sh ask
 // this. Adding up areas wouldn't do, since a twisted outline has a part that counts as negative.
+import ../draw/polygon { Polygon, Segment }
 import ../rock/grid { Point, side }
-import ./polygon { Polygon, Segment }
 
 // Corners are at whole numbers. So if two borders cross in a row of cells, they're the wrong way
 // round just inside either its top or its bottom.

@@ -2,7 +2,7 @@
 // slow/every_slice.sh compare these fingerprints with the ones that the slices had when published.
 import codec
 import sha256 { sha256 }
-import ./slice { Slice }
+import ../rock/slice { Slice }
 
 // It covers the order of the minerals, each grain by its id, and when each cell froze to which.
 pub fn of_slice(slice: Slice) -> Text {

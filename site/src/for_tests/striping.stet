@@ -1,11 +1,11 @@
 // Whether a grain's picture shows the stripes that it's judged by. The tests and
 // slow/every_slice.sh ask this. It reads the finished shapes, and knows nothing of how they're
 // made.
+import ../draw/artwork { Figure }
+import ../draw/polygon { Polygon }
 import ../rock/angle
 import ../rock/grain { Grain }
 import ../rock/grid { Point }
-import ./artwork { Figure }
-import ./polygon { Polygon }
 
 const rounding = 0.000_001
 
