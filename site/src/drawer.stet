@@ -14,7 +14,7 @@ import ./rock/slice { SliceNumber, last_number }
 import ./turning
 import ./viewpoint
 
-pub fn open(number: SliceNumber) { router.push("?slice={number}") }
+fn open(number: SliceNumber) { router.push("?slice={number}") }
 
 pub fn open_any() {
   // This is any number but the present one.

@@ -27,7 +27,7 @@ live reach = viewpoint.camera.reach
 live hearts = pictures.plate.pieces.map(piece => piece.heart)
 live tagged = tags.with_room(survey.labels, @hearts, @reach, bench.chosen)
 
-pub fn toggle_labels() { @shows_labels = not @shows_labels }
+fn toggle_labels() { @shows_labels = not @shows_labels }
 
 task repaint {
   restart on @canvas_width,

@@ -13,10 +13,10 @@ import ./replay { Replay }
 import ./turning
 import ./viewpoint
 
-pub table Tab | title: Str {
-  identify    | "Identify"
-  map         | "Map"
-  history     | "History"
+table Tab  | title: Str {
+  identify | "Identify"
+  map      | "Map"
+  history  | "History"
 }
 
 var tab = Tab.identify
@@ -29,14 +29,14 @@ task begin_each_slice {
   @shows_poster = false
 }
 
-pub fn show_poster() {
+fn show_poster() {
   turning.stop()
   viewpoint.stop_gliding()
   @shows_poster = true
 }
 
 // Only History explains the melt and the dashed outline, so it mustn't leave either behind.
-pub fn open(tab: Tab) {
+fn open(tab: Tab) {
   if tab != :history {
     replay.finish()
     bench.stop_comparing()

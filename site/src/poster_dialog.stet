@@ -7,7 +7,7 @@ import ./archive
 import ./bench
 import ./draw/camera { Camera }
 import ./draw/plate { Plate }
-import ./draw/poster { Poster }
+import ./draw/poster { KeyLine, Poster }
 import ./draw/sheet
 import ./pictures
 import ./survey
@@ -43,16 +43,18 @@ fn download(content: Poster, camera: Camera) {
   Files.download(File([picture], name, type: "image/jpeg"))
 }
 
+// A line of the key, as a screen reader gives it.
+fn spoken(line: KeyLine) -> Text {
+  words = "{line.name} {line.percent}"
+  if line.measurement.is_empty() { words } else { "{words} {line.measurement}" }
+}
+
 pub view PosterDialog(on.close) {
   var keeps_view = false
   live has_glass = viewpoint.camera.has_glass()
   live framing = if @keeps_view { viewpoint.camera } else { viewpoint.camera.filled() }
   live content = compose()
-  live key = @content.key_lines()
-    .map(((name, percent, measurement)) => {
-      if measurement.is_empty() { "{name} {percent}" } else { "{name} {percent} {measurement}" }
-    })
-    .join(", ")
+  live key = @content.key_lines().map(spoken).join(", ")
 
   task repaint {
     restart on @content, @framing, pictures.edition

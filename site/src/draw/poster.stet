@@ -96,19 +96,44 @@ fn arranged(shares: [Share], order: [Mineral]) -> List<Share> {
 
 pub fn Poster.key_heading(self) -> Str { @listing.heading }
 
-// The words of the key, each with its share of the area and any angle that she measured.
-pub fn Poster.key_lines(self) -> List<(Text, Text, Text)> {
+// One line of the key. `measurement` gives any angle that she measured.
+pub data KeyLine {
+  ink: Literal,
+  symbol: Text,
+  name: Text,
+  details: Text,
+  percent: Text,
+  measurement: Text,
+}
+
+pub fn Poster.key_lines(self) -> List<KeyLine> {
+  // Each line is about one mineral, or else about the unlabeled grains.
   claim result.size == @shares.size
   claim every i, share in @shares {
-    result[i].0.ends_with(share.title())
-      and result[i].1 == share.percent()
-      and result[i].2 == share.measurement()
+    result[i].symbol == (share.label?.symbol else "")
+      and result[i].name.ends_with(share.title())
+      and result[i].details == details(share)
+      and result[i].percent == share.percent()
+      and result[i].measurement == share.measurement()
   }
 
   List.filled_by(@shares.size, i => {
-    number = if @listing != :by_name and @shares[i].label is not none { "{i + 1}. " } else { "" }
-    ("{number}{@shares[i].title()}", @shares[i].percent(), @shares[i].measurement())
+    share = @shares[i]
+    number = if @listing != :by_name and share.label is not none { "{i + 1}. " } else { "" }
+    KeyLine {
+      ink: share.label?.ink else mineral_map.unlabeled_ink,
+      symbol: share.label?.symbol else "",
+      name: "{number}{share.title()}",
+      details: details(share),
+      percent: share.percent(),
+      measurement: share.measurement(),
+    }
   })
+}
+
+fn details(share: Share) -> Text {
+  grains = share.grains.with_noun("grain", "grains")
+  if share.label is some(mineral) { "{mineral.description()} · {grains}" } else { grains }
 }
 
 pub fn Poster.paint(
@@ -178,14 +203,13 @@ fn Poster.level(self, line: Int) -> F64 {
 fn Poster.paint_key(self, pen: CanvasRenderingContext2D) {
   claim write(text: @key_heading()) called
 
-  // Each line is about one mineral: its symbol, name, details, share and angle are all at one
-  // level.
-  claim every i, share in @shares {
-    write(text: share.label?.symbol else "", y: @level(i) + 5.0) called
-      and write(text: @key_lines()[i].0, y: @level(i) - 1.0) called
-      and write(text: details(share), y: @level(i) + 16.0) called
-      and write(text: @key_lines()[i].1, y: @level(i) + 4.0) called
-      and write(text: @key_lines()[i].2, y: @level(i) - 2.0) called
+  // A line's symbol, name, details, share and angle are all at one level.
+  claim every i, line in @key_lines() {
+    write(text: line.symbol, y: @level(i) + 5.0) called
+      and write(text: line.name, y: @level(i) - 1.0) called
+      and write(text: line.details, y: @level(i) + 16.0) called
+      and write(text: line.percent, y: @level(i) + 4.0) called
+      and write(text: line.measurement, y: @level(i) - 2.0) called
   }
 
   claim write.calls.size == 1 + 5 * @shares.size
@@ -194,24 +218,19 @@ fn Poster.paint_key(self, pen: CanvasRenderingContext2D) {
   pen.text_align = :left
   write(pen, @key_heading(), left, map_top + 15.0, "italic 20px {serif}", brass)
 
-  for i, (name, percent, measurement) in @key_lines() {
-    (share, y) = (@shares[i], @level(i))
-    pen.fill_style = share.label?.ink else mineral_map.unlabeled_ink
+  for i, line in @key_lines() {
+    y = @level(i)
+    pen.fill_style = line.ink
     pen.fill_rect(left, y - 17.0, 40, 34)
     pen.text_align = :center
-    write(pen, share.label?.symbol else "", left + 20.0, y + 5.0, "600 14px {sans}", "#14120f")
+    write(pen, line.symbol, left + 20.0, y + 5.0, "600 14px {sans}", "#14120f")
     pen.text_align = :left
-    write(pen, name, left + 56.0, y - 1.0, "21px {serif}", cream)
-    write(pen, details(share), left + 56.0, y + 16.0, "12px {sans}", faded)
+    write(pen, line.name, left + 56.0, y - 1.0, "21px {serif}", cream)
+    write(pen, line.details, left + 56.0, y + 16.0, "12px {sans}", faded)
     pen.text_align = :right
-    write(pen, percent, right, y + 4.0, "21px {serif}", cream)
-    write(pen, measurement, right - 80.0, y - 2.0, "italic 13px {serif}", brass)
+    write(pen, line.percent, right, y + 4.0, "21px {serif}", cream)
+    write(pen, line.measurement, right - 80.0, y - 2.0, "italic 13px {serif}", brass)
   }
-}
-
-fn details(share: Share) -> Text {
-  grains = share.grains.with_noun("grain", "grains")
-  if share.label is some(mineral) { "{mineral.description()} · {grains}" } else { grains }
 }
 
 // Words that are too long for the poster are squeezed to fit.
