@@ -4,7 +4,8 @@ import fields
 import extra/data_table
 import widgets/dialog
 import ./bench
-import ./draw/mineral_map { unlabeled_ink }
+import ./draw/mineral_map
+import ./draw/palette
 import ./draw/sheet
 import ./pictures
 import ./rock/grid { Point, side }
@@ -47,14 +48,14 @@ pub view MapPanel() {
 fn paint(pen: CanvasRenderingContext2D) {
   mineral_map.paint(pen, pictures.plate, survey.labels, 13.0)
   if bench.chosen is some(id) {
-    sheet.stroke(pen, pictures.plate.pieces[id].outline, 3.0, "#fff")
+    sheet.stroke(pen, pictures.plate.pieces[id].outline, 3.0, palette.chosen_outline)
   }
 
   // The circle shows what's in the eyepiece.
   in_view =
     sheet.circle(viewpoint.camera.reach, x: viewpoint.camera.center.x, y: viewpoint.camera.center.y)
   sheet.stroke(pen, in_view, 3.5, "rgb(0 0 0 / 0.4)")
-  sheet.stroke(pen, in_view, 1.5, "#fff3d6")
+  sheet.stroke(pen, in_view, 1.5, palette.ivory)
 }
 
 fn visit(event: PointerEvent) {
@@ -101,7 +102,7 @@ view Shares() {
 }
 
 view Key(share: Share) {
-  <span class="ink" style.background-color={share.label?.ink else unlabeled_ink}></span>
+  <span class="ink" style.background-color={share.label?.ink else palette.unlabeled_ink}></span>
   {share.title()}
   if share.measured is not none { <small class="measured">{share.measurement()}</small> }
 }

@@ -6,13 +6,13 @@ import ../rock/grid { Point }
 import ../rock/lamp
 import ../rock/optics { Filters }
 import ./camera { Camera }
+import ./palette
 import ./plate { Plate, aim }
 import ./sheet { circle, stroke }
 
 pub const rim_radius = 360.0
 pub const view_radius = 326.0
 
-const brass = "#d9b774"
 const hair_width = 2.0
 
 // The second filter slides in from the left, and `cover` is how much of the view it has crossed.
@@ -21,7 +21,7 @@ pub fn paint_rock(pen: CanvasRenderingContext2D, plate: Plate, camera: Camera, c
   if cover > 0.0 { paint_band(pen, plate, camera, :crossed, -view_radius, edge) }
   if cover < 1.0 { paint_band(pen, plate, camera, :plain, edge, view_radius) }
   if 0.0 < cover < 1.0 {
-    stroke(pen, Path2D("M {edge} {-view_radius} V {view_radius}"), 5.0, "#17140f")
+    stroke(pen, Path2D("M {edge} {-view_radius} V {view_radius}"), 5.0, palette.filter_edge)
   }
 }
 
@@ -72,7 +72,7 @@ pub fn paint_lens(pen: CanvasRenderingContext2D) {
 pub fn paint_surround(pen: CanvasRenderingContext2D) {
   outside = circle(view_radius + 2.0)
   outside.rect(-rim_radius, -rim_radius, 2.0 * rim_radius, 2.0 * rim_radius)
-  pen.fill_style = "#14120f"
+  pen.fill_style = palette.soot
   pen.fill(outside, :evenodd)
 }
 
@@ -84,8 +84,8 @@ pub fn paint_rim(pen: CanvasRenderingContext2D, stage: Angle) {
   pen.line_width = rim_radius - view_radius
   pen.stroke_style = metal
   pen.stroke(circle((rim_radius + view_radius) / 2.0 - 1.0))
-  stroke(pen, circle(view_radius), 2.0, brass)
-  stroke(pen, circle(rim_radius - 1.0), 1.0, "#5d523c")
+  stroke(pen, circle(view_radius), 2.0, palette.brass)
+  stroke(pen, circle(rim_radius - 1.0), 1.0, palette.rim_edge)
 
   pen.save()
   pen.rotate(angle.radians(stage))
@@ -93,7 +93,7 @@ pub fn paint_rim(pen: CanvasRenderingContext2D, stage: Angle) {
   pen.restore()
 
   // The pointer stays still, and shows how far the stage has turned.
-  pen.fill_style = "#fff3d6"
+  pen.fill_style = palette.ivory
   pen.fill(Path2D("M 0 {-view_radius - 3.0} l 6 13 h -12 Z"))
 }
 
@@ -107,11 +107,11 @@ fn paint_scale(pen: CanvasRenderingContext2D) {
     ticks.line_to(outward.x * (view_radius + length), outward.y * (view_radius + length))
   }
 
-  stroke(pen, ticks, 0.9, "#b39a66")
+  stroke(pen, ticks, 0.9, palette.rim_ticks)
   pen.font = "12px {sheet.sans}"
   pen.text_align = :center
   for degrees in 0..360 by 15 {
-    pen.fill_style = if degrees % 90 == 0 { "#fff3d6" } else { brass }
+    pen.fill_style = if degrees % 90 == 0 { palette.ivory } else { palette.brass }
     pen.fill_text("{degrees}", 0, -view_radius - 16.0)
     pen.rotate(angle.radians(-15 * degree))
   }

@@ -6,6 +6,7 @@ import ../study/labels { Labels }
 import ../study/notes { lean_of }
 import ./camera { Camera }
 import ./eyepiece { view_radius }
+import ./palette
 import ./plate { Piece, Plate, aim }
 import ./sheet { stroke }
 import ./tags { tag_width }
@@ -43,7 +44,7 @@ pub fn paint_outline(
   pen.line_join = :round
   stroke(pen, piece.outline, 5.5 * pixel, "rgb(0 0 0 / 0.75)")
   if is_dashed { pen.set_line_dash([7.0 * pixel, 6.0 * pixel]) }
-  stroke(pen, piece.outline, 2.5 * pixel, "#fff")
+  stroke(pen, piece.outline, 2.5 * pixel, palette.chosen_outline)
   pen.restore()
 }
 
@@ -68,7 +69,7 @@ pub fn paint_protractor(pen: CanvasRenderingContext2D, piece: Piece, camera: Cam
   arms.arc(0, 0, arm_length * 0.8, to, from, counterclockwise: from < to)
   pen.line_join = :round
   stroke(pen, arms, 3.4, "rgb(0 0 0 / 0.6)")
-  stroke(pen, arms, 1.3, "#fff3d6")
+  stroke(pen, arms, 1.3, palette.ivory)
   pen.restore()
 }
 
@@ -82,7 +83,7 @@ pub fn paint_lean(pen: CanvasRenderingContext2D, piece: Piece, camera: Camera) {
   (from, to) = arms_of(piece, camera)
   heart = camera.place_of(piece.heart) * view_radius
   at = heart + Point.toward((from + to) / 2.0) * (arm_length + 14.0)
-  paint_tag(pen, "{lean_of(piece.grain, camera.stage)}°", at, "#fff3d6", 1.0)
+  paint_tag(pen, "{lean_of(piece.grain, camera.stage)}°", at, palette.ivory, 1.0)
 }
 
 fn paint_tag(pen: CanvasRenderingContext2D, text: Str, at: Point, color: Str, opacity: F64) {

@@ -2,11 +2,10 @@
 import browser
 import ../rock/grid { Point, side }
 import ../study/labels { Labels }
+import ./palette
 import ./plate { Plate }
 import ./polygon
 import ./sheet
-
-pub const unlabeled_ink: Literal = "#34312c"
 
 // Symbols are written in type of this size, on each grain that has room for one.
 pub fn paint(pen: CanvasRenderingContext2D, plate: Plate, labels: Labels, type_size: F64) {
@@ -17,7 +16,7 @@ pub fn paint(pen: CanvasRenderingContext2D, plate: Plate, labels: Labels, type_s
     }
   }
 
-  pen.fill_style = unlabeled_ink
+  pen.fill_style = palette.unlabeled_ink
   pen.fill_rect(0, 0, side, side)
   for id, mineral in labels {
     pen.fill_style = mineral.ink
@@ -25,11 +24,11 @@ pub fn paint(pen: CanvasRenderingContext2D, plate: Plate, labels: Labels, type_s
   }
 
   pen.line_join = :round
-  sheet.stroke(pen, plate.borders, type_size / 11.0, "#14120f")
+  sheet.stroke(pen, plate.borders, type_size / 11.0, palette.soot)
 
   pen.font = "600 {type_size}px {sheet.sans}"
   pen.text_align = :center
-  pen.fill_style = "#14120f"
+  pen.fill_style = palette.soot
   for id, mineral in labels {
     piece = plate.pieces[id]
     if polygon.clearance(piece.shape, piece.heart) > 0.72 * type_size {

@@ -7,6 +7,7 @@ import ../rock/optics { Filters, Part }
 import ../rock/slice { Slice }
 import ./artwork { Figure }
 import ./camera { Camera }
+import ./palette
 import ./polygon { Polygon }
 import ./sheet { stroke }
 import ./wear
@@ -89,8 +90,7 @@ pub fn aim(pen: CanvasRenderingContext2D, camera: Camera, radius: F64) {
 
 // Paints the rock, with a pen that has been aimed.
 pub fn Plate.paint(self, pen: CanvasRenderingContext2D, camera: Camera, filters: Filters) {
-  // Bare glass is clear in plain light, and black between crossed filters.
-  pen.fill_style = if filters == :plain { "#f1eee6" } else { "#060608" }
+  pen.fill_style = if filters == :plain { palette.clear_glass } else { palette.dark_glass }
   pen.fill_rect(-2 * side, -2 * side, 5 * side, 5 * side)
 
   for piece in @pieces {

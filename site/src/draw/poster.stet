@@ -10,6 +10,7 @@ import ../study/order { is_order_of }
 import ./camera { Camera }
 import ./eyepiece { rim_radius, view_radius }
 import ./mineral_map
+import ./palette { brass, cream, faded, soot }
 import ./plate { Plate }
 import ./sheet { circle, sans, serif, stroke }
 
@@ -20,9 +21,6 @@ pub const height = 1414
 const margin = 70.0
 const map_top = 954.0
 const map_size = 360.0
-const cream = "#f6ecd6"
-const brass = "#d9b774"
-const faded = "#a89f8e"
 
 // How the key's lines are ordered. They're numbered unless it's by name.
 table Listing | heading: Str {
@@ -121,7 +119,7 @@ pub fn Poster.key_lines(self) -> List<KeyLine> {
     share = @shares[i]
     number = if @listing != :by_name and share.label is not none { "{i + 1}. " } else { "" }
     KeyLine {
-      ink: share.label?.ink else mineral_map.unlabeled_ink,
+      ink: share.label?.ink else palette.unlabeled_ink,
       symbol: share.label?.symbol else "",
       name: "{number}{share.title()}",
       details: details(share),
@@ -169,7 +167,7 @@ fn paint_ground(pen: CanvasRenderingContext2D) {
   glow.add_color_stop(1, "#0f0e0c")
   pen.fill_style = glow
   pen.fill_rect(0, 0, width, height)
-  stroke(pen, Path2D("M 28 28 H {width - 28} V {height - 28} H 28 Z"), 1.0, "#6b5c3c")
+  stroke(pen, Path2D("M 28 28 H {width - 28} V {height - 28} H 28 Z"), 1.0, palette.poster_frame)
 }
 
 // The same view twice: large between crossed filters, and small in plain light.
@@ -223,7 +221,7 @@ fn Poster.paint_key(self, pen: CanvasRenderingContext2D) {
     pen.fill_style = line.ink
     pen.fill_rect(left, y - 17.0, 40, 34)
     pen.text_align = :center
-    write(pen, line.symbol, left + 20.0, y + 5.0, "600 14px {sans}", "#14120f")
+    write(pen, line.symbol, left + 20.0, y + 5.0, "600 14px {sans}", soot)
     pen.text_align = :left
     write(pen, line.name, left + 56.0, y - 1.0, "21px {serif}", cream)
     write(pen, line.details, left + 56.0, y + 16.0, "12px {sans}", faded)
