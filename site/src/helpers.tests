@@ -2,19 +2,21 @@
 import json
 import test_tabs { BrowserTab, TestColor, css, open_blank_tab, role, wait }
 import ./address { first_slice }
-import ./draw/artwork
-import ./rock/angle { degree }
+import ./draw/artwork { Figure }
 import ./rock/grid { Point }
 import ./rock/minerals { Mineral }
+import ./rock/optics { Filters }
 import ./rock/slice { Slice }
 
 pub const eyepiece = css("#eyepiece")
 
-pub data Specimen { slice: Slice, hearts: List<Point> }
+// A slice, the shapes of its grains, and their hearts. painting.tests works out its colors.
+pub data Specimen { slice: Slice, figures: List<Figure>, hearts: List<Point> }
 
 pub fn Specimen.new(number: Int = first_slice) -> Specimen {
   slice = Slice.grow(number)
-  Specimen { slice, hearts: artwork.figures_of(slice).map(figure => figure.heart) }
+  figures = artwork.figures_of(slice)
+  Specimen { slice, figures, hearts: figures.map(figure => figure.heart) }
 }
 
 // The grains of a mineral that are in the first view, clear of its edge and its crosshairs.
@@ -52,12 +54,30 @@ pub fn open_slice(tab: BrowserTab, number: Int) {
   wait(50ms)
 }
 
+// How the microscope is set. A place in the view is in units from its middle, and its edge is
+// at 326.
+pub data Setting {
+  center: Point = Point { x: 256.0, y: 256.0 },
+  reach: F64 = 240.0,
+  degrees: Int = 0,
+  filters: Filters = :crossed,
+}
+
+pub fn Setting.units_per_cell(self) -> F64 { 326.0 / @reach }
+
+pub fn Setting.place_of(self, point: Point) -> Point {
+  (point - @center).turned(F64(@degrees).to_radians()) * @units_per_cell()
+}
+
+pub fn Setting.point_at(self, place: Point) -> Point {
+  @center + place.turned(F64(-@degrees).to_radians()) / @units_per_cell()
+}
+
 // Where a point of the slice is drawn, in pixels from the canvas's corner, if the slice hasn't been
-// moved or zoomed. The view then has a radius of 240 cells.
+// moved or zoomed. The canvas is 720 units wide.
 pub fn pixel_of(tab: BrowserTab, point: Point, degrees: Int = 0) -> Point {
-  half = tab.bounding_box(eyepiece).width / 2.0
-  offset = (point - Point { x: 256.0, y: 256.0 }).turned(angle.radians(degrees * degree))
-  Point { x: half, y: half } + offset * (half * 326.0 / 360.0 / 240.0)
+  place = Setting { degrees }.place_of(point)
+  (Point { x: 360.0, y: 360.0 } + place) * (tab.bounding_box(eyepiece).width / 720.0)
 }
 
 pub fn color_of(tab: BrowserTab, point: Point, degrees: Int = 0) -> TestColor {
@@ -166,4 +186,50 @@ pub fn open_gliding_bench() -> BrowserTab {
   tab.set_reduced_motion(false)
   tab.set_frame_rate(10)
   tab
+}
+
+// The eyepiece of a tab from `open_bench`, where a unit is a pixel, and how it should now be set.
+pub data Scope { tab: BrowserTab, setting: Setting = Setting {} }
+
+pub fn Scope.color_at(self, place: Point) -> TestColor {
+  @tab.color_at(eyepiece, 360.0 + place.x, 360.0 + place.y)
+}
+
+pub fn Scope.color_of(self, point: Point) -> TestColor { @color_at(@setting.place_of(point)) }
+
+pub fn Scope.turn_to(edit self, degrees: Int) {
+  @setting.degrees = degrees.floor_mod(360)
+  turn_to(@tab, @setting.degrees)
+}
+
+pub fn Scope.zoom_in(edit self) {
+  @press("Zoom in")
+  @setting.reach = max(@setting.reach / 1.6, 28.0)
+}
+
+pub fn Scope.zoom_out(edit self) {
+  @press("Zoom out")
+  @setting.reach = min(@setting.reach * 1.6, 376.0)
+}
+
+pub fn Scope.set_filters(edit self, filters: Filters) {
+  @press(if filters == :plain { "Plain light" } else { "Crossed filters" })
+  @setting.filters = filters
+}
+
+// Drags a point that's in view to the crosshairs, to the nearest pixel.
+pub fn Scope.center_on(edit self, point: Point) {
+  exact = @setting.place_of(point)
+  place = Point { x: exact.x.round(), y: exact.y.round() }
+  @tab.point_at(eyepiece, 360.0 + place.x, 360.0 + place.y)
+  @tab.pointer_down()
+  @tab.point_at(eyepiece, 360.0, 360.0)
+  @tab.pointer_up()
+  wait(50ms)
+  @setting.center = @setting.point_at(place)
+}
+
+fn Scope.press(self, button: Str) {
+  @tab.click(button)
+  wait(50ms)
 }

@@ -1,4 +1,4 @@
-import test_tabs { css, wait }
+import test_tabs { css }
 import ./helpers {
   Specimen, dimmed, is_lamp_dimmed, lamp_button, measure_switch, noted, open_bench, text_of,
 }

@@ -1,8 +1,7 @@
-import test_tabs { BrowserTab, TestColor, css, wait }
+import test_tabs { BrowserTab, css, wait }
 import ./helpers {
   Specimen, label, measure_switch, measure_three_grains, open_bench, open_measuring, text_of,
 }
-import ./painting { Painting }
 import ./rock/grid { cell_count }
 import ./draw/polygon
 
@@ -47,8 +46,8 @@ test "the map and its table follow the labels, even a wrong one" {
 }
 
 test "a finished map has every grain in its own ink" {
-  painting = Painting(2)
-  grains = painting.slice.rock.grains
+  specimen = Specimen(number: 2)
+  grains = specimen.slice.rock.grains
   labels = List.filled_by(grains.size, id => "[{id},\"{grains[id].mineral.name}\"]").join(",")
   tab = open_bench(address: "/?slice=2")
   tab.store(:local, "surveys", `{"by_slice":[[2,{"labels":[` + labels + `]}]]}`)
@@ -59,8 +58,8 @@ test "a finished map has every grain in its own ink" {
   scale = tab.bounding_box(css("#map")).width / 512.0
   var checked = Set<Int>()
   for cell in 0..cell_count by 37 {
-    (id, point) = (painting.slice.rock.owners[cell], grid.middle_of(cell))
-    figure = painting.figures[id]
+    (id, point) = (specimen.slice.rock.owners[cell], grid.middle_of(cell))
+    figure = specimen.figures[id]
     is_clear = polygon.clearance(figure.outline, point) > 3.0
       and (point - figure.heart).length() > 15.0
       and ((point - grid.middle).length() - 240.0).abs() > 5.0

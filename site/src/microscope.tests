@@ -1,7 +1,6 @@
 import test_tabs { BrowserTab, TestColor, open_blank_tab, open_tab, wait }
 import ./helpers {
-  Specimen, brightness, color_of, difference, drag_across, eyepiece, open_bench, pixel_of, text_of,
-  turn_to,
+  Specimen, brightness, color_of, difference, drag_across, eyepiece, open_bench, text_of, turn_to,
 }
 import ./rock/angle
 import ./rock/grid { Point }

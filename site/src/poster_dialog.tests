@@ -1,10 +1,10 @@
 import codec
 import test_tabs { BrowserTab, TestColor, TestFile, css, wait }
 import ./helpers {
-  Specimen, brightness, click_grain, colors_on, difference, is_lamp_dimmed, toggle_lamp, turn_to,
-  label, measure_switch, measure_three_grains, open_bench, open_measuring,
+  Scope, Setting, Specimen, brightness, click_grain, colors_on, difference, is_lamp_dimmed, label,
+  measure_switch, measure_three_grains, open_bench, open_measuring, toggle_lamp, turn_to,
 }
-import ./painting { Painting, Scope, Setting, is_clouded }
+import ./painting { is_clouded }
 import ./rock/grid { Point }
 import ./rock/minerals { Mineral }
 import ./thumbnail { Thumbnail }
@@ -127,7 +127,7 @@ fn scope_with_poster(specimen: Specimen) -> Scope {
 
 // How many of 60 spots of a round view don't have the model's color, as one under a crack may not.
 fn wrong_spots(print: Print, setting: Setting, middle: Point, scale: F64) -> Int {
-  spots = Painting(26).spots(setting, 60, margin: 3.0)
+  spots = painting.spots(Specimen(), setting, 60, margin: 3.0)
   spots.count(spot => not is_clouded(print.color_at(middle + spot.place * scale), spot.color))
 }
 
@@ -265,7 +265,7 @@ test "near a corner the poster says that the view was moved, and can keep the ex
 // This compares with the eyepiece itself, which has the same cracks, while the model has none.
 fn has_view_of(scope: Scope) -> Bool {
   print = preview_of(scope.tab)
-  Painting(26).spots(scope.setting, 60, margin: 3.0).all(spot => {
+  painting.spots(Specimen(), scope.setting, 60, margin: 3.0).all(spot => {
     difference(
       print.color_at(Point { x: 500.0, y: 554.0 } + spot.place),
       scope.color_at(spot.place),

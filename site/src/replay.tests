@@ -1,8 +1,8 @@
 import test_tabs { BrowserTab, TestColor, css, wait }
 import ./helpers {
-  Specimen, color_of, eyepiece, go_to, noted, open_bench, open_measuring, text_of, turn_to,
+  Scope, Specimen, color_of, eyepiece, go_to, noted, open_bench, open_measuring, text_of, turn_to,
 }
-import ./painting { Painting, Scope, is_clouded }
+import ./painting { is_clouded }
 import ./rock/grid { Point, cell_count }
 import ./study/work { Surveys }
 
@@ -31,21 +31,21 @@ test "going back in time melts the later minerals, and leaves the earlier ones a
 
 test "at each moment, just the cells that had frozen show as rock, however the view is set" {
   set_time_limit(2m)
-  painting = Painting(2)
+  specimen = Specimen(number: 2)
   var scope = Scope { tab: open_bench(address: "/?slice=2") }
   scope.center_on(Point { x: 290.0, y: 230.0 })
   scope.zoom_in()
   scope.turn_to(205)
   scope.set_filters(:plain)
   scope.tab.click("History")
-  spots = painting.spots(scope.setting, 150)
+  spots = painting.spots(specimen, scope.setting, 150)
   for percent in [0, 15, 40, 65, 90] {
     scope.tab.type("Time", "{percent}")
     wait(50ms)
     var marred = 0
     for spot in spots {
       cell = grid.cell_under(scope.setting.point_at(spot.place)) else panic("off the slice")
-      ranks = grid.neighbors(cell).map(near => painting.slice.rock.ranks[near] * 100 / cell_count)
+      ranks = grid.neighbors(cell).map(near => specimen.slice.rock.ranks[near] * 100 / cell_count)
 
       // The melt is smoothed between cells, and rock glows for a while after it freezes.
       if ranks.all(rank => rank >= percent + 1) {

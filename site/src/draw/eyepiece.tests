@@ -1,10 +1,10 @@
 // The lamp in the eyepiece. The dimmed canvas is compared with itself at full.
 import test_tabs { BrowserTab, TestColor, css, wait }
 import ../helpers {
-  Specimen, brightness, click_grain, color_of, colors_on, eyepiece, is_lamp_dimmed, open_bench,
-  pixel_of, toggle_lamp, turn_to,
+  Scope, Setting, Specimen, brightness, click_grain, color_of, colors_on, eyepiece, is_lamp_dimmed,
+  open_bench, pixel_of, toggle_lamp, turn_to,
 }
-import ../painting { Painting, Scope, Setting, is_unmarked }
+import ../painting { is_unmarked }
 
 with test_tabs
 
@@ -51,7 +51,7 @@ test "dimmed glass is half as bright in plain light, among gray grains, and blac
 
   toggle_lamp(scope.tab)
   expect is_half_bright(scope.color_at(glass))
-  for spot in Painting(26).spots(scope.setting, 200) {
+  for spot in painting.spots(Specimen(), scope.setting, 200) {
     color = scope.color_at(spot.place)
     expect brightness(color) <= 140 and brightness(color) - min(color.r, min(color.g, color.b)) < 10
   }

@@ -1,8 +1,7 @@
 import test_tabs { BrowserTab, css, wait }
 import ../helpers {
-  Specimen, brightness, difference, eyepiece, label, open_bench, pixel_of, text_of,
+  Scope, Setting, Specimen, brightness, difference, eyepiece, label, open_bench, pixel_of, text_of,
 }
-import ../painting { Scope, Setting }
 import ../rock/grid { Point }
 import ../rock/minerals { Mineral }
 import ./camera { least_reach }

@@ -1,8 +1,9 @@
 import test_tabs
 import ../helpers {
-  Specimen, brightness, difference, dimmed, eyepiece, go_to, measure_switch, open_bench, text_of,
+  Scope, Specimen, brightness, difference, dimmed, eyepiece, go_to, measure_switch, open_bench,
+  text_of,
 }
-import ../painting { Painting, Scope, is_clouded, is_unmarked }
+import ../painting { is_clouded, is_unmarked }
 import ../rock/minerals { Mineral }
 
 with test_tabs
@@ -10,8 +11,8 @@ with test_tabs
 fn scope_on(number: Int) -> Scope { Scope { tab: open_bench(address: "/?slice={number}") } }
 
 // The model has no cracks or dust. They cover about one spot in 100, and without them all match.
-fn expect_the_model(scope: Scope, painting: Painting) {
-  spots = painting.spots(scope.setting, 100)
+fn expect_the_model(scope: Scope, specimen: Specimen) {
+  spots = painting.spots(specimen, scope.setting, 100)
   wrong = spots.filter(spot => not is_clouded(scope.color_at(spot.place), spot.color))
   expect wrong.size <= 4
 }
@@ -19,18 +20,18 @@ fn expect_the_model(scope: Scope, painting: Painting) {
 // These slices are of the three textures, and between them have every hue and kind of stripes.
 test "at every zoom, the canvas shows each grain in the colors that its light gives" {
   set_time_limit(2m)
-  painting = Painting(each(2, 7, 26))
-  var scope = scope_on(painting.slice.number)
+  specimen = Specimen(number: each(2, 7, 26))
+  var scope = scope_on(specimen.slice.number)
   scope.center_on(Point { x: 225.0, y: 290.0 })
   scope.zoom_out()
   expect scope.tab.is_disabled("Zoom out")
   for step in 0..7 {
     if step > 0 { scope.zoom_in() }
     scope.turn_to(23 + 53 * step)
-    expect_the_model(scope, painting)
+    expect_the_model(scope, specimen)
     if step % 3 == 0 {
       scope.set_filters(:plain)
-      expect_the_model(scope, painting)
+      expect_the_model(scope, specimen)
       scope.set_filters(:crossed)
     }
   }
@@ -43,14 +44,15 @@ test "at every zoom, the canvas shows each grain in the colors that its light gi
 // of lines, though one may meet a crack.
 test "at every zoom, the picture is the same after each quarter turn" {
   set_time_limit(2m)
-  painting = Painting(each(2, 7))
-  var scope = scope_on(painting.slice.number)
+  specimen = Specimen(number: each(2, 7))
+  var scope = scope_on(specimen.slice.number)
   scope.center_on(Point { x: 300.0, y: 230.0 })
   scope.zoom_out()
   for step in 0..7 {
     if step > 0 { scope.zoom_in() }
     scope.turn_to(11 + 13 * step)
-    points = painting.spots(scope.setting, 20).map(spot => scope.setting.point_at(spot.place))
+    points =
+      painting.spots(specimen, scope.setting, 20).map(spot => scope.setting.point_at(spot.place))
     first = points.map(point => scope.color_of(point))
     for _ in 1..4 {
       scope.turn_to(scope.setting.degrees + 90)
@@ -61,13 +63,13 @@ test "at every zoom, the picture is the same after each quarter turn" {
 }
 
 // The grain of this mineral that has the most room round its heart, of those in the first view.
-fn roomiest(painting: Painting, mineral: Mineral) -> Int {
-  ids = List.filled_by(painting.figures.size, id => id).filter(id => {
-    painting.slice.rock.grains[id].mineral == mineral
-      and (painting.figures[id].heart - grid.middle).length() < 200.0
+fn roomiest(specimen: Specimen, mineral: Mineral) -> Int {
+  ids = List.filled_by(specimen.figures.size, id => id).filter(id => {
+    specimen.slice.rock.grains[id].mineral == mineral
+      and (specimen.hearts[id] - grid.middle).length() < 200.0
   })
 
-  ids.max_by(id => polygon.clearance(painting.figures[id].outline, painting.figures[id].heart))
+  ids.max_by(id => polygon.clearance(specimen.figures[id].outline, specimen.hearts[id]))
     else panic("none is in view")
 }
 
@@ -95,10 +97,10 @@ test "when a grain goes dark, its stripes are the kind that the guide names" {
     (7, Mineral.weftstone),
   )
 
-  painting = Painting(number)
-  id = roomiest(painting, mineral)
-  (grain, heart) = (painting.slice.rock.grains[id], painting.figures[id].heart)
-  expect polygon.clearance(painting.figures[id].outline, heart) > 12.0
+  specimen = Specimen(number: number)
+  id = roomiest(specimen, mineral)
+  (grain, heart) = (specimen.slice.rock.grains[id], specimen.hearts[id])
+  expect polygon.clearance(specimen.figures[id].outline, heart) > 12.0
 
   var scope = scope_on(number)
   scope.center_on(heart)
@@ -121,9 +123,9 @@ test "when a grain goes dark, its stripes are the kind that the guide names" {
 }
 
 // The most stripes that are met on any of several lines across a grain, black and lit by turns.
-fn stripes_seen(scope: Scope, painting: Painting, id: Int) -> Int {
-  figure = painting.figures[id]
-  along = Point.toward(angle.radians(painting.slice.rock.grains[id].axis))
+fn stripes_seen(scope: Scope, specimen: Specimen, id: Int) -> Int {
+  figure = specimen.figures[id]
+  along = Point.toward(angle.radians(specimen.slice.rock.grains[id].axis))
   counts = [-6.0, -4.0, -2.0, 0.0, 2.0, 4.0, 6.0].map(by => {
     line =
       List.filled_by(81, i => figure.heart + along * by + along.sideways() * (F64(i - 40) / 8.0))
@@ -142,18 +144,18 @@ fn stripes_seen(scope: Scope, painting: Painting, id: Int) -> Int {
 test "a sliver with fine stripes shows at least four, and that's a right note" {
   set_time_limit(2m)
   (number, id) = each((2669, 142), (663, 140), (19, 147))
-  painting = Painting(number)
-  (grain, heart) = (painting.slice.rock.grains[id], painting.figures[id].heart)
+  specimen = Specimen(number: number)
+  (grain, heart) = (specimen.slice.rock.grains[id], specimen.hearts[id])
   var scope = scope_on(number)
   scope.center_on((grid.middle + heart) / 2.0)
   scope.center_on(heart + Point { x: 9.0, y: 9.0 })
   for _ in 0..5 { scope.zoom_in() }
   scope.turn_to(darkest(grain))
-  expect stripes_seen(scope, painting, id) >= 4
+  expect stripes_seen(scope, specimen, id) >= 4
 
   tab = scope.tab
   tab.click(measure_switch)
-  go_to(tab, Specimen(number: number), id)
+  go_to(tab, specimen, id)
   for button in ["Fine stripes", "Check my labels"] { tab.click(button) }
   expect text_of(tab, ".verdict p").starts_with("Your notes are right.")
   expect dimmed(tab).contains("by stripes") and not dimmed(tab).contains(grain.mineral.title)
@@ -169,22 +171,22 @@ fn has_line_at(scope: Scope, point: Point, aside: Point) -> Bool {
 // apart.
 test "the cleavage lines on the canvas run along each grain's axis" {
   set_time_limit(2m)
-  painting = Painting(each(2, 26))
-  var scope = scope_on(painting.slice.number)
+  specimen = Specimen(number: each(2, 26))
+  var scope = scope_on(specimen.slice.number)
   for _ in 0..2 { scope.zoom_in() }
   scope.turn_to(37)
   scope.set_filters(each(Filters.plain, :crossed))
 
   var tried = 0, found = 0
-  for id, figure in painting.figures {
-    along = Point.toward(angle.radians(painting.slice.rock.grains[id].axis))
+  for id, figure in specimen.figures {
+    along = Point.toward(angle.radians(specimen.slice.rock.grains[id].axis))
     aside = along.sideways() * 0.7
     for line in figure.cleavage {
       if (line.to - line.from).length() < 18.0 { continue }
       for point in [line.at(0.5) - along * 8.0, line.at(0.5) + along * 8.0] {
         is_readable = is_unmarked(scope.setting.place_of(point))
-          and painting.is_even(id, point, 1.0)
-          and painting.color_of(id, point, scope.setting).brightness() > 100
+          and painting.is_even(specimen, id, point, 1.0)
+          and painting.own_color(specimen, id, point, scope.setting).brightness() > 100
         if not is_readable { continue }
         tried += 1
         if has_line_at(scope, point, aside) { found += 1 }
@@ -196,15 +198,15 @@ test "the cleavage lines on the canvas run along each grain's axis" {
 }
 
 test "a click chooses the grain that owns the cell under it, however the view is set" {
-  painting = Painting(7)
+  specimen = Specimen(number: 7)
   var scope = scope_on(7)
   scope.center_on(Point { x: 300.0, y: 210.0 })
   scope.zoom_in()
   scope.turn_to(230)
   var labels = Map<Int, Mineral>()
-  for spot in painting.spots(scope.setting, 8) {
+  for spot in painting.spots(specimen, scope.setting, 8) {
     if labels.has(spot.id) { continue }
-    labels[spot.id] = painting.slice.rock.grains[spot.id].mineral
+    labels[spot.id] = specimen.slice.rock.grains[spot.id].mineral
     scope.tab.point_at(eyepiece, 360.0 + spot.place.x, 360.0 + spot.place.y)
     scope.tab.pointer_down()
     scope.tab.pointer_up()
