@@ -1,7 +1,7 @@
-import test_tabs { BoundingBox, css, open_blank_tab, wait }
+import test_tabs { BoundingBox, css, wait }
 import ./helpers {
-  brightness, dimmed, eyepiece, is_lamp_dimmed, lamp_button, measure_switch, noted, open_bench,
-  open_measuring, text_of,
+  brightness, eyepiece, is_lamp_dimmed, lamp_button, measure_switch, noted, open_bench,
+  open_measuring, open_touch_screen, ruled_out, text_of,
 }
 import ./rock/grid { Point }
 
@@ -115,11 +115,7 @@ test "on any phone held sideways, every control can be reached beside a large vi
 test "on a phone held either way a grain is measured by touch, with the whole view in sight" {
   set_time_limit(3m)
   (width, height) = each((390, 800), (667, 375), (568, 320))
-  tab = open_blank_tab()
-  tab.add_touch_screen()
-  tab.set_reduced_motion(true)
-  tab.resize(width, height)
-  tab.visit("/")
+  tab = open_touch_screen(width, height)
   for control in [
     measure_switch, "Next grain", "Give it a quarter turn", "Gold", "No stripes", "Mark it dark",
     "Plain light", "Cross the filters to test it", "Orielite", "Check my labels", "Erase the angle",
@@ -136,7 +132,7 @@ test "on a phone held either way a grain is measured by touch, with the whole vi
       expect text_of(tab, ".degrees") == "18°"
     } else if control == "Erase the angle" {
       expect noted(tab) == "Gold | No stripes | 36°" and tab.count(css(".dimmed")) == 5
-      expect dimmed(tab).contains("Honeyspar by angle")
+      expect ruled_out(tab).contains("Honeyspar by angle")
         and text_of(tab, ".verdict p").starts_with("Your label is right.")
     }
 
@@ -158,11 +154,7 @@ test "random use breaks nothing while she's measuring" {
 
 test "on a phone held either way the lamp is dimmed by touch, and the view is as large as ever" {
   (width, height, least) = each((390, 800, 372.0), (667, 375, 297.0))
-  tab = open_blank_tab()
-  tab.add_touch_screen()
-  tab.set_reduced_motion(true)
-  tab.resize(width, height)
-  tab.visit("/")
+  tab = open_touch_screen(width, height)
   for button in ["Plain light", lamp_button] { tab.tap(button) }
   wait(50ms)
   view = tab.bounding_box(eyepiece)

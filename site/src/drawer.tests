@@ -1,5 +1,5 @@
 import test_tabs { css, wait }
-import ./helpers { Specimen, click_grain, color_of, label, open_bench, text_of }
+import ./helpers { Specimen, click_grain, color_of, label, move_to_top, open_bench, text_of }
 
 with test_tabs
 
@@ -114,8 +114,7 @@ test "what was seen of one slice's grains isn't credited to the next one's" {
 test "a slice whose minerals were put in order can be found again, though it has no labels" {
   tab = open_bench(address: "/?slice=7")
   tab.click("History")
-  tab.press_in("Move Tealine", "space")
-  for key in ["home", "space"] { tab.press(key) }
+  move_to_top(tab, "Tealine")
   tab.visit("/")
   tab.click("No. 26 · Studded rock")
   tab.click("No. 7 · 0 labels")

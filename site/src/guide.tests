@@ -1,7 +1,7 @@
 import test_tabs { css, wait }
 import ./helpers {
-  Specimen, brightness, click_grain, color_of, dimmed, go_to, label, mark_at, measure_switch, noted,
-  open_bench, open_measuring, text_of,
+  Specimen, brightness, click_grain, color_of, go_to, label, mark_at, measure_switch, noted,
+  open_bench, open_measuring, ruled_out, text_of,
 }
 import ./rock/grid { Point }
 import ./rock/slice { Slice }
@@ -136,21 +136,21 @@ const no_fit = "No mineral fits these notes."
 test "the guide dims what her notes rule out, by the first test that does" {
   tab = open_measuring()
   for button in ["Next grain", "Give it a quarter turn"] { tab.click(button) }
-  expect dimmed(tab) == ""
+  expect ruled_out(tab) == ""
   tab.click("Gold")
-  expect dimmed(tab) == not_gold
+  expect ruled_out(tab) == not_gold
   tab.click("No stripes")
   mark_at(tab, 18)
-  expect dimmed(tab) == not_orielite and tab.count(css(".species[aria-pressed=true]")) == 0
+  expect ruled_out(tab) == not_orielite and tab.count(css(".species[aria-pressed=true]")) == 0
 
   tab.click("Fine stripes")
-  expect dimmed(tab)
+  expect ruled_out(tab)
     == not_gold.replace("Tarnite", "Honeyspar by stripes, Orielite by stripes, Tarnite")
   expect tab.is_visible(no_fit)
 
   // Nothing is dimmed with the switch off, or for another grain.
   tab.click(each(measure_switch, "Next grain"))
-  expect dimmed(tab) == "" and not tab.is_visible(no_fit)
+  expect ruled_out(tab) == "" and not tab.is_visible(no_fit)
 }
 
 test "an angle dims a mineral only if it's more than 6 degrees from the guide's" {
@@ -159,13 +159,13 @@ test "an angle dims a mineral only if it's more than 6 degrees from the guide's"
   for stage in [21, 22, 23] {
     mark_at(tab, stage)
     expect noted(tab) == "Gold | No stripes | {stage + 18}°"
-    expect dimmed(tab) == not_orielite and not tab.is_visible(no_fit)
+    expect ruled_out(tab) == not_orielite and not tab.is_visible(no_fit)
   }
 
   mark_at(tab, 24)
   expect noted(tab).ends_with("42°") and tab.count(css(".dimmed")) == 6 and tab.is_visible(no_fit)
   tab.click("Erase the angle")
-  expect dimmed(tab) == not_gold and not tab.is_visible(no_fit)
+  expect ruled_out(tab) == not_gold and not tab.is_visible(no_fit)
 }
 
 test "either half of a twin gives the angle, and a dimmed mineral can still be picked" {
@@ -173,7 +173,7 @@ test "either half of a twin gives the angle, and a dimmed mineral can still be p
   go_to(tab, Specimen(), 124)
   mark_at(tab, each(49, 25))
   expect noted(tab) == "12°"
-  expect dimmed(tab)
+  expect ruled_out(tab)
     == "Ashlarine by angle, Fernspar by angle, Honeyspar by angle, Orielite by angle, Tarnite by angle"
   tab.click("Tarnite")
   expect text_of(tab, ".tally") == "Tr 1"
@@ -190,7 +190,7 @@ test "with the same notes, the notebook and the guide are the same on a grain of
 
     // The present lean is the one thing that comes from the grain.
     words = text_of(tab, ".notebook, .guide").replace(text_of(tab, ".lean"), "")
-    seen.add("{words} {tab.count(css(".notebook *, .guide *"))} {dimmed(tab)}")
+    seen.add("{words} {tab.count(css(".notebook *, .guide *"))} {ruled_out(tab)}")
   }
 
   expect seen.size == 1

@@ -10,6 +10,9 @@ import ./rock/slice { Slice }
 
 pub const eyepiece = css("#eyepiece")
 
+// The middle of the eyepiece, which is 720 units wide.
+const middle = Point { x: 360.0, y: 360.0 }
+
 // A slice, the shapes of its grains, and their hearts. painting.tests works out its colors.
 pub data Specimen { slice: Slice, figures: List<Figure>, hearts: List<Point> }
 
@@ -29,6 +32,12 @@ pub fn Specimen.in_view(self, mineral: Mineral) -> List<Int> {
   })
 }
 
+// The nearest whole degree to where a grain's host is darkest, in the first quarter turn.
+pub fn Specimen.darkest(self, id: Int) -> Int {
+  grain = @slice.rock.grains[id]
+  (50 - grain.axis - grain.lean()).floor_mod(9000) / 100
+}
+
 // What's saved once every grain has its right label.
 pub fn Specimen.all_labeled(self) -> Text {
   grains = @slice.rock.grains
@@ -44,6 +53,32 @@ pub fn open_bench(address: Str = "/", saved: Str? = none) -> BrowserTab {
   tab.resize(1280, 800)
   tab.visit(address)
   wait(50ms)
+  tab
+}
+
+// Opens the page with its animations on, but with the stage at rest.
+pub fn open_gliding_bench() -> BrowserTab {
+  tab = open_bench()
+  tab.set_reduced_motion(false)
+  tab.set_frame_rate(10)
+  tab
+}
+
+pub const measure_switch = "Measure it myself"
+
+// Opens the page as `open_bench` does, and turns the switch on.
+pub fn open_measuring(saved: Str? = none) -> BrowserTab {
+  tab = open_bench(saved: saved)
+  tab.click(measure_switch)
+  tab
+}
+
+pub fn open_touch_screen(width: Int, height: Int) -> BrowserTab {
+  tab = open_blank_tab()
+  tab.add_touch_screen()
+  tab.set_reduced_motion(true)
+  tab.resize(width, height)
+  tab.visit("/")
   tab
 }
 
@@ -74,10 +109,10 @@ pub fn Setting.point_at(self, place: Point) -> Point {
 }
 
 // Where a point of the slice is drawn, in pixels from the canvas's corner, if the slice hasn't been
-// moved or zoomed. The canvas is 720 units wide.
+// moved or zoomed.
 pub fn pixel_of(tab: BrowserTab, point: Point, degrees: Int = 0) -> Point {
   place = Setting { degrees }.place_of(point)
-  (Point { x: 360.0, y: 360.0 } + place) * (tab.bounding_box(eyepiece).width / 720.0)
+  (middle + place) * (tab.bounding_box(eyepiece).width / 720.0)
 }
 
 pub fn color_of(tab: BrowserTab, point: Point, degrees: Int = 0) -> TestColor {
@@ -96,6 +131,13 @@ pub fn turn_to(tab: BrowserTab, degrees: Int) {
   wait(50ms)
 }
 
+// Points on a canvas are in pixels from its corner.
+pub fn click_at(tab: BrowserTab, canvas: Str, at: Point) {
+  tab.point_at(canvas, at.x, at.y)
+  tab.pointer_down()
+  tab.pointer_up()
+}
+
 pub fn drag_across(tab: BrowserTab, from: Point, to: Point) {
   tab.point_at(eyepiece, from.x, from.y)
   tab.pointer_down()
@@ -107,10 +149,7 @@ pub fn drag_across(tab: BrowserTab, from: Point, to: Point) {
 pub fn text_of(tab: BrowserTab, selector: Str) -> Text { tab.texts(css(selector)).join(" | ") }
 
 pub fn click_grain(tab: BrowserTab, specimen: Specimen, id: Int, degrees: Int = 0) {
-  pixel = pixel_of(tab, specimen.hearts[id], degrees: degrees)
-  tab.point_at(eyepiece, pixel.x, pixel.y)
-  tab.pointer_down()
-  tab.pointer_up()
+  click_at(tab, eyepiece, pixel_of(tab, specimen.hearts[id], degrees: degrees))
 }
 
 pub fn label(tab: BrowserTab, specimen: Specimen, id: Int, mineral: Mineral) {
@@ -127,6 +166,12 @@ pub fn colors_on(tab: BrowserTab, canvas: Str) -> List<TestColor> {
   })
 }
 
+// Moves a mineral to the top of the order under History.
+pub fn move_to_top(tab: BrowserTab, name: Str) {
+  tab.press_in("Move {name}", "space")
+  for key in ["home", "space"] { tab.press(key) }
+}
+
 pub const lamp_button = role(:button, name: "Dim the lamp")
 
 pub fn toggle_lamp(tab: BrowserTab) {
@@ -138,22 +183,10 @@ pub fn is_lamp_dimmed(tab: BrowserTab) -> Bool {
   tab.attribute(lamp_button, "aria-pressed") == some("true")
 }
 
-pub const measure_switch = "Measure it myself"
-
-// Opens the page as `open_bench` does, and turns the switch on.
-pub fn open_measuring(saved: Str? = none) -> BrowserTab {
-  tab = open_bench(saved: saved)
-  tab.click(measure_switch)
-  tab
-}
-
 // Chooses a grain by a click on the map, which reaches it wherever the view is.
 pub fn go_to(tab: BrowserTab, specimen: Specimen, id: Int) {
   tab.click("Map")
-  at = specimen.hearts[id] * (tab.bounding_box(css("#map")).width / 512.0)
-  tab.point_at(css("#map"), at.x, at.y)
-  tab.pointer_down()
-  tab.pointer_up()
+  click_at(tab, css("#map"), specimen.hearts[id] * (tab.bounding_box(css("#map")).width / 512.0))
   tab.click("Identify")
 }
 
@@ -166,7 +199,7 @@ pub fn mark_at(tab: BrowserTab, degrees: Int) {
 pub fn noted(tab: BrowserTab) -> Text { text_of(tab, ".choice[aria-pressed=true], .marked") }
 
 // Each mineral that the guide dims, and the test that it gives for that.
-pub fn dimmed(tab: BrowserTab) -> Text {
+pub fn ruled_out(tab: BrowserTab) -> Text {
   words = tab.texts(css(".dimmed strong, .why")).filter(text => not text.is_empty())
   words.join(", ").replace(", Ruled out by", " by")
 }
@@ -180,22 +213,16 @@ pub fn measure_three_grains(tab: BrowserTab, specimen: Specimen) {
   }
 }
 
-// Opens the page with its animations on, but with the stage at rest.
-pub fn open_gliding_bench() -> BrowserTab {
-  tab = open_bench()
-  tab.set_reduced_motion(false)
-  tab.set_frame_rate(10)
-  tab
-}
-
 // The eyepiece of a tab from `open_bench`, where a unit is a pixel, and how it should now be set.
 pub data Scope { tab: BrowserTab, setting: Setting = Setting {} }
 
 pub fn Scope.color_at(self, place: Point) -> TestColor {
-  @tab.color_at(eyepiece, 360.0 + place.x, 360.0 + place.y)
+  @tab.color_at(eyepiece, middle.x + place.x, middle.y + place.y)
 }
 
 pub fn Scope.color_of(self, point: Point) -> TestColor { @color_at(@setting.place_of(point)) }
+
+pub fn Scope.click_at(self, place: Point) { click_at(@tab, eyepiece, middle + place) }
 
 pub fn Scope.turn_to(edit self, degrees: Int) {
   @setting.degrees = degrees.floor_mod(360)
@@ -221,11 +248,7 @@ pub fn Scope.set_filters(edit self, filters: Filters) {
 pub fn Scope.center_on(edit self, point: Point) {
   exact = @setting.place_of(point)
   place = Point { x: exact.x.round(), y: exact.y.round() }
-  @tab.point_at(eyepiece, 360.0 + place.x, 360.0 + place.y)
-  @tab.pointer_down()
-  @tab.point_at(eyepiece, 360.0, 360.0)
-  @tab.pointer_up()
-  wait(50ms)
+  drag_across(@tab, middle + place, middle)
   @setting.center = @setting.point_at(place)
 }
 

@@ -1,6 +1,6 @@
 import test_tabs { css }
 import ./helpers {
-  Specimen, dimmed, is_lamp_dimmed, lamp_button, measure_switch, noted, open_bench, text_of,
+  Specimen, is_lamp_dimmed, lamp_button, measure_switch, noted, open_bench, ruled_out, text_of,
 }
 
 with test_tabs
@@ -59,7 +59,7 @@ test "a grain can be measured by the keys alone" {
   tab.press("space")
   for _ in 0..18 { tab.press("d") }
   tab.press("m")
-  expect noted(tab) == "Gold | No stripes | 36°" and dimmed(tab).contains("Honeyspar by angle")
+  expect noted(tab) == "Gold | No stripes | 36°" and ruled_out(tab).contains("Honeyspar by angle")
 
   for _ in 0..5 { tab.press("tab") }
   expect tab.is_focused("Erase the angle")

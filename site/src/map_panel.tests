@@ -1,6 +1,7 @@
 import test_tabs { BrowserTab, css, wait }
 import ./helpers {
-  Specimen, label, measure_switch, measure_three_grains, open_bench, open_measuring, text_of,
+  Specimen, click_at, label, measure_switch, measure_three_grains, open_bench, open_measuring,
+  text_of,
 }
 import ./rock/grid { cell_count }
 import ./draw/polygon
@@ -76,10 +77,7 @@ test "a click on the map chooses that grain" {
   specimen = Specimen()
   tab = open_bench()
   tab.click("Map")
-  at = spot(tab, specimen, specimen.in_view(:honeyspar)[0])
-  tab.point_at(css("#map"), at.x, at.y)
-  tab.pointer_down()
-  tab.pointer_up()
+  click_at(tab, css("#map"), spot(tab, specimen, specimen.in_view(:honeyspar)[0]))
   tab.click("Identify")
   tab.click("Give it a quarter turn")
   expect text_of(tab, ".findings dd").starts_with("Gold | No stripes")

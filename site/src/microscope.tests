@@ -1,6 +1,7 @@
-import test_tabs { BrowserTab, TestColor, open_blank_tab, open_tab, wait }
+import test_tabs { BrowserTab, TestColor, open_tab, wait }
 import ./helpers {
-  Specimen, brightness, color_of, difference, drag_across, eyepiece, open_bench, text_of, turn_to,
+  Specimen, brightness, color_of, difference, drag_across, eyepiece, open_bench, open_touch_screen,
+  text_of, turn_to,
 }
 import ./rock/angle
 import ./rock/grid { Point }
@@ -35,8 +36,7 @@ test "the picture is the same after each quarter turn, and not after an eighth" 
 test "a grain is gray in plain light, and goes from its color to black between crossed filters" {
   specimen = Specimen()
   id = specimen.in_view(:tarnite)[0]
-  (grain, heart) = (specimen.slice.rock.grains[id], specimen.hearts[id])
-  dark = (-(grain.axis + grain.lean())).floor_mod(9000) / 100
+  (heart, dark) = (specimen.hearts[id], specimen.darkest(id))
 
   tab = open_bench()
   turn_to(tab, dark)
@@ -80,10 +80,7 @@ test "dragging inside the view carries the slice along, even on a turned stage" 
 }
 
 test "a touch that's interrupted lets go of the rim" {
-  tab = open_blank_tab()
-  tab.add_touch_screen()
-  tab.set_reduced_motion(true)
-  tab.visit("/")
+  tab = open_touch_screen(1280, 800)
   (from, to) = (on_rim(tab, 90.0), on_rim(tab, 100.0))
   tab.finger_down(eyepiece, from.x, from.y)
   tab.finger_move(eyepiece, to.x, to.y)
@@ -120,10 +117,7 @@ test "the stage turns by itself until it's touched" {
 }
 
 test "spreading two fingers zooms in, and chooses no grain" {
-  tab = open_blank_tab()
-  tab.add_touch_screen()
-  tab.set_reduced_motion(true)
-  tab.visit("/")
+  tab = open_touch_screen(1280, 800)
   tab.finger_down(eyepiece, 300.0, 300.0)
   tab.finger_down(eyepiece, 320.0, 300.0, finger: 2)
   tab.finger_move(eyepiece, 520.0, 300.0, finger: 2)
@@ -136,7 +130,7 @@ test "a striped grain shows dark and lit stripes side by side" {
   specimen = Specimen()
   id = specimen.in_view(:ashlarine)[0]
   grain = specimen.slice.rock.grains[id]
-  dark = (-(grain.axis + grain.lean())).floor_mod(9000) / 100
+  dark = specimen.darkest(id)
   across = Point.toward(angle.radians(grain.axis)).sideways()
 
   tab = open_bench()

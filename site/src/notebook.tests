@@ -1,6 +1,7 @@
 import test_tabs { css, wait }
 import ./helpers {
-  Specimen, brightness, click_grain, color_of, eyepiece, open_bench, text_of, turn_to,
+  Specimen, brightness, click_at, click_grain, color_of, drag_across, eyepiece, open_bench, text_of,
+  turn_to,
 }
 import ./rock/grid { Point }
 
@@ -12,7 +13,7 @@ test "the notebook records each finding only when the stage has shown it" {
   specimen = Specimen()
   id = specimen.in_view(:tarnite)[0]
   grain = specimen.slice.rock.grains[id]
-  dark = (50 - grain.axis - grain.lean()).floor_mod(9000) / 100
+  dark = specimen.darkest(id)
 
   tab = open_bench()
   expect tab.is_visible("Click any grain")
@@ -55,27 +56,21 @@ test "turning in plain light shows nothing" {
 
 test "a drag chooses nothing, Enter chooses what's under the crosshairs, and bare glass clears it" {
   tab = open_bench()
-  tab.point_at(eyepiece, 300.0, 300.0)
-  tab.pointer_down()
-  tab.point_at(eyepiece, 330.0, 300.0)
-  tab.pointer_up()
+  drag_across(tab, Point { x: 300.0, y: 300.0 }, Point { x: 330.0, y: 300.0 })
   expect tab.is_visible("Click any grain")
   tab.press_in(eyepiece, "enter")
   expect not tab.is_visible("Click any grain")
 
   tab.click("Show the whole slice")
   wait(50ms)
-  tab.point_at(eyepiece, 340.0, 80.0)
-  tab.pointer_down()
-  tab.pointer_up()
+  click_at(tab, eyepiece, Point { x: 340.0, y: 80.0 })
   expect tab.is_visible("Click any grain")
 }
 
 test "the light curve pinches in where the grain is dark, and swells halfway between" {
   specimen = Specimen()
   id = specimen.in_view(:tarnite)[0]
-  grain = specimen.slice.rock.grains[id]
-  dark = (50 - grain.axis - grain.lean()).floor_mod(9000) / 100
+  dark = specimen.darkest(id)
 
   tab = open_bench()
   click_grain(tab, specimen, id)

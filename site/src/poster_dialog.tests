@@ -2,7 +2,8 @@ import codec
 import test_tabs { BrowserTab, TestColor, TestFile, css, wait }
 import ./helpers {
   Scope, Setting, Specimen, brightness, click_grain, colors_on, difference, is_lamp_dimmed, label,
-  measure_switch, measure_three_grains, open_bench, open_measuring, toggle_lamp, turn_to,
+  measure_switch, measure_three_grains, move_to_top, open_bench, open_measuring, toggle_lamp,
+  turn_to,
 }
 import ./painting { is_clouded }
 import ./rock/grid { Point }
@@ -12,11 +13,6 @@ import ./thumbnail { Thumbnail }
 with test_tabs
 
 fn words_on(tab: BrowserTab) -> Text { tab.attribute(css("#poster"), "aria-label") else "" }
-
-fn move_to_top(tab: BrowserTab, name: Str) {
-  tab.press_in("Move {name}", "space")
-  for key in ["home", "space"] { tab.press(key) }
-}
 
 test "a poster can be made before any work is done" {
   tab = open_bench()

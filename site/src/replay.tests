@@ -1,6 +1,7 @@
 import test_tabs { BrowserTab, TestColor, css, wait }
 import ./helpers {
-  Scope, Specimen, color_of, eyepiece, go_to, noted, open_bench, open_measuring, text_of, turn_to,
+  Scope, Specimen, color_of, eyepiece, go_to, move_to_top, noted, open_bench, open_measuring,
+  text_of, turn_to,
 }
 import ./painting { is_clouded }
 import ./rock/grid { Point, cell_count }
@@ -195,8 +196,7 @@ test "the order, the title and her name are saved while the melt is showing, wit
   expect tab.is_visible(melt_notice)
   wait(1m)
 
-  tab.press_in("Move Tarnite", "space")
-  for key in ["home", "space"] { tab.press(key) }
+  move_to_top(tab, "Tarnite")
   tab.click("Poster")
   tab.type("Title", "Ore")
   tab.type("Your name", "Mary")

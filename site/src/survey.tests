@@ -1,6 +1,7 @@
-import test_tabs { css, open_blank_tab, wait }
+import test_tabs { css, wait }
 import ./helpers {
-  colors_on, eyepiece, is_lamp_dimmed, open_bench, open_slice, pixel_of, text_of, toggle_lamp,
+  click_at, colors_on, eyepiece, is_lamp_dimmed, open_bench, open_slice, pixel_of, text_of,
+  toggle_lamp,
 }
 import ./rock/grid { Point }
 
@@ -14,19 +15,11 @@ const saved_earlier =
 
 // The places are written out, since a slice that the test grew would change along with the page's.
 test "work that was saved earlier is still on the same grains, and still right" {
-  tab = open_blank_tab()
-  tab.set_reduced_motion(true)
-  tab.resize(1280, 800)
-  tab.store(:local, "surveys", saved_earlier)
-  tab.visit("/?slice=2")
-  wait(50ms)
+  tab = open_bench(address: "/?slice=2", saved: saved_earlier)
   for (x, y, name) in [
     (187.0, 107.0, "Damaskite"), (385.0, 275.0, "Tarnite"), (397.0, 335.0, "Kindlespar"),
   ] {
-    pixel = pixel_of(tab, Point { x, y })
-    tab.point_at(eyepiece, pixel.x, pixel.y)
-    tab.pointer_down()
-    tab.pointer_up()
+    click_at(tab, eyepiece, pixel_of(tab, Point { x, y }))
     expect text_of(tab, ".species[aria-pressed=true] strong") == name
   }
 

@@ -1,8 +1,8 @@
 import random
 import test_tabs { BrowserTab, TestColor, becomes_true, css, role, wait }
 import ./helpers {
-  Specimen, colors_on, difference, drag_across, eyepiece, go_to, open_bench, open_gliding_bench,
-  text_of, turn_to,
+  Specimen, click_at, colors_on, difference, drag_across, eyepiece, go_to, open_bench,
+  open_gliding_bench, text_of, turn_to,
 }
 import ./rock/grid { Point }
 
@@ -26,13 +26,10 @@ test "zooming in on the way to the next grain still arrives at it" {
   expect text_of(tab, ".species[aria-pressed=true] strong") == "Tarnite"
 }
 
-fn colors_now(tab: BrowserTab) -> List<TestColor> {
-  List.filled_by(12, i => tab.color_at(eyepiece, F64(190 + i % 4 * 110), F64(210 + i / 4 * 140)))
-}
-
-fn colors_in_view(tab: BrowserTab) -> List<TestColor> {
+// The colors in the eyepiece once any glide has ended.
+fn view_at_rest(tab: BrowserTab) -> List<TestColor> {
   wait(1s)
-  colors_now(tab)
+  colors_on(tab, eyepiece)
 }
 
 test "presses that interrupt each other's glides end on the same view as they do with none" {
@@ -49,7 +46,7 @@ test "presses that interrupt each other's glides end on the same view as they do
       pressed.push(button)
     }
 
-    bursts.push((pressed, colors_in_view(still)))
+    bursts.push((pressed, view_at_rest(still)))
   }
 
   gliding = open_gliding_bench()
@@ -61,7 +58,7 @@ test "presses that interrupt each other's glides end on the same view as they do
       wait(100ms * rng.below(4))
     }
 
-    expect colors_in_view(gliding) == colors
+    expect view_at_rest(gliding) == colors
   }
 }
 
@@ -111,10 +108,10 @@ test "the glass beside a grain at the very edge goes with the next grain, though
 test "the page stays put for a grain that's in a view of rock, or of the whole slice" {
   tab = open_bench()
   if each(true, false) { tab.click("Show the whole slice") }
-  before = colors_in_view(tab)
+  before = view_at_rest(tab)
   go_to(tab, Specimen(), 124)
   tab.press("escape")
-  expect colors_in_view(tab) == before
+  expect view_at_rest(tab) == before
 }
 
 // The ninth press of N goes to grain 116, which is far from the eighth.
@@ -126,11 +123,6 @@ fn set_off_for_ninth_grain() -> BrowserTab {
   tab.press("n")
   wait(100ms)
   tab
-}
-
-fn view_at_rest(tab: BrowserTab) -> List<TestColor> {
-  wait(1s)
-  colors_on(tab, eyepiece)
 }
 
 test "pressing D on the way to the next grain is just like pressing it once there" {
@@ -176,9 +168,7 @@ fn set_off(tab: BrowserTab, journey: Journey) {
     :evidence => for button in ["History", "Check my order"] { tab.click(button) }
     :map_click => {
       tab.click("Map")
-      tab.point_at(css("#map"), 340.0, 40.0)
-      tab.pointer_down()
-      tab.pointer_up()
+      click_at(tab, css("#map"), Point { x: 340.0, y: 40.0 })
     }
   }
 
@@ -208,11 +198,11 @@ test "wherever the page is going, it gets there, however she turns the stage" {
   tab = open_bench(saved: `{"by_slice":[[26,{"labels":[[116,"tarnite"]]}]]}`)
   tab.set_frame_rate(10)
   turn_to(tab, 30)
-  start = colors_in_view(tab)
+  start = view_at_rest(tab)
   set_off(tab, journey)
   wait(1s)
   turn_to(tab, 30)
-  end = colors_in_view(tab)
+  end = view_at_rest(tab)
   expect end != start
 
   for way in Turn.all {
@@ -221,7 +211,7 @@ test "wherever the page is going, it gets there, however she turns the stage" {
     wait(600ms)
     expect text_of(tab, ".degrees") != "0°"
     turn_to(tab, 30)
-    expect (way, colors_in_view(tab) == end) == (way, true)
+    expect (way, view_at_rest(tab) == end) == (way, true)
   }
 }
 
@@ -243,6 +233,6 @@ test "moving the rock takes over from the page, and the view stays where she lea
     :arrow => tab.press_in(eyepiece, "left")
   }
 
-  left_at = colors_now(tab)
-  expect colors_in_view(tab) == left_at
+  left_at = colors_on(tab, eyepiece)
+  expect view_at_rest(tab) == left_at
 }

@@ -62,10 +62,7 @@ test "a grain whose tag was left off has it when it's chosen, or when she zooms 
   hidden = List.filled_by(146, id => id).filter(id => not has_tag(scope, specimen.hearts[id]))
   expect hidden.size == 22
   for id in hidden {
-    place = scope.setting.place_of(specimen.hearts[id])
-    scope.tab.point_at(eyepiece, 360.0 + place.x, 360.0 + place.y)
-    scope.tab.pointer_down()
-    scope.tab.pointer_up()
+    scope.click_at(scope.setting.place_of(specimen.hearts[id]))
     wait(50ms)
     expect has_tag(scope, specimen.hearts[id])
   }
@@ -158,10 +155,7 @@ test "no tag hides any of the protractor's number, even one that's just where th
   })
 
   for id in crowded[..3] {
-    place = scope.setting.place_of(specimen.hearts[id])
-    tab.point_at(eyepiece, 360.0 + place.x, 360.0 + place.y)
-    tab.pointer_down()
-    tab.pointer_up()
+    scope.click_at(scope.setting.place_of(specimen.hearts[id]))
 
     // The number is the same with the labels shown and hidden.
     corner = number_place(scope, specimen, id) - Point { x: 9.0, y: 4.0 }

@@ -1,7 +1,6 @@
 import test_tabs
 import ../helpers {
-  Scope, Specimen, brightness, difference, dimmed, eyepiece, go_to, measure_switch, open_bench,
-  text_of,
+  Scope, Specimen, brightness, difference, go_to, measure_switch, open_bench, ruled_out, text_of,
 }
 import ../painting { is_clouded, is_unmarked }
 import ../rock/minerals { Mineral }
@@ -81,9 +80,6 @@ fn changes_along(scope: Scope, middle: Point, direction: Point) -> Int {
   List.filled_by(are_lit.size - 1, i => are_lit[i] != are_lit[i + 1]).count(it => it)
 }
 
-// The whole degree in the first quarter turn at which a grain's host is darkest.
-fn darkest(grain: Grain) -> Int { (50 - grain.axis - grain.lean()).floor_mod(9000) / 100 }
-
 // This reads the stripes as a person does, and knows nothing of the shapes that were drawn.
 test "when a grain goes dark, its stripes are the kind that the guide names" {
   set_time_limit(2m)
@@ -105,7 +101,7 @@ test "when a grain goes dark, its stripes are the kind that the guide names" {
   var scope = scope_on(number)
   scope.center_on(heart)
   for _ in 0..4 { scope.zoom_in() }
-  scope.turn_to(darkest(grain))
+  scope.turn_to(specimen.darkest(id))
 
   // A line along the grain may stay on one stripe, so several are tried.
   along = Point.toward(angle.radians(grain.axis))
@@ -150,7 +146,7 @@ test "a sliver with fine stripes shows at least four, and that's a right note" {
   scope.center_on((grid.middle + heart) / 2.0)
   scope.center_on(heart + Point { x: 9.0, y: 9.0 })
   for _ in 0..5 { scope.zoom_in() }
-  scope.turn_to(darkest(grain))
+  scope.turn_to(specimen.darkest(id))
   expect stripes_seen(scope, specimen, id) >= 4
 
   tab = scope.tab
@@ -158,7 +154,7 @@ test "a sliver with fine stripes shows at least four, and that's a right note" {
   go_to(tab, specimen, id)
   for button in ["Fine stripes", "Check my labels"] { tab.click(button) }
   expect text_of(tab, ".verdict p").starts_with("Your notes are right.")
-  expect dimmed(tab).contains("by stripes") and not dimmed(tab).contains(grain.mineral.title)
+  expect ruled_out(tab).contains("by stripes") and not ruled_out(tab).contains(grain.mineral.title)
 }
 
 // Whether the canvas is darker at a point than it is a little to either side.
@@ -207,9 +203,7 @@ test "a click chooses the grain that owns the cell under it, however the view is
   for spot in painting.spots(specimen, scope.setting, 8) {
     if labels.has(spot.id) { continue }
     labels[spot.id] = specimen.slice.rock.grains[spot.id].mineral
-    scope.tab.point_at(eyepiece, 360.0 + spot.place.x, 360.0 + spot.place.y)
-    scope.tab.pointer_down()
-    scope.tab.pointer_up()
+    scope.click_at(spot.place)
     scope.tab.click(labels[spot.id].title)
   }
 
