@@ -152,7 +152,7 @@ test "random use breaks nothing while she's measuring" {
   tab.run_random_steps(60)
 }
 
-test "on a phone held either way the lamp is dimmed by touch, and the view is as large as ever" {
+test "on a phone held either way the lamp is dimmed by touch, and the view stays large" {
   (width, height, least) = each((390, 800, 372.0), (667, 375, 297.0))
   tab = open_touch_screen(width, height)
   for button in ["Plain light", lamp_button] { tab.tap(button) }
@@ -163,7 +163,7 @@ test "on a phone held either way the lamp is dimmed by touch, and the view is as
   expect not tab.overflows_horizontally(css("html, .controls"))
 }
 
-// This is about the narrowest window in which they fitted before there was a lamp.
+// This is about the narrowest window in which they have to fit.
 test "in a small desktop window the controls keep to one row, which leaves the view its height" {
   tab = open_bench()
   tab.resize(1040, 600)

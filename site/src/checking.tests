@@ -1,6 +1,6 @@
 import test_tabs { BrowserTab, css }
 import ./helpers {
-  Specimen, go_to, mark_at, measure_switch, noted, open_bench, open_measuring, text_of,
+  Specimen, go_to, label, mark_at, measure_switch, noted, open_bench, open_measuring, text_of,
 }
 import ./study/work { Surveys }
 
@@ -11,6 +11,61 @@ const what_filling_needs = "Name 3 grains of a mineral, each with its color, str
 fn verdict_of(tab: BrowserTab) -> Text {
   tab.click("Check my labels")
   text_of(tab, ".verdict > *")
+}
+
+test "a label that only the stripes rule out is told so" {
+  specimen = Specimen(number: 4)
+  tab = open_bench(address: "/?slice=4")
+  label(tab, specimen, specimen.in_view(:jaystone)[0], :tarnite)
+  tab.click("Check my labels")
+  expect text_of(tab, ".verdict p")
+    == "1 label is wrong. This grain has fine stripes, but Tarnite has no stripes."
+}
+
+test "a check goes to the wrong label and says why, until it's mended" {
+  specimen = Specimen()
+  gold = specimen.in_view(:orielite)[0]
+  degrees = (3550 + specimen.slice.rock.grains[gold].skew) / 100
+  tab = open_bench()
+  label(tab, specimen, gold, :honeyspar)
+  label(tab, specimen, specimen.in_view(:tarnite)[0], :tarnite)
+  tab.click("Check my labels")
+  expect text_of(tab, ".verdict p")
+    == "1 label is wrong. This grain goes dark at {degrees}°, but Honeyspar does at about 0°."
+
+  tab.click("Tarnite")
+  expect tab.count(css(".verdict p")) == 0
+  tab.click("Check my labels")
+  expect text_of(tab, ".verdict p") == "1 label is wrong. This grain is gold, but Tarnite is blue."
+  tab.click("Orielite")
+  tab.click("Check my labels")
+  expect text_of(tab, ".verdict p").starts_with("All 2 labels are right. Name 3 grains")
+}
+
+test "three right labels of each mineral lead to a finished map" {
+  set_time_limit(2m)
+  specimen = Specimen()
+  tab = open_bench()
+  for mineral in specimen.slice.suite.minerals {
+    for id in specimen.in_view(mineral)[..3] { label(tab, specimen, id, mineral) }
+  }
+
+  tab.click("Check my labels")
+  tab.click("Label 128 more like them")
+  expect text_of(tab, ".verdict p") == "Every grain has its right name. Your map is finished."
+  expect text_of(tab, ".labeled") == "146 of 146 grains labeled" and tab.is_disabled("Next grain")
+}
+
+fn saved_on_first_slice(labels: Str) -> Text { `{"by_slice":[[26,{"labels":[` + labels + `]}]]}` }
+
+test "filling in spares a label from another tab that this one hasn't heard of yet" {
+  learned = `[0,"tarnite"],[1,"tarnite"],[2,"tarnite"]`
+  tab = open_bench()
+  tab.store(:local, "surveys", saved_on_first_slice(learned))
+  tab.click("Check my labels")
+  tab.store(:local, "surveys", saved_on_first_slice(learned + `,[3,"fernspar"]`), is_heard: false)
+  tab.click("Label 27 more like them")
+  expect text_of(tab, ".tally") == "Fn 1 | Tr 29"
 }
 
 test "notes are checked even with no labels, and an angle may be 3 degrees off" {
@@ -47,7 +102,7 @@ test "wrong labels and wrong notes are counted apart, and no answer is given awa
   tab.click("Violet")
   expect verdict_of(tab) == "1 label is wrong. Test this grain's color again."
 
-  // With the switch off the notes aren't looked at, and the answer is given as it always was.
+  // With the switch off the notes aren't looked at, and the answer is given.
   for button in ["Blue", measure_switch] { tab.click(button) }
   expect verdict_of(tab) == "1 label is wrong. This grain is violet, but Tarnite is blue."
 }

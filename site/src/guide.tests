@@ -43,15 +43,6 @@ test "each swatch in the guide has its mineral's color and stripes" {
   }
 }
 
-test "a label that only the stripes rule out is told so" {
-  specimen = Specimen(number: 4)
-  tab = open_bench(address: "/?slice=4")
-  label(tab, specimen, specimen.in_view(:jaystone)[0], :tarnite)
-  tab.click("Check my labels")
-  expect text_of(tab, ".verdict p")
-    == "1 label is wrong. This grain has fine stripes, but Tarnite has no stripes."
-}
-
 test "a label can be changed or taken off, and outlasts a reload" {
   specimen = Specimen()
   blue = specimen.in_view(:tarnite)
@@ -67,49 +58,6 @@ test "a label can be changed or taken off, and outlasts a reload" {
   expect text_of(tab, ".tally") == "Tr 2" and text_of(tab, ".labeled") == "2 of 146 grains labeled"
   click_grain(tab, specimen, blue[0])
   expect text_of(tab, ".species[aria-pressed=true] strong") == "Tarnite"
-}
-
-test "a check goes to the wrong label and says why, until it's mended" {
-  specimen = Specimen()
-  gold = specimen.in_view(:orielite)[0]
-  degrees = (3550 + specimen.slice.rock.grains[gold].skew) / 100
-  tab = open_bench()
-  label(tab, specimen, gold, :honeyspar)
-  label(tab, specimen, specimen.in_view(:tarnite)[0], :tarnite)
-  tab.click("Check my labels")
-  expect text_of(tab, ".verdict p")
-    == "1 label is wrong. This grain goes dark at {degrees}°, but Honeyspar does at about 0°."
-
-  tab.click("Tarnite")
-  expect tab.count(css(".verdict p")) == 0
-  tab.click("Check my labels")
-  expect text_of(tab, ".verdict p") == "1 label is wrong. This grain is gold, but Tarnite is blue."
-  tab.click("Orielite")
-  tab.click("Check my labels")
-  expect text_of(tab, ".verdict p").starts_with("All 2 labels are right. Name 3 grains")
-}
-
-test "three right labels of each mineral lead to a finished map" {
-  set_time_limit(2m)
-  specimen = Specimen()
-  tab = open_bench()
-  for mineral in specimen.slice.suite.minerals {
-    for id in specimen.in_view(mineral)[..3] { label(tab, specimen, id, mineral) }
-  }
-
-  tab.click("Check my labels")
-  tab.click("Label 128 more like them")
-  expect text_of(tab, ".verdict p") == "Every grain has its right name. Your map is finished."
-  expect text_of(tab, ".labeled") == "146 of 146 grains labeled" and tab.is_disabled("Next grain")
-}
-
-test "two tabs that label the same slice keep each other's work" {
-  specimen = Specimen()
-  (first, second) = (open_bench(), open_bench())
-  label(first, specimen, specimen.in_view(:tarnite)[0], :tarnite)
-  label(second, specimen, specimen.in_view(:fernspar)[0], :fernspar)
-  wait(50ms)
-  expect text_of(first, ".tally") == "Fn 1 | Tr 1" and text_of(second, ".tally") == "Fn 1 | Tr 1"
 }
 
 test "a label is written on its grain, unless labels are hidden" {

@@ -45,6 +45,12 @@ pub fn Specimen.all_labeled(self) -> Text {
   `{"by_slice":[[` + "{@slice.number}" + `,{"labels":` + json.encode(labels) + "}]]}"
 }
 
+// What's saved for someone who worked on slice 2, which is a spotted rock.
+pub const saved_earlier =
+  `{"by_slice":[[2,{"labels":[[7,"damaskite"],[22,"tarnite"],[112,"kindlespar"]],`
+    + `"order":["tansite","damaskite","tarnite","tealine","embrite","kindlespar"],`
+    + `"title":"Harbor Wall"}]],"author":"Mary Anning"}`
+
 // Opens the page for someone who has asked for no motion, so that it holds still.
 pub fn open_bench(address: Str = "/", saved: Str? = none) -> BrowserTab {
   tab = open_blank_tab()
@@ -174,7 +180,7 @@ pub fn move_to_top(tab: BrowserTab, name: Str) {
 
 pub const lamp_button = role(:button, name: "Dim the lamp")
 
-pub fn toggle_lamp(tab: BrowserTab) {
+pub fn press_lamp_button(tab: BrowserTab) {
   tab.click(lamp_button)
   wait(50ms)
 }
@@ -193,6 +199,12 @@ pub fn go_to(tab: BrowserTab, specimen: Specimen, id: Int) {
 pub fn mark_at(tab: BrowserTab, degrees: Int) {
   turn_to(tab, degrees)
   tab.click("Mark it dark")
+}
+
+// "Next grain" chooses grain 110, which is black with the stage at 18 degrees.
+pub fn note_first_grain(tab: BrowserTab) {
+  for button in ["Next grain", "Gold", "No stripes"] { tab.click(button) }
+  mark_at(tab, 18)
 }
 
 // The chosen grain's color and stripes, if they're noted, and then its angle.

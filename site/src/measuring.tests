@@ -1,16 +1,10 @@
-import test_tabs { BrowserTab, css, wait }
+import test_tabs { css }
 import ./helpers {
-  Specimen, go_to, mark_at, measure_switch, noted, open_bench, open_measuring, open_slice, text_of,
-  turn_to,
+  Specimen, go_to, mark_at, measure_switch, note_first_grain, noted, open_bench, open_measuring,
+  open_slice, text_of, turn_to,
 }
 
 with test_tabs
-
-// "Next grain" chooses grain 110, which is black with the stage at 18 degrees.
-fn note_first_grain(tab: BrowserTab) {
-  for button in ["Next grain", "Gold", "No stripes"] { tab.click(button) }
-  mark_at(tab, 18)
-}
 
 test "with the switch on the notebook has her notes, and no findings or curve" {
   tab = open_bench()
@@ -91,47 +85,4 @@ test "notes stay with their grain and slice, through a reload and whatever happe
   }
 
   expect text_of(tab, ".labeled").starts_with("0 of") and noted(tab) == "Gold | No stripes | 36°"
-}
-
-const damage_notice = "Some of your saved work couldn't be read."
-
-test "notes still open beside a damaged entry, with the usual notice" {
-  tab = open_measuring()
-  note_first_grain(tab)
-  damaged = each(`[2,{"labels":[[7,"quartz"]]}],`, `[2,{"notes":[[7,{"hue":"gold]]}],`)
-  sound = tab.stored(:local, "surveys") else panic("nothing was saved")
-  tab.store(
-    :local,
-    "surveys",
-    sound.replace(`"by_slice":[`, `"by_slice":[` + damaged),
-    is_heard: false,
-  )
-  tab.reload()
-  expect tab.screen().contains(damage_notice)
-  tab.press("n")
-  expect noted(tab) == "Gold | No stripes | 36°"
-}
-
-test "work from before there were notes opens whole, with the switch off and no notice" {
-  tab = open_bench(
-    saved: `{"by_slice":[[26,{"labels":[[110,"orielite"]],"order":[],"title":"Ore"}]],"author":"Mary"}`
-  )
-  expect not tab.is_checked(measure_switch) and not tab.screen().contains(damage_notice)
-  expect text_of(tab, ".tally") == "Or 1"
-  tab.click("Poster")
-  expect tab.value("Title") == "Ore" and tab.value("Your name") == "Mary"
-}
-
-test "a note spares those from another tab, even one that this tab hasn't heard of yet" {
-  (first, second) = (open_measuring(), open_bench())
-  for tab in [first, second] { tab.click("Next grain") }
-  first.click("Gold")
-  second.click("No stripes")
-  wait(50ms)
-  expect noted(first) == "Gold | No stripes | None" and noted(second) == noted(first)
-
-  unheard = `{"by_slice":[[26,{"notes":[[110,{"hue":"blue","dark_at":7}]]}]]}`
-  first.store(:local, "surveys", unheard, is_heard: false)
-  first.click("Two halves")
-  expect noted(first) == "Blue | Two halves | 7°"
 }

@@ -2,7 +2,7 @@ import codec
 import test_tabs { BrowserTab, TestColor, TestFile, css, wait }
 import ./helpers {
   Scope, Setting, Specimen, brightness, click_grain, colors_on, difference, is_lamp_dimmed, label,
-  measure_switch, measure_three_grains, move_to_top, open_bench, open_measuring, toggle_lamp,
+  measure_switch, measure_three_grains, move_to_top, open_bench, open_measuring, press_lamp_button,
   turn_to,
 }
 import ./painting { is_clouded }
@@ -382,7 +382,7 @@ test "the poster is the same with the lamp dimmed, and an L in its title leaves 
   (preview, file) = (colors_on(tab, css("#poster")), downloaded(tab).body)
   tab.click("Close")
 
-  toggle_lamp(tab)
+  press_lamp_button(tab)
   tab.click("Poster")
   wait(50ms)
   expect colors_on(tab, css("#poster")) == preview and downloaded(tab).body == file

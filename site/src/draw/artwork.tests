@@ -99,9 +99,8 @@ fn fingerprint_of(figures: [Figure]) -> Text {
   fingerprint.of_bytes(facts)
 }
 
-test "apart from a sliver's stripes, each grain is drawn as it was published" {
+// Slice 2669 has a sliver.
+test "each grain is drawn as it was published" {
   expect fingerprint_of(figures_of(Slice.grow(26))) == "b287c26e9a53bc7d"
-  var figures = figures_of(Slice.grow(2669))
-  figures[142].patches.retain(patch => not patch.part.is_twin)
-  expect fingerprint_of(figures) == "df4e9e75c81bf429"
+  expect fingerprint_of(figures_of(Slice.grow(2669))) == "5b0a073814476aab"
 }

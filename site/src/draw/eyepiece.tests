@@ -2,7 +2,7 @@
 import test_tabs { BrowserTab, TestColor, css, wait }
 import ../helpers {
   Scope, Setting, Specimen, brightness, click_grain, color_of, colors_on, eyepiece, is_lamp_dimmed,
-  open_bench, pixel_of, toggle_lamp, turn_to,
+  open_bench, pixel_of, press_lamp_button, turn_to,
 }
 import ../painting { is_unmarked }
 
@@ -31,7 +31,7 @@ test "the button dims a gold grain to about half, and L brings the eyepiece back
   before = colors_on(tab, eyepiece)
   expect not is_lamp_dimmed(tab) and brightness(color_of(tab, heart, degrees: 63)) > 240
 
-  toggle_lamp(tab)
+  press_lamp_button(tab)
   gold = color_of(tab, heart, degrees: 63)
   expect is_lamp_dimmed(tab) and is_half_bright(gold)
   expect (F64(gold.g) / F64(gold.r)).is_near(0.86, 0.02)
@@ -49,7 +49,7 @@ test "dimmed glass is half as bright in plain light, among gray grains, and blac
   glass = Point { x: 40.0, y: -250.0 }
   expect scope.color_at(glass) == TestColor { r: 241, g: 238, b: 230, a: 255 }
 
-  toggle_lamp(scope.tab)
+  press_lamp_button(scope.tab)
   expect is_half_bright(scope.color_at(glass))
   for spot in painting.spots(Specimen(), scope.setting, 200) {
     color = scope.color_at(spot.place)
@@ -68,7 +68,7 @@ test "no dimmed rock is above 140 or brighter than at full, and what's dark stay
   before = scope.colors(places)
   expect before.any(it => brightness(it) > 220) and before.any(it => brightness(it) <= 20)
 
-  toggle_lamp(scope.tab)
+  press_lamp_button(scope.tab)
   for i, color in scope.colors(places) {
     full = before[i]
     expect brightness(color) <= 140
@@ -101,7 +101,7 @@ test "the melt and its glowing edge are dimmed, and come back at the same moment
   expect before.count(color => color.r > 200 and color.b < 45) > 30
   expect glow.count(color => color.r > 200 and color.g > 112) > 30
 
-  toggle_lamp(scope.tab)
+  press_lamp_button(scope.tab)
   expect scope.colors(places + edge).all(color => brightness(color) <= 140)
   press_l(scope.tab)
   expect scope.colors(places + edge) == before + glow and scope.tab.value("Time") == "50"
@@ -138,7 +138,7 @@ test "the lamp leaves the rim, the marks, the map and her work as they were" {
   (map, saved) = (colors_on(tab, css("#map")), tab.stored(:local, "surveys"))
   expect rim.any(color => brightness(color) > 200) and marks[0] == 255 and marks.all(it => it > 180)
 
-  toggle_lamp(tab)
+  press_lamp_button(tab)
   expect row_of(tab, Point { x: 1.0, y: 352.0 }, 35) == rim
 
   expect levels_of_marks(tab, heart) == marks
@@ -163,7 +163,7 @@ test "the crosshairs stay just as bright, and the rock right beside them is dimm
   tab.click("Plain light")
   wait(100ms)
   hairs = across_the_hairs(tab, ratio, [-0.5, 0.5])
-  toggle_lamp(tab)
+  press_lamp_button(tab)
   expect across_the_hairs(tab, ratio, [-0.5, 0.5]) == hairs
   expect across_the_hairs(tab, ratio, [-1.5, 1.5]).all(color => brightness(color) <= 140)
 }
