@@ -215,9 +215,9 @@ test "wherever the page is going, it gets there, however she turns the stage" {
   }
 }
 
-type Move = drag | pinch | scroll | arrow
+type Move = drag | pinch | scroll | arrow | click | poster
 
-test "moving the rock takes over from the page, and the view stays where she leaves it" {
+test "touching the rock or opening the poster stops the page, and the view stays where it is" {
   set_time_limit(2m)
   tab = open_bench()
   tab.set_frame_rate(10)
@@ -231,6 +231,11 @@ test "moving the rock takes over from the page, and the view stays where she lea
     }
     :scroll => tab.scroll_by(eyepiece, 0.0, 40.0)
     :arrow => tab.press_in(eyepiece, "left")
+    :click => {
+      click_at(tab, eyepiece, Point { x: 300.0, y: 300.0 })
+      wait(100ms)
+    }
+    :poster => tab.click("Poster")
   }
 
   left_at = colors_on(tab, eyepiece)
