@@ -1,11 +1,43 @@
 import test_tabs { BoundingBox, css, wait }
 import ./helpers {
-  brightness, eyepiece, is_lamp_dimmed, lamp_button, measure_switch, noted, open_bench,
-  open_measuring, open_touch_screen, ruled_out, text_of,
+  brightness, downloaded, eyepiece, is_lamp_dimmed, lamp_button, measure_switch, move_to_top, noted,
+  open_bench, open_gliding_bench, open_measuring, open_touch_screen, ruled_out, text_of,
 }
 import ./rock/grid { Point }
 
 with test_tabs
+
+// The stage is spinning when the page opens, as it is for a newcomer.
+test "the example in README.md goes from a first grain to a map and a poster" {
+  set_time_limit(3m)
+  tab = open_gliding_bench()
+  tab.set_frame_rate(4)
+  tab.reload()
+  for (presses, degrees) in [(1, 36), (5, 38), (1, 37)] {
+    for _ in 0..presses { tab.press("n") }
+    tab.press("q")
+    wait(6s)
+    expect text_of(tab, ".findings dd") == "Gold | No stripes | {degrees}°"
+    tab.press("4")
+  }
+
+  tab.click("Check my labels")
+  expect text_of(tab, ".verdict p") == "All 3 labels are right."
+  for button in ["Label 11 more like them", "Map"] { tab.click(button) }
+  expect text_of(tab, ".shares tbody :is(td, th)").contains("Orielite | 14 | 19.1%")
+
+  tab.click("History")
+  for name in ["Fernspar", "Tarnite"] { move_to_top(tab, name) }
+  tab.click("Check my order")
+  expect text_of(tab, ".ruling") == "That's the order in which they grew."
+  for button in ["Watch it grow", "Poster"] { tab.click(button) }
+  tab.type("Title", "Ore")
+  tab.type("Your name", "Mary")
+  expect tab.attribute(css("#poster"), "aria-label")
+      ?.starts_with("Ore. 14 of 146 grains labeled by Mary. In order of growth")
+    == true
+  expect downloaded(tab).name == "slice-of-stone-26.jpg"
+}
 
 test "every tab fits a phone" {
   tab = open_bench()

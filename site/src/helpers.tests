@@ -1,6 +1,6 @@
 // Steps that the page tests share. Each test grows its own copy of the slice, to know the answers.
 import json
-import test_tabs { BrowserTab, TestColor, css, open_blank_tab, role, wait }
+import test_tabs { BrowserTab, TestColor, TestFile, css, open_blank_tab, role, wait }
 import ./address { first_slice }
 import ./draw/artwork { Figure }
 import ./rock/grid { Point }
@@ -176,6 +176,20 @@ pub fn colors_on(tab: BrowserTab, canvas: Str) -> List<TestColor> {
 pub fn move_to_top(tab: BrowserTab, name: Str) {
   tab.press_in("Move {name}", "space")
   for key in ["home", "space"] { tab.press(key) }
+}
+
+// Presses "Download" in the poster's dialog, and returns the file.
+pub fn downloaded(tab: BrowserTab) -> TestFile {
+  earlier = tab.downloads().size
+  tab.click("Download")
+
+  // The browser encodes the picture in real time, which one long wait would skip over.
+  for _ in 0..8000 {
+    if tab.downloads().size == earlier { wait(10ms) } else { break }
+  }
+
+  [file] = tab.downloads()[earlier..] else panic("there should be one download")
+  file
 }
 
 pub const lamp_button = role(:button, name: "Dim the lamp")

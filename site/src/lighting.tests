@@ -1,8 +1,8 @@
 // The lamp's setting. draw/eyepiece.tests has what it does to the picture.
 import test_tabs { css, wait }
 import ./helpers {
-  colors_on, eyepiece, is_lamp_dimmed, open_bench, open_slice, saved_earlier, text_of,
-  press_lamp_button,
+  colors_on, eyepiece, is_lamp_dimmed, open_bench, open_slice, press_lamp_button, saved_earlier,
+  text_of,
 }
 
 with test_tabs

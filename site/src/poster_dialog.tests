@@ -1,9 +1,9 @@
 import codec
-import test_tabs { BrowserTab, TestColor, TestFile, css, wait }
+import test_tabs { BrowserTab, TestColor, css, wait }
 import ./helpers {
-  Scope, Setting, Specimen, brightness, click_grain, colors_on, difference, is_lamp_dimmed, label,
-  measure_switch, measure_three_grains, move_to_top, open_bench, open_measuring, press_lamp_button,
-  turn_to,
+  Scope, Setting, Specimen, brightness, click_grain, colors_on, difference, downloaded,
+  is_lamp_dimmed, label, measure_switch, measure_three_grains, move_to_top, open_bench,
+  open_measuring, press_lamp_button, turn_to,
 }
 import ./painting { is_clouded }
 import ./rock/grid { Point }
@@ -48,19 +48,6 @@ test "the poster has the person's title, name, map and order" {
   scale = tab.bounding_box(css("#poster")).width / 1000.0
   ink = tab.color_at(css("#poster"), at.x * scale, at.y * scale)
   expect (ink.r, ink.g, ink.b) == (0x74, 0xb4, 0xe8)
-}
-
-fn downloaded(tab: BrowserTab) -> TestFile {
-  earlier = tab.downloads().size
-  tab.click("Download")
-
-  // The browser encodes the picture in real time, which one long wait would skip over.
-  for _ in 0..8000 {
-    if tab.downloads().size == earlier { wait(10ms) } else { break }
-  }
-
-  [file] = tab.downloads()[earlier..] else panic("there should be one download")
-  file
 }
 
 test "the download is a picture that's large enough to print" {
